@@ -1,0 +1,16 @@
+# Notes
+
+## Open questions
+- **What is the "closest" alternative?** Taken as the smallest imbalance, leaving out any division that another whole division beats for both partners. Without that exception, the winner could be to hand each partner the things that they don't want, since 0 points to 0 is in perfect proportion.
+- **Should the proportion hold even when it helps nobody?** If the larger owner already has all 100 of their points, the only way to reach the proportion is to give them something that only the other partner values. SPEC.md says "exactly", so the proposal does that, and the report points it out.
+- **May points be fractions?** Taken as no: they're whole numbers from 0 to 100.
+- **Do the points stay private afterward?** Taken as no. Each partner fills in a sheet alone, but the report shows both, so that either can check it.
+
+## Rules that must always hold
+1. Everything we own is handed out, and nothing is handed out twice.
+2. The proposal splits at most one item, and the alternative splits none.
+3. In the proposal, my points and my partner's stand exactly in the proportion of our shares.
+4. The proposal gives me at least my ownership share of the whole, by my own points, and no trade would leave us both better off.
+5. If something that we marked indivisible has to be split, we're told so, and it isn't split when an equally good proposal keeps it whole.
+6. The alternative is the closest there is, it's never worse for both of us than another whole division, and its imbalance is stated exactly.
+7. A sheet that doesn't spread exactly 100 points over the same items as my partner's is refused, never adjusted.
