@@ -1,0 +1,36 @@
+// Who gets what, and what that's worth to each partner.
+import ./fraction { Fraction }
+import ./partnership { Item, Partner }
+
+// The first partner gets `first_parts` out of `parts`, and the second gets the rest.
+pub data Split { item: Item, first_parts: Int, parts: Int } where 0 < first_parts < parts
+
+pub data Division { to_first: List<Item>, split: Split? = none, to_second: List<Item> }
+
+pub fn Split.portion(self, partner: Partner) -> Fraction {
+  numerator = if partner == :first { @first_parts } else { @parts - @first_parts }
+  Fraction { numerator, denominator: @parts }
+}
+
+// Lists everything that's handed out, from the first partner's items to the second's.
+pub fn Division.items(self) -> List<Item> {
+  if @split is some(split) { @to_first + [split.item] + @to_second } else { @to_first + @to_second }
+}
+
+pub fn Division.whole_items(self, owner: Partner) -> [Item] {
+  if owner == :first { @to_first } else { @to_second }
+}
+
+// Returns what `owner` receives, in `judge`'s points.
+pub fn Division.worth(self, owner: Partner, judge: Partner) -> Fraction {
+  whole = @whole_items(owner).sum(item => item.points(judge))
+  split = @split else return Fraction.whole(whole)
+  portion = split.portion(owner)
+  Fraction {
+    numerator: whole * split.parts + split.item.points(judge) * portion.numerator,
+    denominator: split.parts,
+  }
+}
+
+// Returns what a partner receives, in their own points.
+pub fn Division.points(self, partner: Partner) -> Fraction { @worth(partner, partner) }

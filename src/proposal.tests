@@ -1,0 +1,51 @@
+import ./partnership { Partner }
+import ./samples { Sample, hands_out_everything, outline, with_points }
+
+test "equal owners end with equal points" {
+  // The first has 50 + 40x and the second 60 + 30(1 - x), which are equal when x is 4/7.
+  proposal = propose(with_points([(10, 60), (50, 10), (40, 30)]))
+  expect outline(proposal) == "b | 4/7 of c | a"
+  expect proposal.points(each(Partner.all)).exact() == "72 6/7"
+  expect proposal.worth(:second, judge: :first).exact() == "27 1/7"
+}
+
+test "unequal owners end with points in the proportion of their shares" {
+  proposal = propose(with_points([(10, 60), (50, 10), (40, 30)], Shares { first: 1, second: 3 }))
+  expect outline(proposal) == " | 5/8 of b | ac"
+  expect proposal.points(:first).exact() == "31 1/4"
+  expect proposal.points(:second).exact() == "93 3/4"
+}
+
+test "nothing is split if whole items balance" {
+  expect outline(propose(with_points([(30, 70), (70, 30)]))) == "b | a"
+  expect outline(propose(with_points([(100, 0), (0, 100)]))) == "a | b"
+}
+
+test "a single item is split by the shares" {
+  expect outline(propose(with_points([(100, 100)], Shares { first: 3, second: 2 })))
+    == " | 3/5 of a | "
+}
+
+test "the proportion holds even if the larger owner has no use for the transfer" {
+  expect outline(propose(with_points([(100, 0), (0, 100)], Shares { first: 2, second: 1 })))
+    == "a | 1/2 of b | "
+}
+
+test "everything is handed out, in proportion, and nobody gets less than they own" (
+  sample: Sample,
+) {
+  partnership = sample.partnership()
+  proposal = propose(partnership)
+  expect hands_out_everything(proposal, partnership)
+
+  first = proposal.points(:first)
+  second = proposal.points(:second)
+  shares = partnership.shares
+  expect first.denominator == second.denominator
+  expect i128(first.numerator) * shares.second == i128(second.numerator) * shares.first
+  for partner in Partner.all {
+    points = proposal.points(partner)
+    expect i128(points.numerator) * (shares.first + shares.second)
+      >= i128(points.denominator) * 100 * shares.held_by(partner)
+  }
+}

@@ -1,0 +1,53 @@
+// Partnerships for the tests to divide.
+import ./division { Division }
+import ./partnership { Item, Partnership, Points, Shares }
+
+// Names the items a, b, c and so on.
+pub fn with_points(points: [(Points, Points)], shares: Shares = equal) -> Partnership {
+  var items = List<Item>()
+  for at, (first, second) in points {
+    items.push(Item { name: "{Char(u8('a' + at))}", first, second })
+  }
+
+  Partnership { items, shares }
+}
+
+pub const equal = Shares { first: 1, second: 1 }
+
+// Each partner's 100 points are cut at five places, which makes up to six items. Rounding the cuts
+// to a coarse step makes ties and zeros common.
+pub data Sample { first_cuts: [Points; 5], second_cuts: [Points; 5], step: Step, shares: Shares }
+
+pub table Step | points: Int {
+  fine         | 1
+  medium       | 10
+  coarse       | 25
+}
+
+fn spread(cuts: [Points], step: Step) -> List<Int> {
+  edges = [0] + cuts.map(cut => cut - cut % step.points).sorted() + [100]
+  List.filled_by(cuts.size + 1, at => edges[at + 1] - edges[at])
+}
+
+pub fn Sample.partnership(self) -> Partnership {
+  first = spread(@first_cuts, @step)
+  second = spread(@second_cuts, @step)
+  var points = List<(Points, Points)>()
+  for at in 0..first.size {
+    if first[at] + second[at] > 0 { points.push((first[at], second[at])) }
+  }
+
+  with_points(points, @shares)
+}
+
+fn names(items: [Item]) -> Text { items.map(item => item.name).sorted().join("") }
+
+// Writes a division as in "ab | 1/3 of c | d", with the first partner's part on the left.
+pub fn outline(division: Division) -> Text {
+  middle = division.split.map(split => " {split.portion(:first).exact()} of {split.item.name} |")
+  "{names(division.to_first)} |{middle else ""} {names(division.to_second)}"
+}
+
+pub fn hands_out_everything(division: Division, partnership: Partnership) -> Bool {
+  names(division.items()) == names(partnership.items)
+}
