@@ -1,0 +1,78 @@
+// One partner's points, read from CSV such as:
+//
+//     item,Maya
+//     Studio name,60
+//     Mats,40
+import csv
+import unicode
+import ./partnership { Points, total_points }
+
+pub data Entry { name: Text, points: Points }
+
+// The entries are in the sheet's order, under the `unicode.name_key` of their names.
+pub type Sheet { pub readonly partner: Text, pub readonly entries: Map<Text, Entry> }
+
+// A mistake in what the partners wrote, in words for them.
+pub data Mistake { message: Text }
+
+const header_hint = "the first row must be \"item\" and the partner's name, as in: item,Maya"
+
+pub fn parse(bytes: [u8]) -> Sheet {
+  text = bytes.utf8() else fail Mistake { message: "the file isn't UTF-8 text" }
+  sheet = read_rows(text) catch csv.ParseError(e) { fail on_line(e.line, "{e.kind.message()}") }
+  total = sheet.entries.values().sum(entry => entry.points)
+  if total != total_points {
+    fail Mistake { message: "the points add up to {total}, but must add up to {total_points}" }
+  }
+
+  sheet
+}
+
+fn read_rows(text: Str) -> Sheet {
+  var reader = csv.reader(text, csv.guess_separator(text))
+  header = next_row(edit reader) else fail Mistake { message: "the file is empty; {header_hint}" }
+  partner = partner_in(header) else fail on_line(reader.line, header_hint)
+
+  var entries = Map<Text, Entry>()
+  while next_row(edit reader) is some(row) {
+    entry = parse_entry(row, reader.line)
+    key = unicode.name_key(entry.name)
+    if entries.has(key) {
+      fail on_line(reader.line, "\"{entry.name}\" is listed twice")
+    }
+
+    entries[key] = entry
+  }
+
+  Sheet { partner, entries }
+}
+
+// Trims the cells, and leaves out the empty rows and trailing cells that spreadsheets add.
+fn next_row(edit reader: csv.Reader) -> List<Text>? {
+  while reader.next() {
+    cells: List<Text> = reader.row.map(cell => copy unicode.trim(cell))
+    if cells.find_last_where(cell => not cell.is_empty()) is some(last) { return cells[..=last] }
+  }
+
+  none
+}
+
+fn partner_in(header: [Text]) -> Text? {
+  [label, name] = header else return none
+  if label.equals_no_case_ascii("item") { name } else { none }
+}
+
+fn parse_entry(row: [Text], line: Int) -> Entry {
+  [name, digits] = row else fail on_line(line, "expected an item and its points, as in: Mats,15")
+  if name.is_empty() { fail on_line(line, "the item has no name") }
+  points = parse_points(digits) else fail on_line(
+    line,
+    "points must be a whole number from 0 to {total_points}, not \"{digits}\"",
+  )
+
+  Entry { name, points }
+}
+
+fn parse_points(digits: Str) -> Points? { Points.of(try digits.parse_digits(10)) }
+
+fn on_line(line: Int, message: Str) -> Mistake { Mistake { message: "line {line}: {message}" } }

@@ -1,0 +1,54 @@
+fn listing(text: Str) -> Text {
+  sheet = parse(text) catch mistake { return mistake.message }
+  entries = sheet.entries.values().map(entry => "{entry.name}={entry.points}")
+  "{sheet.partner}: {entries.join(" ")}"
+}
+
+test "a sheet has a partner's name and their points" {
+  expect listing("item,Maya\nName,60\nMats,40\nFern,0\n") == "Maya: Name=60 Mats=40 Fern=0"
+}
+
+test "a spreadsheet's export is read as it is" {
+  expect listing("\u{feff}Item,Maya,\r\n\"Mats, blocks\", 100 ,\r\n,,\r\n")
+    == "Maya: Mats, blocks=100"
+  expect listing("item;Zoë\nMats, blocks;100") == "Zoë: Mats, blocks=100"
+  expect listing("item\tMaya\n\nMats\t100") == "Maya: Mats=100"
+}
+
+test "points that don't add up to 100 are refused" {
+  expect listing("item,Maya\na,60\nb,39") == "the points add up to 99, but must add up to 100"
+  expect listing("item,Maya\na,60\nb,41") == "the points add up to 101, but must add up to 100"
+  expect listing("item,Maya\n") == "the points add up to 0, but must add up to 100"
+}
+
+test "points are whole numbers from 0 to 100" {
+  points = each("-1", "101", "12.5", "ten", "99999999999999999999")
+  expect listing("item,Maya\na,0\nb,{points}")
+    == "line 3: points must be a whole number from 0 to 100, not \"{points}\""
+}
+
+test "a sheet needs its header" {
+  expect listing("") == "the file is empty; {header_hint}"
+  expect listing(each("Mats,100", "item\na,100", "item,\na,100", "item,Maya,Noor\na,100,100"))
+    == "line 1: {header_hint}"
+}
+
+test "a mistake in a row gives its line" {
+  expect listing("item,Maya\nMats,50\n\nMATS ,50") == "line 4: \"MATS\" is listed twice"
+  expect listing("item,Maya\n,100") == "line 2: the item has no name"
+  expect listing("item,Maya\n{each("Mats", "Mats,", "Mats,50,50")}")
+    == "line 2: expected an item and its points, as in: Mats,15"
+  expect listing("item,Maya\n\"Mats,100") == "line 2: a quote isn't closed"
+}
+
+test "a sheet has to be UTF-8" {
+  expect parse([0xff]) fails Mistake { message: "the file isn't UTF-8 text" }
+}
+
+test "a damaged sheet is refused, or still has 100 points" (position: u16, new_byte: u8?) {
+  var input = copy "item,Maya\n\"Mats, blocks\",60\r\nName,40\n".bytes
+  at = Int(position) % input.size
+  if new_byte is some(byte) { input[at] = byte } else { input.truncate(at) }
+  sheet = parse(input) catch _ { return }
+  expect sheet.entries.values().sum(entry => entry.points) == 100
+}
