@@ -1,0 +1,67 @@
+// Puts the two sheets together with what the partners have agreed on.
+import unicode
+import ./partnership { Item, Partner, Partnership, Share, Shares }
+import ./sheet { Mistake, Sheet }
+
+pub data Agreement {
+  first_name: Text,
+  second_name: Text,
+  partnership: Partnership,
+  // The items that both partners gave 0 points. They have no ratio, and can't affect the balance.
+  unvalued: List<Text>,
+}
+
+type WrittenShare = Decimal(4)
+
+pub fn Agreement.name(self, partner: Partner) -> Str {
+  if partner == :first { @first_name } else { @second_name }
+}
+
+// Reads a proportion such as "60:40", "2:1" or "62.5%:37.5%", and puts it in lowest terms.
+pub fn parse_shares(text: Str) -> Shares? {
+  (left, right) = text.cut(':')
+  first = try parse_share(left)
+  second = try parse_share(try right)
+  common = first.gcd(second)
+  Shares { first: first / common, second: second / common }
+}
+
+fn parse_share(text: Str) -> Share? {
+  Share.of((try WrittenShare.read(text.trim().trim_suffix("%"))).units)
+}
+
+// The items keep the order and the spelling of the first sheet.
+pub fn combine(first: Sheet, second: Sheet, shares: Shares) -> Agreement {
+  if unicode.name_key(first.partner) == unicode.name_key(second.partner) {
+    fail Mistake {
+      message: "both sheets are headed \"{first.partner}\", but each needs its own partner's name",
+    }
+  }
+
+  check_has_items_of(first, second)
+  check_has_items_of(second, first)
+
+  var items = List<Item>(), unvalued = List<Text>()
+  for key, entry in first.entries {
+    other = second.entries.get(key) else panic("the sheets have the same items")
+    if entry.points + other.points == 0 {
+      unvalued.push(entry.name)
+    } else {
+      items.push(Item { name: entry.name, first: entry.points, second: other.points })
+    }
+  }
+
+  partnership = Partnership { items, shares }
+  Agreement { first_name: first.partner, second_name: second.partner, partnership, unvalued }
+}
+
+// A missing item isn't taken as 0 points, since it may have been misspelled or overlooked.
+fn check_has_items_of(sheet: Sheet, other: Sheet) {
+  for key, entry in other.entries {
+    if not sheet.entries.has(key) {
+      fail Mistake {
+        message: "\"{entry.name}\" is on {other.partner}'s sheet, but not on {sheet.partner}'s",
+      }
+    }
+  }
+}

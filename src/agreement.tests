@@ -1,0 +1,45 @@
+import ./samples { equal }
+import ./sheet { parse }
+
+test "shares are a proportion of two positive numbers" {
+  expect parse_shares(each("60:40", "3:2", "60% : 40%", "0.6:0.4", "150000:100000"))
+    == Shares { first: 3, second: 2 }
+  expect parse_shares("62.5:37.5") == Shares { first: 5, second: 3 }
+  expect parse_shares("1000000000:0.0001") == Shares { first: 10_000_000_000_000, second: 1 }
+}
+
+test "other shares are refused, and never rounded" {
+  text = each("", "60", "60:", ":40", "1:2:3", "100:0", "-1:2", "a:b", "1.00001:1", "1000000001:1")
+  expect parse_shares(text) is none
+}
+
+fn combined(maya: Str, noor: Str) -> Agreement {
+  combine(parse("item,Maya\n{maya}"), parse("item,Noor\n{noor}"), equal)
+}
+
+test "items are matched by name, in any order and case" {
+  agreement = combined("Name,70\nFern,0\nCafé,30\nMats,0", "mats,5\nCAFÉ,55\nname,40\nfern,0")
+  expect agreement.partnership.items == [
+    Item { name: "Name", first: 70, second: 40 },
+    Item { name: "Café", first: 30, second: 55 },
+    Item { name: "Mats", first: 0, second: 5 },
+  ]
+  expect agreement.unvalued == ["Fern"]
+  expect agreement.name(:first) == "Maya" and agreement.name(:second) == "Noor"
+}
+
+test "an item that's on only one sheet is refused" {
+  expect combined("a,100\nb,0", "a,100") fails Mistake {
+    message: "\"b\" is on Maya's sheet, but not on Noor's",
+  }
+
+  expect combined("a,100", "a,100\nb,0") fails Mistake {
+    message: "\"b\" is on Noor's sheet, but not on Maya's",
+  }
+}
+
+test "the same partner's sheet twice is refused" {
+  expect combine(parse("item,Maya\na,100"), parse("item,maya\na,100"), equal) fails Mistake {
+    message: "both sheets are headed \"Maya\", but each needs its own partner's name",
+  }
+}
