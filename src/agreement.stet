@@ -17,6 +17,12 @@ pub fn Agreement.name(self, partner: Partner) -> Str {
   if partner == :first { @first_name } else { @second_name }
 }
 
+// The items that nobody values go to the larger owner, or to the first of two equal owners.
+pub fn Agreement.owner_of_unvalued(self) -> Partner {
+  shares = @partnership.shares
+  if shares.first >= shares.second { :first } else { :second }
+}
+
 // Reads a proportion such as "60:40", "2:1" or "62.5%:37.5%", and puts it in lowest terms.
 pub fn parse_shares(text: Str) -> Shares? {
   (left, right) = text.cut(':')

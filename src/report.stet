@@ -1,0 +1,113 @@
+// The text that the partners read.
+import printf
+import unicode
+import ./agreement { Agreement }
+import ./division { Division }
+import ./fraction { Fraction }
+import ./partnership { Item, Partner, Shares, total_points }
+import ./proposal { propose }
+
+pub fn write(agreement: Agreement) -> Text {
+  proposal = propose(agreement.partnership)
+  sections = [
+    ownership(agreement),
+    heading("Proposal"),
+    item_table(agreement, proposal),
+    views(agreement, proposal),
+    balance(agreement, proposal),
+  ]
+  sections.join("\n")
+}
+
+fn ownership(agreement: Agreement) -> Text {
+  shares = agreement.partnership.shares
+  owners = Partner.all.map(partner => {
+    "{agreement.name(partner)} {percentage(shares, partner).exact()}%"
+  })
+
+  line("Ownership: {owners.join(", ")} ({proportion(shares)})")
+}
+
+fn item_table(agreement: Agreement, division: Division) -> Text {
+  first = agreement.first_name
+  second = agreement.second_name
+  var rows: List<List<Text>> = [["Item", "{first}'s points", "{second}'s points", "Goes to"]]
+  for item in division.to_first { rows.push(item_row(item, first)) }
+  if division.split is some(split) {
+    portions = Partner.all.map(partner => {
+      "{split.portion(partner).exact()} to {agreement.name(partner)}"
+    })
+
+    rows.push(item_row(split.item, "split: {portions.join(", ")}"))
+  }
+
+  for item in division.to_second { rows.push(item_row(item, second)) }
+  for name in agreement.unvalued {
+    rows.push([name, "0", "0", agreement.name(agreement.owner_of_unvalued())])
+  }
+
+  unicode.format_table(rows, [:left, :right, :right, :left])
+}
+
+fn item_row(item: Item, owner: Str) -> List<Text> {
+  [item.name, "{item.first}", "{item.second}", owner]
+}
+
+// Each column values both sides of the division in one partner's points.
+fn views(agreement: Agreement, division: Division) -> Text {
+  shares = agreement.partnership.shares
+  var rows: List<List<Text>> = [view_row("In points", judge => "{agreement.name(judge)}'s view")]
+  for owner in Partner.all {
+    label = "{agreement.name(owner)} receives"
+    rows.push(view_row(label, judge => division.worth(owner, judge).with_decimal()))
+  }
+
+  rows.push(view_row("Own share of 100", judge => percentage(shares, judge).with_decimal()))
+  unicode.format_table(rows, [])
+}
+
+fn view_row(label: Str, cell: fn(Partner) -> Text) -> List<Text> {
+  [label, cell(:first), cell(:second)]
+}
+
+fn balance(agreement: Agreement, division: Division) -> Text {
+  agreed = proportion(agreement.partnership.shares)
+  line("{standing(agreement, division)}: exactly {agreed}.") + unwanted_notes(agreement, division)
+}
+
+fn standing(agreement: Agreement, division: Division) -> Text {
+  scores = Partner.all.map(partner => {
+    "{agreement.name(partner)} has {division.points(partner).exact()}"
+  })
+
+  "By their own points, {scores.join(" and ")}"
+}
+
+// Points out what a partner receives without valuing it, as they may prefer to leave it.
+fn unwanted_notes(agreement: Agreement, division: Division) -> Text {
+  var notes = ""
+  for owner in Partner.all {
+    var received = copy division.whole_items(owner)
+    if division.split is some(split) { received.push(split.item) }
+    name = agreement.name(owner)
+    for item in received.filter(item => item.points(owner) == 0) {
+      notes += line("Note: {name} gave \"{item.name}\" 0 points, so gains nothing from it.")
+    }
+  }
+
+  notes
+}
+
+fn percentage(shares: Shares, partner: Partner) -> Fraction {
+  Fraction {
+    numerator: total_points * shares.held_by(partner),
+    denominator: shares.first + shares.second,
+  }
+}
+
+fn proportion(shares: Shares) -> Text { "{shares.first}:{shares.second}" }
+
+fn heading(title: Str) -> Text { "{title}\n{"-".repeat(title.size)}\n" }
+
+// One partner's sheet mustn't be able to redraw the other's terminal. Tables are made safe too.
+fn line(text: Str) -> Text { "{printf.replace_control_chars(text)}\n" }
