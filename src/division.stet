@@ -34,3 +34,20 @@ pub fn Division.worth(self, owner: Partner, judge: Partner) -> Fraction {
 
 // Returns what a partner receives, in their own points.
 pub fn Division.points(self, partner: Partner) -> Fraction { @worth(partner, partner) }
+
+// Returns none for the item that's split.
+pub fn Division.sole_owner(self, item: Item) -> Partner? {
+  if @to_first.has(item) { :first } else if @to_second.has(item) { :second } else { none }
+}
+
+// Gives each item to the partner at the same position in `owners`.
+pub fn assign(items: [Item], owners: [Partner]) -> Division {
+  require owners.size == items.size
+
+  var to_first = List<Item>(), to_second = List<Item>()
+  for at, item in items {
+    if owners[at] == :first { to_first.push(item) } else { to_second.push(item) }
+  }
+
+  Division { to_first, to_second }
+}

@@ -51,3 +51,30 @@ pub fn outline(division: Division) -> Text {
 pub fn hands_out_everything(division: Division, partnership: Partnership) -> Bool {
   names(division.items()) == names(partnership.items)
 }
+
+// Lists all 2^n ways to hand out the items whole.
+pub fn whole_divisions(items: [Item]) -> List<Division> {
+  List.filled_by(1 << items.size, bits => {
+    var division = Division { to_first: [], to_second: [] }
+    for at, item in items {
+      if ((bits >> at) & 1) == 1 {
+        division.to_first.push(item)
+      } else {
+        division.to_second.push(item)
+      }
+    }
+
+    division
+  })
+}
+
+// Returns both partners' points for the items that they receive whole.
+pub fn whole_points(division: Division) -> (Int, Int) {
+  (division.to_first.sum(item => item.first), division.to_second.sum(item => item.second))
+}
+
+// Counts the items that go whole to one partner in `from`, and to the other in `to`.
+pub fn moves_between(from: Division, to: Division) -> Int {
+  from.to_first.count(item => to.to_second.has(item))
+    + from.to_second.count(item => to.to_first.has(item))
+}

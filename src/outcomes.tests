@@ -1,0 +1,21 @@
+import ./division { assign }
+import ./proposal { propose }
+import ./samples { Sample, moves_between, whole_divisions, whole_points }
+
+test "it finds the same scores as trying every assignment, by the fewest moves" (sample: Sample) {
+  partnership = sample.partnership()
+  near = propose(partnership)
+  found = reachable(partnership.items, near)
+
+  for score, assignment in found {
+    division = assign(partnership.items, assignment.owners)
+    expect whole_points(division) == (score.first, score.second)
+    expect assignment.moves == moves_between(near, division)
+  }
+
+  for division in whole_divisions(partnership.items) {
+    (first, second) = whole_points(division)
+    assignment = found.get(Score { first, second }) else panic("a score is missing")
+    expect assignment.moves <= moves_between(near, division)
+  }
+}
