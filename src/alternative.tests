@@ -1,0 +1,59 @@
+import ./proposal { propose }
+import ./samples {
+  Sample, equal, hands_out_everything, outline, whole_divisions, whole_points, with_points,
+}
+
+fn described(partnership: Partnership) -> Text {
+  whole = closest_whole(partnership, propose(partnership))
+  off = imbalance(whole, partnership.shares).map(by => "{by.ahead.name} by {by.excess.exact()}")
+  "{outline(whole)}, {off else "exact"}"
+}
+
+test "the split item goes to the side that leaves them closer" {
+  // 90 to 60 is closer than 50 to 90.
+  expect described(with_points([(10, 60), (50, 10), (40, 30)])) == "bc | a, first by 15"
+}
+
+test "other items move if that comes closer" {
+  // Rounding the split of b gives 70 to 36 or 20 to 85, but trading a for it gives 50 to 51. The
+  // reverse trade is as close, at 50 to 49, but has fewer points in all.
+  expect described(with_points([(20, 15), (50, 49), (30, 36)])) == "b | ac, second by 1/2"
+  expect described(with_points([(20, 15), (50, 50), (30, 35)])).ends_with(", exact")
+}
+
+test "the imbalance is measured against the shares" {
+  // In the proportion 1:2, 140 points would be 46 2/3 and 93 1/3.
+  expect described(with_points([(10, 60), (50, 10), (40, 30)], Shares { first: 1, second: 2 }))
+    == "b | ac, first by 3 1/3"
+}
+
+test "they aren't balanced by giving each what they don't want" {
+  // Swapping the two would give 0 to 0, which is in any proportion.
+  expect described(with_points([(100, 0), (0, 100)], Shares { first: 1, second: 2 }))
+    == "a | b, first by 33 1/3"
+}
+
+test "a single item goes to the larger owner, or else to the first" {
+  expect described(with_points([(100, 100)], Shares { first: 2, second: 3 }))
+    == " | a, second by 40"
+  expect described(with_points([(100, 100)], equal)) == "a | , first by 50"
+}
+
+test "it's the closest of all the assignments that aren't worse for both" (sample: Sample) {
+  partnership = sample.partnership()
+  shares = partnership.shares
+  proposal = propose(partnership)
+  whole = closest_whole(partnership, proposal)
+  expect whole.split is none and hands_out_everything(whole, partnership)
+  if proposal.split is none { expect outline(whole) == outline(proposal) }
+
+  every_score = whole_divisions(partnership.items).map(division => whole_points(division))
+  efficient = every_score.filter(((a, b)) => every_score.all(((c, d)) => c <= a or d <= b))
+  expect efficient.has(whole_points(whole))
+
+  // How far the first partner is from their share of the combined points, times all the shares.
+  all_shares = shares.first + shares.second
+  distances = efficient.map(((a, b)) => (a * all_shares - (a + b) * shares.first).abs())
+  excess = imbalance(whole, shares)?.excess else Fraction { numerator: 0, denominator: all_shares }
+  expect distances.min() == excess.numerator and excess.denominator == all_shares
+}
