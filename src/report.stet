@@ -2,6 +2,7 @@
 import printf
 import unicode
 import ./agreement { Agreement }
+import ./alternative { closest_whole, imbalance }
 import ./division { Division }
 import ./fraction { Fraction }
 import ./partnership { Item, Partner, Shares, total_points }
@@ -12,9 +13,25 @@ pub fn write(agreement: Agreement) -> Text {
   sections = [
     ownership(agreement),
     heading("Proposal"),
-    item_table(agreement, proposal),
+    item_table(agreement, proposal, proposal),
     views(agreement, proposal),
-    balance(agreement, proposal),
+    in_proportion(agreement, proposal) + unwanted_notes(agreement, proposal),
+    heading("Closest alternative that splits nothing"),
+    alternative(agreement, proposal),
+  ]
+  sections.join("\n")
+}
+
+fn alternative(agreement: Agreement, proposal: Division) -> Text {
+  if proposal.split is none {
+    return line("The proposal splits nothing, so none is needed.")
+  }
+
+  whole = closest_whole(agreement.partnership, proposal)
+  sections = [
+    item_table(agreement, whole, proposal),
+    views(agreement, whole),
+    balance_of_whole(agreement, whole) + unwanted_notes(agreement, whole),
   ]
   sections.join("\n")
 }
@@ -28,11 +45,12 @@ fn ownership(agreement: Agreement) -> Text {
   line("Ownership: {owners.join(", ")} ({proportion(shares)})")
 }
 
-fn item_table(agreement: Agreement, division: Division) -> Text {
+// Marks the items that `division` hands out differently from `proposal`.
+fn item_table(agreement: Agreement, division: Division, proposal: Division) -> Text {
   first = agreement.first_name
   second = agreement.second_name
   var rows: List<List<Text>> = [["Item", "{first}'s points", "{second}'s points", "Goes to"]]
-  for item in division.to_first { rows.push(item_row(item, first)) }
+  for item in division.to_first { rows.push(whole_row(agreement, item, :first, proposal)) }
   if division.split is some(split) {
     portions = Partner.all.map(partner => {
       "{split.portion(partner).exact()} to {agreement.name(partner)}"
@@ -41,12 +59,17 @@ fn item_table(agreement: Agreement, division: Division) -> Text {
     rows.push(item_row(split.item, "split: {portions.join(", ")}"))
   }
 
-  for item in division.to_second { rows.push(item_row(item, second)) }
+  for item in division.to_second { rows.push(whole_row(agreement, item, :second, proposal)) }
   for name in agreement.unvalued {
     rows.push([name, "0", "0", agreement.name(agreement.owner_of_unvalued())])
   }
 
   unicode.format_table(rows, [:left, :right, :right, :left])
+}
+
+fn whole_row(agreement: Agreement, item: Item, owner: Partner, proposal: Division) -> List<Text> {
+  change = if proposal.sole_owner(item) == owner { "" } else { " (changed)" }
+  item_row(item, "{agreement.name(owner)}{change}")
 }
 
 fn item_row(item: Item, owner: Str) -> List<Text> {
@@ -70,9 +93,20 @@ fn view_row(label: Str, cell: fn(Partner) -> Text) -> List<Text> {
   [label, cell(:first), cell(:second)]
 }
 
-fn balance(agreement: Agreement, division: Division) -> Text {
-  agreed = proportion(agreement.partnership.shares)
-  line("{standing(agreement, division)}: exactly {agreed}.") + unwanted_notes(agreement, division)
+fn in_proportion(agreement: Agreement, division: Division) -> Text {
+  line("{standing(agreement, division)}: exactly {proportion(agreement.partnership.shares)}.")
+}
+
+fn balance_of_whole(agreement: Agreement, whole: Division) -> Text {
+  shares = agreement.partnership.shares
+  off = imbalance(whole, shares) else return in_proportion(agreement, whole)
+  ahead = agreement.name(off.ahead)
+  behind = agreement.name(off.ahead.other())
+  line("{standing(agreement, whole)}.")
+    + line("Exact imbalance, in points: {off.excess.with_decimal()}.")
+    + line(
+      "Against a {proportion(shares)} division of their total, {ahead} is that much over and {behind} that much under."
+    )
 }
 
 fn standing(agreement: Agreement, division: Division) -> Text {

@@ -6,7 +6,7 @@ fn report_for(maya: Str, noor: Str, shares: Str = "1:1") -> Text {
   write(combine(parse("item,Maya\n{maya}"), parse("item,Noor\n{noor}"), agreed))
 }
 
-test "the report has the division in order of ratio, and each partner's view" {
+test "the report has the division in order of ratio, each partner's view and the alternative" {
   expect report_for("Mats,10\nName,50\nSlots,40", "Mats,60\nName,10\nSlots,30") == """
     Ownership: Maya 50%, Noor 50% (1:1)
 
@@ -25,7 +25,42 @@ test "the report has the division in order of ratio, and each partner's view" {
 
     By their own points, Maya has 72 6/7 and Noor has 72 6/7: exactly 1:1.
 
+    Closest alternative that splits nothing
+    ---------------------------------------
+
+    Item   Maya's points  Noor's points  Goes to
+    Name              50             10  Maya
+    Slots             40             30  Maya (changed)
+    Mats              10             60  Noor
+
+    In points         Maya's view  Noor's view
+    Maya receives     90           40
+    Noor receives     10           60
+    Own share of 100  50           50
+
+    By their own points, Maya has 90 and Noor has 60.
+    Exact imbalance, in points: 15.
+    Against a 1:1 division of their total, Maya is that much over and Noor that much under.
+
     """
+}
+
+test "a proposal that splits nothing needs no alternative" {
+  expect report_for("a,70\nb,30", "a,30\nb,70")
+    .ends_with("-\n\nThe proposal splits nothing, so none is needed.\n")
+}
+
+test "an alternative may be in exact proportion, with fewer points for both" {
+  expect report_for("a,20\nb,50\nc,30", "a,15\nb,50\nc,35")
+    .ends_with("Maya has 50 and Noor has 50: exactly 1:1.\n")
+}
+
+test "the imbalance is an exact fraction, and names who's ahead" {
+  expect report_for("a,100", "a,100", "1:2").ends_with("""
+    Exact imbalance, in points: 33 1/3 (about 33.33).
+    Against a 1:2 division of their total, Noor is that much over and Maya that much under.
+
+    """)
 }
 
 test "an item that nobody values goes to the larger owner, or else to the first" {
