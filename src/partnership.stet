@@ -34,3 +34,7 @@ pub fn Shares.held_by(self, partner: Partner) -> Share {
 pub fn Item.has_higher_ratio(self, other: Item) -> Bool {
   @first * other.second > other.first * @second
 }
+
+pub fn Item.has_same_ratio(self, other: Item) -> Bool {
+  @first * other.second == other.first * @second
+}

@@ -1,5 +1,8 @@
+import ./fraction { Fraction }
 import ./partnership { Partner }
-import ./samples { Sample, hands_out_everything, outline, with_points }
+import ./samples {
+  Sample, hands_out_everything, outline, whole_divisions, whole_points, with_points,
+}
 
 test "equal owners end with equal points" {
   // The first has 50 + 40x and the second 60 + 30(1 - x), which are equal when x is 4/7.
@@ -47,5 +50,53 @@ test "everything is handed out, in proportion, and nobody gets less than they ow
     points = proposal.points(partner)
     expect i128(points.numerator) * (shares.first + shares.second)
       >= i128(points.denominator) * 100 * shares.held_by(partner)
+  }
+}
+
+test "tied items are reordered if that avoids a split" {
+  expect outline(propose(with_points([(30, 30), (45, 45), (20, 20), (5, 5)]))) == "ac | bd"
+}
+
+test "tied items otherwise keep their order" {
+  expect outline(propose(with_points([(30, 30), (45, 45), (25, 25)]))) == "a | 4/9 of b | c"
+}
+
+// A slow model that knows nothing of ratios. It tries every assignment, and every item that could
+// be split in it, and returns those that are in proportion.
+fn balanced_divisions(partnership: Partnership) -> List<Division> {
+  shares = partnership.shares
+  var balanced = List<Division>()
+  for whole in whole_divisions(partnership.items) {
+    (first, second) = whole_points(whole)
+    if first * shares.second == second * shares.first { balanced.push(whole) }
+    for item in whole.to_second {
+      // Solves (first + x * item.first) / shares.first == (second - x * item.second) /
+      // shares.second.
+      first_parts = second * shares.first - first * shares.second
+      parts = item.first * shares.second + item.second * shares.first
+      if 0 < first_parts < parts {
+        to_second = whole.to_second.filter(other => other != item)
+        split = Split { item, first_parts, parts }
+        balanced.push(Division { to_first: whole.to_first, split, to_second })
+      }
+    }
+  }
+
+  balanced
+}
+
+fn compare(a: Fraction, b: Fraction) -> i128 {
+  i128(a.numerator) * b.denominator - i128(b.numerator) * a.denominator
+}
+
+test "no balanced division gives more, or as much with less splitting" (sample: Sample) {
+  partnership = sample.partnership()
+  proposal = propose(partnership)
+  rivals = balanced_divisions(partnership)
+  expect rivals.any(rival => outline(rival) == outline(proposal))
+  for rival in rivals {
+    advantage = compare(rival.points(:first), proposal.points(:first))
+    expect advantage <= 0
+    if advantage == 0 and rival.split is none { expect proposal.split is none }
   }
 }
