@@ -6,7 +6,8 @@ pub type Partner = first | second
 pub type Points = Int where 0 <= it <= total_points
 
 // Something that at least one partner values. `first` and `second` are their points for it.
-pub data Item { name: Text, first: Points, second: Points } where first + second > 0
+pub data Item { name: Text, first: Points, second: Points, is_indivisible: Bool = false }
+  where first + second > 0
 
 // The upper limit keeps all the exact arithmetic within an Int.
 pub type Share = Int where 1 <= it <= 10_000_000_000_000

@@ -3,18 +3,27 @@ import ./division { Division, Split, assign }
 import ./outcomes { reachable }
 import ./partnership { Item, Partnership, Shares, total_points }
 
-// Items with the same ratio can be transferred in any order without changing anyone's points, so
-// if the split falls among them, this looks for an order that splits nothing.
+// Items with the same ratio can be transferred in any order without changing anyone's points. So
+// if the split falls among them, this looks for an order that splits nothing, or failing that, one
+// that splits only a divisible item.
 pub fn propose(partnership: Partnership) -> Division {
   plain = balance_by_ratio(partnership, [])
   split = plain.split else return plain
   tied = partnership.items.filter(item => item.has_same_ratio(split.item))
-  for early in selections(tied, plain) {
+  indivisible = tied.filter(item => item.is_indivisible)
+
+  var best = copy plain
+  for early in selections(tied, plain) + selections(indivisible, plain) {
     candidate = balance_by_ratio(partnership, early)
-    if candidate.split is none { return candidate }
+    if awkwardness(candidate) < awkwardness(best) { best = candidate }
   }
 
-  plain
+  best
+}
+
+fn awkwardness(division: Division) -> Int {
+  split = division.split else return 0
+  if split.item.is_indivisible { 2 } else { 1 }
 }
 
 // Returns one selection of the items for each score that they can give.
@@ -22,9 +31,13 @@ fn selections(items: [Item], near: Division) -> List<List<Item>> {
   reachable(items, near).map((_, assignment) => assign(items, assignment.owners).to_first)
 }
 
-// Among items with the same ratio, those in `early` are transferred first.
+// Among items with the same ratio, those in `early` are transferred first, and then the divisible
+// ones.
 fn balance_by_ratio(partnership: Partnership, early: [Item]) -> Division {
-  var items = partnership.items.sorted_by(item => not early.has(item))
+  var items = partnership.items.sorted_by(item => {
+    if early.has(item) { 0 } else if item.is_indivisible { 2 } else { 1 }
+  })
+
   items.sort_with((a, b) => a.has_higher_ratio(b))
   balance(items, partnership.shares)
 }

@@ -1,5 +1,5 @@
 import ./fraction { Fraction }
-import ./partnership { Partner }
+import ./partnership { Partner, Points }
 import ./samples {
   Sample, hands_out_everything, outline, whole_divisions, whole_points, with_points,
 }
@@ -61,6 +61,23 @@ test "tied items otherwise keep their order" {
   expect outline(propose(with_points([(30, 30), (45, 45), (25, 25)]))) == "a | 4/9 of b | c"
 }
 
+test "a tied divisible item is split in place of an indivisible one" {
+  points: List<(Points, Points)> = [(30, 30), (45, 45), (25, 25)]
+  expect outline(propose(with_points(points, indivisible: "b"))) == "a | 4/5 of c | b"
+  expect outline(propose(with_points(points, indivisible: "ab"))) == "a | 4/5 of c | b"
+
+  // For c to be enough, the first partner has to get b, and not a.
+  expect outline(
+    propose(with_points([(52, 52), (28, 28), (20, 20)], Shares { first: 2, second: 3 }, "ab"))
+  ) == "b | 3/5 of c | a"
+}
+
+test "an indivisible item is split if no equally good proposal avoids it" {
+  expect outline(propose(with_points([(10, 60), (50, 10), (40, 30)], indivisible: "c")))
+    == "b | 4/7 of c | a"
+  expect outline(propose(with_points([(80, 80), (20, 20)], indivisible: "a"))) == "b | 3/8 of a | "
+}
+
 // A slow model that knows nothing of ratios. It tries every assignment, and every item that could
 // be split in it, and returns those that are in proportion.
 fn balanced_divisions(partnership: Partnership) -> List<Division> {
@@ -90,13 +107,26 @@ fn compare(a: Fraction, b: Fraction) -> i128 {
 }
 
 test "no balanced division gives more, or as much with less splitting" (sample: Sample) {
-  partnership = sample.partnership()
+  check_against_rivals(sample.partnership())
+}
+
+test "the same holds when all the items are tied" (sample: Sample, first: Stake, second: Stake) {
+  shares = Shares { first, second }
+  check_against_rivals(Sample { ..sample, second_cuts: sample.first_cuts, shares }.partnership())
+}
+
+type Stake = Int where 1 <= it <= 9
+
+fn check_against_rivals(partnership: Partnership) {
   proposal = propose(partnership)
   rivals = balanced_divisions(partnership)
   expect rivals.any(rival => outline(rival) == outline(proposal))
   for rival in rivals {
     advantage = compare(rival.points(:first), proposal.points(:first))
     expect advantage <= 0
-    if advantage == 0 and rival.split is none { expect proposal.split is none }
+    if advantage == 0 and proposal.split is some(split) {
+      expect rival.split is not none
+      if split.item.is_indivisible { expect rival.split?.item.is_indivisible == true }
+    }
   }
 }

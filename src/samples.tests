@@ -2,11 +2,16 @@
 import ./division { Division }
 import ./partnership { Item, Partnership, Points, Shares }
 
-// Names the items a, b, c and so on.
-pub fn with_points(points: [(Points, Points)], shares: Shares = equal) -> Partnership {
+// Names the items a, b, c and so on. `indivisible` has the names of those that are.
+pub fn with_points(
+  points: [(Points, Points)],
+  shares: Shares = equal,
+  indivisible: Str = "",
+) -> Partnership {
   var items = List<Item>()
   for at, (first, second) in points {
-    items.push(Item { name: "{Char(u8('a' + at))}", first, second })
+    name = "{Char(u8('a' + at))}"
+    items.push(Item { name, first, second, is_indivisible: indivisible.contains(name) })
   }
 
   Partnership { items, shares }
@@ -16,7 +21,13 @@ pub const equal = Shares { first: 1, second: 1 }
 
 // Each partner's 100 points are cut at five places, which makes up to six items. Rounding the cuts
 // to a coarse step makes ties and zeros common.
-pub data Sample { first_cuts: [Points; 5], second_cuts: [Points; 5], step: Step, shares: Shares }
+pub data Sample {
+  first_cuts: [Points; 5],
+  second_cuts: [Points; 5],
+  step: Step,
+  shares: Shares,
+  indivisible: [Bool; 6],
+}
 
 pub table Step | points: Int {
   fine         | 1
@@ -37,7 +48,9 @@ pub fn Sample.partnership(self) -> Partnership {
     if first[at] + second[at] > 0 { points.push((first[at], second[at])) }
   }
 
-  with_points(points, @shares)
+  var partnership = with_points(points, @shares)
+  for at in 0..points.size { partnership.items[at].is_indivisible = @indivisible[at] }
+  partnership
 }
 
 fn names(items: [Item]) -> Text { items.map(item => item.name).sorted().join("") }
