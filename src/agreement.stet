@@ -37,7 +37,7 @@ fn parse_share(text: Str) -> Share? {
 }
 
 // The items keep the order and the spelling of the first sheet.
-pub fn combine(first: Sheet, second: Sheet, shares: Shares) -> Agreement {
+pub fn combine(first: Sheet, second: Sheet, shares: Shares, indivisible: [Text] = []) -> Agreement {
   if unicode.name_key(first.partner) == unicode.name_key(second.partner) {
     fail Mistake {
       message: "both sheets are headed \"{first.partner}\", but each needs its own partner's name",
@@ -47,13 +47,25 @@ pub fn combine(first: Sheet, second: Sheet, shares: Shares) -> Agreement {
   check_has_items_of(first, second)
   check_has_items_of(second, first)
 
+  for name in indivisible {
+    if not first.entries.has(unicode.name_key(name)) {
+      fail Mistake { message: "\"{name}\" is marked indivisible, but isn't on the sheets" }
+    }
+  }
+
+  marked = indivisible.map(name => unicode.name_key(name))
   var items = List<Item>(), unvalued = List<Text>()
   for key, entry in first.entries {
     other = second.entries.get(key) else panic("the sheets have the same items")
     if entry.points + other.points == 0 {
       unvalued.push(entry.name)
     } else {
-      items.push(Item { name: entry.name, first: entry.points, second: other.points })
+      items.push(Item {
+        name: entry.name,
+        first: entry.points,
+        second: other.points,
+        is_indivisible: marked.has(key),
+      })
     }
   }
 

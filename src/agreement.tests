@@ -13,8 +13,8 @@ test "other shares are refused, and never rounded" {
   expect parse_shares(text) is none
 }
 
-fn combined(maya: Str, noor: Str) -> Agreement {
-  combine(parse("item,Maya\n{maya}"), parse("item,Noor\n{noor}"), equal)
+fn combined(maya: Str, noor: Str, indivisible: [Text] = []) -> Agreement {
+  combine(parse("item,Maya\n{maya}"), parse("item,Noor\n{noor}"), equal, indivisible)
 }
 
 test "items are matched by name, in any order and case" {
@@ -35,6 +35,14 @@ test "an item that's on only one sheet is refused" {
 
   expect combined("a,100", "a,100\nb,0") fails Mistake {
     message: "\"b\" is on Noor's sheet, but not on Maya's",
+  }
+}
+
+test "an item is marked indivisible by its name, which has to be on the sheets" {
+  agreement = combined("Name,70\nMats,30", "Name,50\nMats,50", [" NAME"])
+  expect agreement.partnership.items.map(item => item.is_indivisible) == [true, false]
+  expect combined("Name,100", "Name,100", ["Nmae"]) fails Mistake {
+    message: "\"Nmae\" is marked indivisible, but isn't on the sheets",
   }
 }
 

@@ -35,6 +35,12 @@ pub fn Division.worth(self, owner: Partner, judge: Partner) -> Fraction {
 // Returns what a partner receives, in their own points.
 pub fn Division.points(self, partner: Partner) -> Fraction { @worth(partner, partner) }
 
+// Returns the item that's split, if it's one that can't be.
+pub fn Division.split_indivisible(self) -> Item? {
+  item = (try @split).item
+  if item.is_indivisible { item } else { none }
+}
+
 // Returns none for the item that's split.
 pub fn Division.sole_owner(self, item: Item) -> Partner? {
   if @to_first.has(item) { :first } else if @to_second.has(item) { :second } else { none }

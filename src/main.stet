@@ -2,20 +2,25 @@
 import cli
 import io
 import system
-import ./agreement { combine, parse_shares }
+import ./agreement { Agreement, combine, parse_shares }
+import ./partnership { Shares }
 import ./report
 import ./sheet { Mistake, Sheet }
 
 // Divides a partnership's belongings by the partners' own valuations. Each partner writes a CSV
 // sheet: a first row such as "item,Maya", then rows such as "Mats,15" that add up to 100 points.
 data Options {
-  first: cli.File,   // the first partner's sheet
-  second: cli.File,  // the second partner's sheet
-  shares: Text,      // the ownership shares, in the order of the sheets, such as 60:40
+  first: cli.File,          // the first partner's sheet
+  second: cli.File,         // the second partner's sheet
+  shares: Text,             // the ownership shares, in the order of the sheets, such as 60:40
+  indivisible: List<Text>,  // an item that can't be split; repeat this for each one
 }
 
 Options is cli.Cli {
-  first as "FIRST.csv", second as "SECOND.csv", shares as "--shares A:B"
+  first as "FIRST.csv",
+  second as "SECOND.csv",
+  shares as "--shares A:B",
+  indivisible as "--indivisible ITEM"
 }
 
 const shares_hint: LogLine = "--shares must be like 60:40, with each share above 0, at most a billion, and to at most 4 decimals"
@@ -26,10 +31,14 @@ fn read_sheet(file: cli.File) -> Sheet {
   }
 }
 
+fn read_agreement(options: Options, shares: Shares) -> Agreement {
+  combine(read_sheet(options.first), read_sheet(options.second), shares, options.indivisible)
+}
+
 fn main() -> u8 {
   options = cli.read<Options>("divide") catch e { return cli.report(e) }
   shares = parse_shares(options.shares) else return cli.report(cli.invalid("divide", shares_hint))
-  agreement = combine(read_sheet(options.first), read_sheet(options.second), shares) catch e {
+  agreement = read_agreement(options, shares) catch e {
     return match e {
       Mistake(mistake) => io.report(1, "divide: {system.unquoted_line(mistake.message)}")
       io.Error(reason) => io.report(2, "divide: {reason}")

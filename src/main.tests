@@ -26,6 +26,18 @@ test "the shares are in the order of the sheets" with scenarios {
   })
 }
 
+test "splitting an indivisible item is reported, with the alternative's imbalance" with scenarios {
+  with_tool(() => {
+    run = run_command("maya noor --shares 60:40 --indivisible name --indivisible mats")
+    expect run.exit_code == 0
+    expect run.stdout.contains("\"Mats\" is marked indivisible")
+
+    // In the proportion 3:2, their 70 + 50 points would be 72 and 48.
+    expect run.stdout.contains("Exact imbalance, in points: 2.\n")
+    expect run.stdout.contains("Noor is that much over")
+  })
+}
+
 test "a mistake in the sheets exits with 1" with scenarios {
   with_tool(() => {
     expect run_command("maya short --shares 1:1") == CommandResult {

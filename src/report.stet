@@ -12,7 +12,7 @@ pub fn write(agreement: Agreement) -> Text {
   proposal = propose(agreement.partnership)
   sections = [
     ownership(agreement),
-    heading("Proposal"),
+    proposal_heading(proposal),
     item_table(agreement, proposal, proposal),
     views(agreement, proposal),
     in_proportion(agreement, proposal) + unwanted_notes(agreement, proposal),
@@ -20,6 +20,14 @@ pub fn write(agreement: Agreement) -> Text {
     alternative(agreement, proposal),
   ]
   sections.join("\n")
+}
+
+fn proposal_heading(proposal: Division) -> Text {
+  item = proposal.split_indivisible() else return heading("Proposal")
+  line("\"{item.name}\" is marked indivisible, but the proposal would need to split it.")
+    + line("The alternative below keeps it whole.")
+    + "\n"
+    + heading("Proposal (can't be carried out as it stands)")
 }
 
 fn alternative(agreement: Agreement, proposal: Division) -> Text {
@@ -73,7 +81,8 @@ fn whole_row(agreement: Agreement, item: Item, owner: Partner, proposal: Divisio
 }
 
 fn item_row(item: Item, owner: Str) -> List<Text> {
-  [item.name, "{item.first}", "{item.second}", owner]
+  mark = if item.is_indivisible { " (indivisible)" } else { "" }
+  ["{item.name}{mark}", "{item.first}", "{item.second}", owner]
 }
 
 // Each column values both sides of the division in one partner's points.

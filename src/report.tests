@@ -1,9 +1,9 @@
 import ./agreement { combine, parse_shares }
 import ./sheet { parse }
 
-fn report_for(maya: Str, noor: Str, shares: Str = "1:1") -> Text {
+fn report_for(maya: Str, noor: Str, shares: Str = "1:1", indivisible: [Text] = []) -> Text {
   agreed = parse_shares(shares) else panic("bad shares")
-  write(combine(parse("item,Maya\n{maya}"), parse("item,Noor\n{noor}"), agreed))
+  write(combine(parse("item,Maya\n{maya}"), parse("item,Noor\n{noor}"), agreed, indivisible))
 }
 
 test "the report has the division in order of ratio, each partner's view and the alternative" {
@@ -43,6 +43,24 @@ test "the report has the division in order of ratio, each partner's view and the
     Against a 1:1 division of their total, Maya is that much over and Noor that much under.
 
     """
+}
+
+test "it says so first when an indivisible item would need splitting" {
+  report = report_for("a,70\nb,30", "a,50\nb,50", indivisible: ["a"])
+  expect report.starts_with("""
+    Ownership: Maya 50%, Noor 50% (1:1)
+
+    "a" is marked indivisible, but the proposal would need to split it.
+    The alternative below keeps it whole.
+
+    Proposal (can't be carried out as it stands)
+    """)
+  expect report.contains("Maya has 70 and Noor has 50.\nExact imbalance, in points: 10.\n")
+}
+
+test "an indivisible item that stays whole is only labeled" {
+  report = report_for("a,70\nb,30", "a,50\nb,50", indivisible: ["b"])
+  expect report.contains("\nb (indivisible)  ") and not report.contains("is marked indivisible")
 }
 
 test "a proposal that splits nothing needs no alternative" {
