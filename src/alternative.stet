@@ -2,7 +2,7 @@
 import ./division { Division, assign }
 import ./fraction { Fraction }
 import ./outcomes { Score, reachable }
-import ./partnership { Partner, Partnership, Shares }
+import ./partnership { Partner, Shares }
 
 // The partner who is `ahead` has `excess` points more than their share of the two partners'
 // combined points, and so the other has that many fewer.
@@ -11,16 +11,17 @@ pub data Imbalance { ahead: Partner, excess: Fraction }
 // Returns the whole division with the least imbalance, of those that no other beats for both
 // partners. A tie goes to the most points in all, then the fewest moves from the proposal, and then
 // the most points for the first partner.
-pub fn closest_whole(partnership: Partnership, proposal: Division) -> Division {
-  found = reachable(partnership.items, proposal)
+pub fn closest_whole(proposal: Division, shares: Shares) -> Division {
+  items = proposal.items()
+  found = reachable(items, proposal)
   scores = found.keys()
   unbeaten = scores.filter(score => not scores.any(other => beats(other, score)))
   best = unbeaten.min_by(score => {
-    gap = lead(score, partnership.shares).abs()
+    gap = lead(score, shares).abs()
     (gap, -(score.first + score.second), found[score].moves, -score.first)
   }) else panic("nothing beats the first partner's highest score")
 
-  assign(partnership.items, found[best].owners)
+  assign(items, found[best].owners)
 }
 
 // Returns none if the division is exactly in proportion.

@@ -1,10 +1,11 @@
+import ./partnership { Partnership }
 import ./proposal { propose }
 import ./samples {
   Sample, equal, hands_out_everything, outline, whole_divisions, whole_points, with_points,
 }
 
 fn described(partnership: Partnership) -> Text {
-  whole = closest_whole(partnership, propose(partnership))
+  whole = closest_whole(propose(partnership), partnership.shares)
   off = imbalance(whole, partnership.shares).map(by => "{by.ahead.name} by {by.excess.exact()}")
   "{outline(whole)}, {off else "exact"}"
 }
@@ -19,6 +20,11 @@ test "other items move if that comes closer" {
   // reverse trade is as close, at 50 to 49, but has fewer points in all.
   expect described(with_points([(20, 15), (50, 49), (30, 36)])) == "b | ac, second by 1/2"
   expect described(with_points([(20, 15), (50, 50), (30, 35)])).ends_with(", exact")
+}
+
+test "each partner's items stay in order of ratio" {
+  whole = closest_whole(propose(with_points([(40, 30), (10, 60), (50, 10)])), equal)
+  expect whole.items().map(item => item.name).join("") == "cab"
 }
 
 test "the imbalance is measured against the shares" {
@@ -43,7 +49,7 @@ test "it's the closest of all the assignments that aren't worse for both" (sampl
   partnership = sample.partnership()
   shares = partnership.shares
   proposal = propose(partnership)
-  whole = closest_whole(partnership, proposal)
+  whole = closest_whole(proposal, shares)
   expect whole.split is none and hands_out_everything(whole, partnership)
   if proposal.split is none { expect outline(whole) == outline(proposal) }
 

@@ -35,7 +35,7 @@ fn alternative(agreement: Agreement, proposal: Division) -> Text {
     return line("The proposal splits nothing, so none is needed.")
   }
 
-  whole = closest_whole(agreement.partnership, proposal)
+  whole = closest_whole(proposal, agreement.partnership.shares)
   sections = [
     item_table(agreement, whole, proposal),
     views(agreement, whole),
