@@ -7,6 +7,28 @@ pub data Split { item: Item, first_parts: Int, parts: Int } where 0 < first_part
 
 pub data Division { to_first: List<Item>, split: Split? = none, to_second: List<Item> }
 
+pub spec fn handed_out(division: Division) -> [Item] {
+  split = division.split else return division.to_first + division.to_second
+  division.to_first + [split.item] + division.to_second
+}
+
+// The next two count each point as this many parts, so that they're whole numbers.
+pub spec fn parts(division: Division) -> Int {
+  if division.split is some(split) { split.parts } else { 1 }
+}
+
+pub spec fn first_total(division: Division) -> Int {
+  whole = division.to_first.sum(item => item.first)
+  split = division.split else return whole
+  whole * split.parts + split.item.first * split.first_parts
+}
+
+pub spec fn second_total(division: Division) -> Int {
+  whole = division.to_second.sum(item => item.second)
+  split = division.split else return whole
+  whole * split.parts + split.item.second * (split.parts - split.first_parts)
+}
+
 pub fn Split.portion(self, partner: Partner) -> Fraction {
   numerator = if partner == :first { @first_parts } else { @parts - @first_parts }
   Fraction { numerator, denominator: @parts }
@@ -14,6 +36,8 @@ pub fn Split.portion(self, partner: Partner) -> Fraction {
 
 // Lists everything that's handed out, from the first partner's items to the second's.
 pub fn Division.items(self) -> List<Item> {
+  claim result == handed_out(self)
+
   if @split is some(split) { @to_first + [split.item] + @to_second } else { @to_first + @to_second }
 }
 
@@ -33,7 +57,12 @@ pub fn Division.worth(self, owner: Partner, judge: Partner) -> Fraction {
 }
 
 // Returns what a partner receives, in their own points.
-pub fn Division.points(self, partner: Partner) -> Fraction { @worth(partner, partner) }
+pub fn Division.points(self, partner: Partner) -> Fraction {
+  claim result.denominator == parts(self)
+  claim result.numerator == if partner == :first { first_total(self) } else { second_total(self) }
+
+  @worth(partner, partner)
+}
 
 // Returns the item that's split, if it's one that can't be.
 pub fn Division.split_indivisible(self) -> Item? {

@@ -1,12 +1,19 @@
 // The main proposal, by the adjusted winner procedure with unequal shares.
-import ./division { Division, Split, assign }
+import ./division { Division, Split, assign, first_total, handed_out, second_total }
 import ./outcomes { reachable }
 import ./partnership { Item, Partnership, Shares, total_points }
+
+spec fn is_in_proportion(division: Division, shares: Shares) -> Bool {
+  first_total(division) * shares.second == second_total(division) * shares.first
+}
 
 // Items with the same ratio can be transferred in any order without changing anyone's points. So
 // if the split falls among them, this looks for an order that splits nothing, or failing that, one
 // that splits only a divisible item.
 pub fn propose(partnership: Partnership) -> Division {
+  claim is_permutation(handed_out(result), partnership.items)
+  claim is_in_proportion(result, partnership.shares)
+
   plain = balance_by_ratio(partnership, [])
   split = plain.split else return plain
   tied = partnership.items.filter(item => item.has_same_ratio(split.item))
@@ -34,6 +41,9 @@ fn selections(items: [Item], near: Division) -> List<List<Item>> {
 // Among items with the same ratio, those in `early` are transferred first, and then the divisible
 // ones.
 fn balance_by_ratio(partnership: Partnership, early: [Item]) -> Division {
+  claim is_permutation(handed_out(result), partnership.items)
+  claim is_in_proportion(result, partnership.shares)
+
   var items = partnership.items.sorted_by(item => {
     if early.has(item) { 0 } else if item.is_indivisible { 2 } else { 1 }
   })
@@ -45,9 +55,18 @@ fn balance_by_ratio(partnership: Partnership, early: [Item]) -> Division {
 // Starts with everything on the second partner's side, and transfers items to the first, in order,
 // until their points are in proportion. The last transfer may be only part of an item.
 fn balance(items: [Item], shares: Shares) -> Division {
-  // This is shares.first * (the second's points) - shares.second * (the first's points).
+  proved require items.sum(item => item.first) == total_points
+  proved require items.sum(item => item.second) == total_points
+  claim handed_out(result) == items
+  claim is_in_proportion(result, shares)
+
   var shortfall = shares.first * total_points
   for at, item in items {
+    invariant shortfall >= 0
+    invariant shortfall
+      == shares.first * items[at..].sum(each => each.second)
+        - shares.second * items[..at].sum(each => each.first)
+
     if shortfall == 0 {
       return Division { to_first: items[..at], to_second: items[at..] }
     }
