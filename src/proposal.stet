@@ -1,11 +1,11 @@
 // The main proposal, by the adjusted winner procedure with unequal shares.
-import ./division { Division, Split, assign, first_total, handed_out, second_total }
+import ./division { Division, Split, assign, handed_out }
+import ./fairness {
+  covers_ownership, is_better_for_both, is_cut_by_ratio, is_in_proportion,
+  nothing_is_better_for_both, ownership_is_covered,
+}
 import ./outcomes { reachable }
 import ./partnership { Item, Partnership, Shares, total_points }
-
-spec fn is_in_proportion(division: Division, shares: Shares) -> Bool {
-  first_total(division) * shares.second == second_total(division) * shares.first
-}
 
 // Items with the same ratio can be transferred in any order without changing anyone's points. So
 // if the split falls among them, this looks for an order that splits nothing, or failing that, one
@@ -13,6 +13,19 @@ spec fn is_in_proportion(division: Division, shares: Shares) -> Bool {
 pub fn propose(partnership: Partnership) -> Division {
   claim is_permutation(handed_out(result), partnership.items)
   claim is_in_proportion(result, partnership.shares)
+  claim covers_ownership(result, partnership.shares) by {
+    ownership_is_covered(result, partnership.shares)
+  }
+
+  claim every rival: Division {
+    if is_permutation(handed_out(rival), partnership.items) {
+      not is_better_for_both(rival, result)
+    }
+  } by {
+    if is_permutation(handed_out(rival), partnership.items) {
+      nothing_is_better_for_both(result, rival)
+    }
+  }
 
   plain = balance_by_ratio(partnership, [])
   split = plain.split else return plain
@@ -43,6 +56,7 @@ fn selections(items: [Item], near: Division) -> List<List<Item>> {
 fn balance_by_ratio(partnership: Partnership, early: [Item]) -> Division {
   claim is_permutation(handed_out(result), partnership.items)
   claim is_in_proportion(result, partnership.shares)
+  claim is_cut_by_ratio(result)
 
   var items = partnership.items.sorted_by(item => {
     if early.has(item) { 0 } else if item.is_indivisible { 2 } else { 1 }
@@ -59,6 +73,7 @@ fn balance(items: [Item], shares: Shares) -> Division {
   proved require items.sum(item => item.second) == total_points
   claim handed_out(result) == items
   claim is_in_proportion(result, shares)
+  claim result.to_first.size < items.size
 
   var shortfall = shares.first * total_points
   for at, item in items {

@@ -1,0 +1,126 @@
+// Why cutting the items in order of ratio is good for both partners. Nothing here is run.
+//
+// Take the item at the cut as a rate of exchange between the two partners' points. At that rate,
+// each item goes to whoever values it more, so no division has a greater combined value.
+import ./division { Division, first_total, handed_out, parts, second_total }
+import ./partnership { Item, Shares, total_points }
+
+pub spec fn is_in_proportion(division: Division, shares: Shares) -> Bool {
+  first_total(division) * shares.second == second_total(division) * shares.first
+}
+
+// By their own points, each partner gets at least the fraction of the whole that they own.
+pub spec fn covers_ownership(division: Division, shares: Shares) -> Bool {
+  all_shares = shares.first + shares.second
+  first_total(division) * all_shares >= total_points * parts(division) * shares.first
+    and second_total(division) * all_shares >= total_points * parts(division) * shares.second
+}
+
+pub spec fn is_better_for_both(rival: Division, division: Division) -> Bool {
+  first_total(rival) * parts(division) > first_total(division) * parts(rival)
+    and second_total(rival) * parts(division) > second_total(division) * parts(rival)
+}
+
+// The first partner's items have at least the ratio of the item at the cut, and the second's at
+// most.
+pub spec fn is_cut_by_ratio(division: Division) -> Bool {
+  rate = handed_out(division).get(division.to_first.size) else return false
+  is_cut_at(division, rate)
+}
+
+spec fn is_cut_at(division: Division, rate: Item) -> Bool {
+  (every item in division.to_first { as_first(item, rate) >= as_second(item, rate) })
+    and (every item in division.to_second { as_first(item, rate) <= as_second(item, rate) })
+    and if division.split is some(split) { split.item == rate }
+}
+
+spec fn as_first(item: Item, rate: Item) -> Int { rate.second * item.first }
+spec fn as_second(item: Item, rate: Item) -> Int { rate.first * item.second }
+
+spec fn best_value(items: [Item], rate: Item) -> Int {
+  items.sum(item => max(as_first(item, rate), as_second(item, rate)))
+}
+
+spec fn combined_value(division: Division, rate: Item) -> Int {
+  rate.second * first_total(division) + rate.first * second_total(division)
+}
+
+proof fn value_of_items(items: [Item], rate: Item) {
+  claim best_value(items, rate) >= rate.second * items.sum(item => item.first)
+  claim best_value(items, rate) >= rate.first * items.sum(item => item.second)
+  claim if every item in items { as_first(item, rate) >= as_second(item, rate) } {
+    best_value(items, rate) == rate.second * items.sum(item => item.first)
+  }
+
+  claim if every item in items { as_first(item, rate) <= as_second(item, rate) } {
+    best_value(items, rate) == rate.first * items.sum(item => item.second)
+  }
+
+  if items.size > 0 { value_of_items(items[..items.size - 1], rate) }
+}
+
+proof fn value_of_division(division: Division, rate: Item) {
+  claim combined_value(division, rate) <= parts(division) * best_value(handed_out(division), rate)
+  claim if is_cut_at(division, rate) {
+    combined_value(division, rate) == parts(division) * best_value(handed_out(division), rate)
+  }
+
+  value_of_items(division.to_first, rate)
+  value_of_items(division.to_second, rate)
+  left = best_value(division.to_first, rate)
+  right = best_value(division.to_second, rate)
+  if division.split is some(split) {
+    first = as_first(split.item, rate)
+    second = as_second(split.item, rate)
+    first_whole = rate.second * division.to_first.sum(item => item.first)
+    second_whole = rate.first * division.to_second.sum(item => item.second)
+    shared = first * split.first_parts + second * (split.parts - split.first_parts)
+    prove best_value(handed_out(division), rate) == left + max(first, second) + right
+    prove combined_value(division, rate) == split.parts * (first_whole + second_whole) + shared
+    prove shared <= split.parts * max(first, second)
+    prove split.parts * (first_whole + second_whole) <= split.parts * (left + right)
+  } else {
+    prove best_value(handed_out(division), rate) == left + right
+  }
+}
+
+proof fn total_is_at_least(first: Int, second: Int, floor: Int, rate: Item) {
+  require first >= 0, second >= 0
+  require rate.second * first + rate.first * second >= rate.first * floor
+  require rate.second * first + rate.first * second >= rate.second * floor
+  claim first + second >= floor
+}
+
+pub proof fn nothing_is_better_for_both(division: Division, rival: Division) {
+  require is_cut_by_ratio(division), is_permutation(handed_out(rival), handed_out(division))
+  claim not is_better_for_both(rival, division)
+
+  rate = handed_out(division)[division.to_first.size]
+  value_of_division(division, rate)
+  value_of_division(rival, rate)
+  permutation_sum(
+    handed_out(rival),
+    handed_out(division),
+    item => max(as_first(item, rate), as_second(item, rate)),
+  )
+  prove combined_value(rival, rate) * parts(division)
+    <= combined_value(division, rate) * parts(rival)
+}
+
+pub proof fn ownership_is_covered(division: Division, shares: Shares) {
+  require is_cut_by_ratio(division), is_in_proportion(division, shares)
+  require handed_out(division).sum(item => item.first) == total_points
+  require handed_out(division).sum(item => item.second) == total_points
+  claim covers_ownership(division, shares)
+
+  rate = handed_out(division)[division.to_first.size]
+  value_of_division(division, rate)
+  value_of_items(handed_out(division), rate)
+  prove first_total(division) >= 0 and second_total(division) >= 0
+  total_is_at_least(
+    first_total(division),
+    second_total(division),
+    total_points * parts(division),
+    rate,
+  )
+}
