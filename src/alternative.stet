@@ -1,17 +1,39 @@
 // The closest division that splits nothing, and how far it is from the agreed proportion.
-import ./division { Division, assign }
+import ./division { Division, assign, first_total, handed_out, second_total }
 import ./fraction { Fraction }
-import ./outcomes { Score, reachable }
-import ./partnership { Partner, Shares }
+import ./outcomes { Score, is_possible, reachable }
+import ./partnership { Item, Partner, Shares }
 
 // The partner who is `ahead` has `excess` points more than their share of the two partners'
 // combined points, and so the other has that many fewer.
 pub data Imbalance { ahead: Partner, excess: Fraction }
 
+// How far the first partner is above their share of the combined points, times all the shares.
+spec fn surplus(first: Int, second: Int, shares: Shares) -> Int {
+  first * (shares.first + shares.second) - (first + second) * shares.first
+}
+
+// Whether some way to hand out the items whole gives both partners more than this.
+spec fn is_beaten(items: [Item], first: Int, second: Int) -> Bool {
+  any other: Score {
+    is_possible(items, other.first, other.second) and other.first > first and other.second > second
+  }
+}
+
 // Returns the whole division with the least imbalance, of those that no other beats for both
 // partners. A tie goes to the most points in all, then the fewest moves from the proposal, and then
 // the most points for the first partner.
 pub fn closest_whole(proposal: Division, shares: Shares) -> Division {
+  claim result.split is none and is_permutation(handed_out(result), handed_out(proposal))
+  claim not is_beaten(handed_out(proposal), first_total(result), second_total(result))
+  claim every rival: Score {
+    if is_possible(handed_out(proposal), rival.first, rival.second)
+        and not is_beaten(handed_out(proposal), rival.first, rival.second) {
+      surplus(first_total(result), second_total(result), shares).abs()
+        <= surplus(rival.first, rival.second, shares).abs()
+    }
+  }
+
   items = proposal.items()
   found = reachable(items, proposal)
   scores = found.keys()
@@ -21,12 +43,27 @@ pub fn closest_whole(proposal: Division, shares: Shares) -> Division {
     (gap, -(score.first + score.second), found[score].moves, -score.first)
   }) else panic("nothing beats the first partner's highest score")
 
+  prove every score in unbeaten { lead(best, shares).abs() <= lead(score, shares).abs() }
+  prove every score in scores {
+    is_beaten(items, score.first, score.second) or unbeaten.has(score)
+  }
+
+  prove every score in unbeaten {
+    lead(score, shares) == surplus(score.first, score.second, shares)
+  }
+
   assign(items, found[best].owners)
 }
 
 // Returns none if the division is exactly in proportion.
 pub fn imbalance(whole: Division, shares: Shares) -> Imbalance? {
   require whole.split is none
+  spec above = surplus(first_total(whole), second_total(whole), shares)
+  claim (result is none) == (above == 0)
+  claim if result is some(off) {
+    off.excess.denominator == shares.first + shares.second
+      and off.excess.numerator == if off.ahead == :first { above } else { -above }
+  }
 
   score = Score { first: whole.points(:first).numerator, second: whole.points(:second).numerator }
   gap = lead(score, shares)

@@ -75,12 +75,27 @@ pub fn Division.sole_owner(self, item: Item) -> Partner? {
   if @to_first.has(item) { :first } else if @to_second.has(item) { :second } else { none }
 }
 
+// What a partner receives in their own points, if each item goes to its entry in `owners`.
+pub spec fn earned(items: [Item], owners: [Partner], partner: Partner) -> Int {
+  item = items.last() else return 0
+  owner = owners.last() else return 0
+  before = earned(items[..items.size - 1], owners[..owners.size - 1], partner)
+  if owner == partner { before + item.points(partner) } else { before }
+}
+
 // Gives each item to the partner at the same position in `owners`.
 pub fn assign(items: [Item], owners: [Partner]) -> Division {
   require owners.size == items.size
+  claim result.split is none and is_permutation(handed_out(result), items)
+  claim first_total(result) == earned(items, owners, :first)
+  claim second_total(result) == earned(items, owners, :second)
 
   var to_first = List<Item>(), to_second = List<Item>()
   for at, item in items {
+    invariant is_permutation(to_first + to_second, items[..at])
+    invariant to_first.sum(each => each.first) == earned(items[..at], owners[..at], :first)
+    invariant to_second.sum(each => each.second) == earned(items[..at], owners[..at], :second)
+
     if owners[at] == :first { to_first.push(item) } else { to_second.push(item) }
   }
 

@@ -1,5 +1,5 @@
 // Every result that can be reached without splitting anything.
-import ./division { Division }
+import ./division { Division, earned }
 import ./partnership { Item, Partner }
 
 // What each partner receives, in their own points.
@@ -8,25 +8,104 @@ pub data Score { first: Int, second: Int }
 // An owner for each item, and how many items that takes from their owners in another division.
 pub data Assignment { owners: List<Partner>, moves: Int }
 
+// Whether handing out each item whole can leave the partners with these points.
+pub spec fn is_possible(items: [Item], first: Int, second: Int) -> Bool {
+  claim if result { first >= 0 and second >= 0 }
+
+  last = items.last() else return first == 0 and second == 0
+  rest = items[..items.size - 1]
+  is_possible(rest, first - last.first, second) or is_possible(rest, first, second - last.second)
+}
+
+pub spec fn gives(items: [Item], owners: [Partner], score: Score) -> Bool {
+  owners.size == items.size
+    and score.first == earned(items, owners, :first)
+    and score.second == earned(items, owners, :second)
+}
+
+spec fn has_points(found: Map<Score, Assignment>, first: Int, second: Int) -> Bool {
+  Int.min_value() <= first <= Int.max_value()
+    and Int.min_value() <= second <= Int.max_value()
+    and found.has(Score { first, second })
+}
+
+spec fn has_every_score(found: Map<Score, Assignment>, items: [Item]) -> Bool {
+  every first: Int, second: Int {
+    if is_possible(items, first, second) { has_points(found, first, second) }
+  }
+}
+
+spec fn is_truthful(found: Map<Score, Assignment>, items: [Item]) -> Bool {
+  every score, assignment in found { gives(items, assignment.owners, score) }
+}
+
+proof fn every_assignment_is_possible(items: [Item], owners: [Partner]) {
+  require owners.size == items.size
+  claim is_possible(items, earned(items, owners, :first), earned(items, owners, :second))
+
+  if items.size > 0 {
+    every_assignment_is_possible(items[..items.size - 1], owners[..owners.size - 1])
+  }
+}
+
 // Returns each score that whole items can give, with the way to it that differs least from `near`.
 // There are 2^n assignments, but at most 101 * 101 scores, and only one way to each is kept.
 pub fn reachable(items: [Item], near: Division) -> Map<Score, Assignment> {
+  claim every score: Score {
+    result.has(score) == is_possible(items, score.first, score.second)
+  }
+
+  claim is_truthful(result, items)
+
   var found = Map<Score, Assignment>()
   found[Score { first: 0, second: 0 }] = Assignment { owners: [], moves: 0 }
-  for item in items { found = extended(found, item, near.sole_owner(item)) }
+  for at, item in items {
+    invariant has_every_score(found, items[..at]) and is_truthful(found, items[..at])
+
+    found = extended(found, items[..at + 1], near.sole_owner(item))
+  }
+
+  prove every score, assignment in found { is_possible(items, score.first, score.second) } by {
+    every_assignment_is_possible(items, assignment.owners)
+  }
+
   found
 }
 
-// Extends each assignment both ways, by one more item.
+// Extends each assignment of the earlier items both ways, by the last of `items`.
 fn extended(
   earlier: Map<Score, Assignment>,
-  item: Item,
+  items: [Item],
   usual_owner: Partner?,
 ) -> Map<Score, Assignment> {
+  proved require items.size > 0
+  spec rest = items[..items.size - 1]
+  proved require has_every_score(earlier, rest) and is_truthful(earlier, rest)
+  claim has_every_score(result, items) and is_truthful(result, items)
+
+  item = items[items.size - 1]
   var found = Map<Score, Assignment>()
   for score, assignment in earlier {
+    invariant is_truthful(found, items)
+    invariant every done, _ in earlier {
+      _rest.has(done)
+        or (has_points(found, done.first + item.first, done.second)
+          and has_points(found, done.first, done.second + item.second))
+    }
+
+    prove gives(items, assignment.owners + [:first], score.plus(item, :first))
+    prove gives(items, assignment.owners + [:second], score.plus(item, :second))
     offer(edit found, score.plus(item, :first), assignment, :first, usual_owner)
     offer(edit found, score.plus(item, :second), assignment, :second, usual_owner)
+  }
+
+  prove every first: Int, second: Int {
+    if is_possible(items, first, second) { has_points(found, first, second) }
+  } by {
+    prove has_points(earlier, first - item.first, second)
+      or has_points(earlier, first, second - item.second)
+    prove if has_points(earlier, first - item.first, second) { has_points(found, first, second) }
+    prove if has_points(earlier, first, second - item.second) { has_points(found, first, second) }
   }
 
   found
@@ -40,6 +119,14 @@ fn offer(
   owner: Partner,
   usual_owner: Partner?,
 ) {
+  claim every other: Score {
+    found.has(other) == (other == score or (old found).has(other))
+  }
+
+  claim every other, way in found {
+    (old found).get(other) == way or (other == score and way.owners == start.owners + [owner])
+  }
+
   moves = start.moves + if usual_owner == owner.other() { 1 } else { 0 }
   if found.get(score) is some(known) and known.moves <= moves { return }
   found[score] = Assignment { owners: start.owners + [owner], moves }
