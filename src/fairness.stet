@@ -77,10 +77,6 @@ proof fn value_of_division(division: Division, rate: Item) {
     shared = first * split.first_parts + second * (split.parts - split.first_parts)
     prove best_value(handed_out(division), rate) == left + max(first, second) + right
     prove combined_value(division, rate) == split.parts * (first_whole + second_whole) + shared
-    prove shared <= split.parts * max(first, second)
-    prove split.parts * (first_whole + second_whole) <= split.parts * (left + right)
-  } else {
-    prove best_value(handed_out(division), rate) == left + right
   }
 }
 

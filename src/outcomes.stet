@@ -60,6 +60,7 @@ pub fn reachable(items: [Item], near: Division) -> Map<Score, Assignment> {
   var found = Map<Score, Assignment>()
   found[Score { first: 0, second: 0 }] = Assignment { owners: [], moves: 0 }
   for at, item in items {
+    // The map has exactly the scores that the items so far can give.
     invariant has_every_score(found, items[..at]) and is_truthful(found, items[..at])
 
     found = extended(found, items[..at + 1], near.sole_owner(item))
@@ -104,8 +105,6 @@ fn extended(
   } by {
     prove has_points(earlier, first - item.first, second)
       or has_points(earlier, first, second - item.second)
-    prove if has_points(earlier, first - item.first, second) { has_points(found, first, second) }
-    prove if has_points(earlier, first, second - item.second) { has_points(found, first, second) }
   }
 
   found

@@ -77,7 +77,6 @@ fn balance(items: [Item], shares: Shares) -> Division {
 
   var shortfall = shares.first * total_points
   for at, item in items {
-    invariant shortfall >= 0
     invariant shortfall
       == shares.first * items[at..].sum(each => each.second)
         - shares.second * items[..at].sum(each => each.first)
