@@ -1,5 +1,10 @@
 // These tests run the real main on a simulated machine.
-import server/scenarios { CommandResult, run_command, start_command }
+import server/scenarios { CommandResult, run_command, start_command, write_file }
+import ./alternative { closest_whole }
+import ./division { Division }
+import ./proposal { propose }
+import ./readback { Printed, check_report }
+import ./samples { LongSample, Row, Stake, partnership_of }
 
 fn with_tool(scene: fn()) {
   scenarios.run(
@@ -69,4 +74,42 @@ test "lost output exits with 3" with scenarios {
     process.close_output()
     expect process.wait_for_exit(1m) == 3
   })
+}
+
+test "the report agrees with the sheets" (sample: LongSample, shares: Shares) with scenarios {
+  with_tool(() => check_command(sample.rows(), shares))
+}
+
+test "the same holds for small shares, which often balance exactly" (
+  sample: LongSample,
+  first: Stake,
+  second: Stake,
+) with scenarios {
+  with_tool(() => check_command(sample.rows(), Shares { first, second }))
+}
+
+// Noor lists the items in the opposite order, and in capitals.
+fn check_command(rows: [Row], shares: Shares) {
+  maya = rows.map(row => "{row.name},{row.first}\n")
+  noor = rows.reversed().map(row => "{row.name.upper_ascii()},{row.second}\n")
+  write_file("maya", "item,Maya\n{maya.join("")}")
+  write_file("noor", "item,Noor\n{noor.join("")}")
+  marks = rows.filter(row => row.is_indivisible).map(row => " --indivisible '{row.name}'")
+  proportion = "{written_share(shares.first)}:{written_share(shares.second)}"
+  run = run_command("maya noor --shares {proportion}{marks.join("")}")
+  expect run.exit_code == 0 and run.stderr == ""
+
+  // The report's divisions have to be the ones that the claims are about.
+  printed = check_report(run.stdout, rows, shares)
+  proposal = propose(partnership_of(rows, shares))
+  check_owners(printed[0], proposal)
+  if printed.size > 1 { check_owners(printed[1], closest_whole(proposal, shares)) }
+}
+
+fn written_share(share: Int) -> Text { "{share / 10_000}.{(share % 10_000).zero_pad(4)}" }
+
+fn check_owners(printed: Printed, division: Division) {
+  expect division.to_first.all(item => printed.maya_parts[item.name] == printed.parts)
+  expect division.to_second.all(item => printed.maya_parts[item.name] == 0)
+  expect (division.split is none) == (printed.parts == 1)
 }

@@ -1,7 +1,7 @@
 import ./fraction { Fraction }
 import ./partnership { Partner, Points }
 import ./samples {
-  Sample, hands_out_everything, outline, whole_divisions, whole_points, with_points,
+  Sample, Stake, hands_out_everything, outline, whole_divisions, whole_points, with_points,
 }
 
 test "equal owners end with equal points" {
@@ -114,8 +114,6 @@ test "the same holds when all the items are tied" (sample: Sample, first: Stake,
   shares = Shares { first, second }
   check_against_rivals(Sample { ..sample, second_cuts: sample.first_cuts, shares }.partnership())
 }
-
-type Stake = Int where 1 <= it <= 9
 
 fn check_against_rivals(partnership: Partnership) {
   proposal = propose(partnership)

@@ -19,6 +19,9 @@ pub fn with_points(
 
 pub const equal = Shares { first: 1, second: 1 }
 
+// A small share, with which whole items often balance.
+pub type Stake = Int where 1 <= it <= 9
+
 // Each partner's 100 points are cut at five places, which makes up to six items. Rounding the cuts
 // to a coarse step makes ties and zeros common.
 pub data Sample {
@@ -90,4 +93,34 @@ pub fn whole_points(division: Division) -> (Int, Int) {
 pub fn moves_between(from: Division, to: Division) -> Int {
   from.to_first.count(item => to.to_second.has(item))
     + from.to_second.count(item => to.to_first.has(item))
+}
+
+// One item as the partners wrote it down, even if neither gave it any points.
+pub data Row { name: Text, first: Points, second: Points, is_indivisible: Bool }
+
+// Like a Sample, but with up to 40 rows.
+pub data LongSample { cuts: Cuts, step: Step, is_last_indivisible: Bool }
+pub type Cuts = List<Cut> where it.size < 40
+pub data Cut { first: Points, second: Points, is_indivisible: Bool }
+
+pub fn LongSample.rows(self) -> List<Row> {
+  first = spread(@cuts.map(cut => cut.first), @step)
+  second = spread(@cuts.map(cut => cut.second), @step)
+  List.filled_by(first.size, at => Row {
+    name: "Lot {at}",
+    first: first[at],
+    second: second[at],
+    is_indivisible: @cuts.get(at)?.is_indivisible else @is_last_indivisible,
+  })
+}
+
+pub fn partnership_of(rows: [Row], shares: Shares) -> Partnership {
+  items = rows.filter(row => row.first + row.second > 0).map(row => Item {
+    name: row.name,
+    first: row.first,
+    second: row.second,
+    is_indivisible: row.is_indivisible,
+  })
+
+  Partnership { items, shares }
 }
