@@ -38,7 +38,7 @@ fn parse_share(text: Str) -> Share? {
 
 // The items keep the order and the spelling of the first sheet.
 pub fn combine(first: Sheet, second: Sheet, shares: Shares, indivisible: [Text] = []) -> Agreement {
-  if unicode.name_key(first.partner) == unicode.name_key(second.partner) {
+  if printed_key(first.partner) == printed_key(second.partner) {
     fail Mistake {
       message: "both sheets are headed \"{first.partner}\", but each needs its own partner's name",
     }
@@ -72,6 +72,10 @@ pub fn combine(first: Sheet, second: Sheet, shares: Shares, indivisible: [Text] 
   partnership = Partnership { items, shares }
   Agreement { first_name: first.partner, second_name: second.partner, partnership, unvalued }
 }
+
+// A table leaves out direction marks, and prints all control characters alike. Names that differed
+// only in those wouldn't say who gets what.
+fn printed_key(name: Str) -> Text { unicode.name_key(unicode.format_table([[name]], [])) }
 
 // A missing item isn't taken as 0 points, since it may have been misspelled or overlooked.
 fn check_has_items_of(sheet: Sheet, other: Sheet) {

@@ -51,3 +51,10 @@ test "the same partner's sheet twice is refused" {
     message: "both sheets are headed \"Maya\", but each needs its own partner's name",
   }
 }
+
+test "partners whose names would be printed alike are refused" {
+  (first, second) = each(("Maya", "Maya\u{200e}"), ("M\u{1}", "M\u{2}"), ("Zoë", "ZOE\u{308}"))
+  expect combine(parse("item,{first}\na,100"), parse("item,{second}\na,100"), equal) fails Mistake {
+    message: "both sheets are headed \"{first}\", but each needs its own partner's name",
+  }
+}
