@@ -1,5 +1,6 @@
+import random
 import ./fraction { Fraction }
-import ./partnership { Partner, Points }
+import ./partnership { Partner, Points, Share }
 import ./samples {
   Sample, Stake, hands_out_everything, outline, whole_divisions, whole_points, with_points,
 }
@@ -127,4 +128,80 @@ fn check_against_rivals(partnership: Partnership) {
       if split.item.is_indivisible { expect rival.split?.item.is_indivisible == true }
     }
   }
+}
+
+// A search of every division can't go far past six items. So this starts from a division of up to
+// 100 tied items, and chooses the shares that make it balance.
+data Planted { lots: Lots, rate: Rate, split_tenths: Tenths }
+type Lots = List<Lot> where it.size <= 100
+data Lot { size: LotSize, is_indivisible: Bool, owner: Partner }
+type LotSize = Int where 1 <= it <= 12
+data Rate { first: RatePoints, second: RatePoints } where first + second > 0
+type RatePoints = Int where 0 <= it <= 3
+type Tenths = Int where 0 <= it <= 9
+
+// The tied items take what points they can, and each partner puts the rest on an item of their own.
+// Unless `split_tenths` is 0, the first divisible item is split.
+fn Planted.division(self) -> Division {
+  var division = Division { to_first: [], to_second: [] }, first_left = 100, second_left = 100
+  for at, lot in @lots {
+    first = lot.size * @rate.first
+    second = lot.size * @rate.second
+    if first > first_left or second > second_left { continue }
+    first_left -= first
+    second_left -= second
+
+    item = Item { name: "Lot {at}", first, second, is_indivisible: lot.is_indivisible }
+    if @split_tenths > 0 and division.split is none and not lot.is_indivisible {
+      division.split = Split { item, first_parts: @split_tenths, parts: 10 }
+    } else if lot.owner == :first {
+      division.to_first.push(item)
+    } else {
+      division.to_second.push(item)
+    }
+  }
+
+  if first_left > 0 {
+    division.to_first.push(Item { name: "A", first: first_left, second: 0, is_indivisible: true })
+  }
+
+  if second_left > 0 {
+    division.to_second.push(Item { name: "B", first: 0, second: second_left, is_indivisible: true })
+  }
+
+  division
+}
+
+fn check_finds_as_good(planted: Planted, seed: u64) {
+  rival = planted.division()
+  first = Share.of(rival.points(:first).numerator) else return
+  second = Share.of(rival.points(:second).numerator) else return
+  var items = rival.items(), rng = random.new(seed)
+  rng.shuffle(edit items)
+
+  proposal = propose(Partnership { items, shares: Shares { first, second } })
+  for partner in Partner.all {
+    expect compare(proposal.points(partner), rival.points(partner)) == 0
+  }
+
+  expect proposal.split?.item.is_indivisible != true
+  if rival.split is none { expect proposal.split is none }
+}
+
+test "among many tied items, it splits no more than it has to" (planted: Planted, seed: u64) {
+  check_finds_as_good(planted, seed)
+}
+
+test "among 50 tied items, it finds the odd one that makes them balance" {
+  // The rest have 2 points each, and the first partner needs 51 or 50 1/2 of the 99.
+  (split_tenths, is_indivisible) = each((0, false), (0, true), (5, true))
+  var lots = List.filled_by(49, at => Lot {
+    size: 2,
+    is_indivisible,
+    owner: if at < 25 { :first } else { :second },
+  })
+
+  lots.push(Lot { size: 1, is_indivisible: false, owner: :first })
+  planted = Planted { lots, rate: Rate { first: 1, second: 1 }, split_tenths }
+  check_finds_as_good(planted, u64(each(0..10)))
 }
