@@ -1,7 +1,8 @@
-import ./partnership { Partnership }
+import ./partnership { Partnership, Points }
 import ./proposal { propose }
 import ./samples {
-  Sample, equal, hands_out_everything, outline, whole_divisions, whole_points, with_points,
+  Sample, Stake, equal, hands_out_everything, moves_between, outline, whole_divisions, whole_points,
+  with_points,
 }
 
 fn described(partnership: Partnership) -> Text {
@@ -62,4 +63,80 @@ test "it's the closest of all the assignments that aren't worse for both" (sampl
   distances = efficient.map(((a, b)) => (a * all_shares - (a + b) * shares.first).abs())
   excess = imbalance(whole, shares)?.excess else Fraction { numerator: 0, denominator: all_shares }
   expect distances.min() == excess.numerator and excess.denominator == all_shares
+}
+
+// The rules that choose among the whole divisions, in the order that they apply.
+type Rule = least_imbalance | most_points | fewest_moves | best_for_first
+
+fn cost(rule: Rule, whole: Division, proposal: Division, shares: Shares) -> Int {
+  (first, second) = whole_points(whole)
+  match rule {
+    :least_imbalance =>
+      (first * (shares.first + shares.second) - (first + second) * shares.first).abs()
+    :most_points => 200 - first - second
+    :fewest_moves => moves_between(proposal, whole)
+    :best_for_first => 100 - first
+  }
+}
+
+// Lists the whole divisions that no other beats for both, and that are left after each rule in
+// turn.
+fn finalists(proposal: Division, shares: Shares, rules: [Rule]) -> List<Division> {
+  wholes = whole_divisions(proposal.items())
+  scores = wholes.map(whole => whole_points(whole))
+  var left = wholes.filter(whole => {
+    (a, b) = whole_points(whole)
+    scores.all(((c, d)) => c <= a or d <= b)
+  })
+
+  for rule in rules {
+    least = left.map(whole => cost(rule, whole, proposal, shares)).min()
+    left.retain(whole => cost(rule, whole, proposal, shares) == least)
+  }
+
+  left
+}
+
+fn is_chosen_by(rules: [Rule], partnership: Partnership) -> Bool {
+  proposal = propose(partnership)
+  chosen = outline(closest_whole(proposal, partnership.shares))
+  finalists(proposal, partnership.shares, rules).any(whole => outline(whole) == chosen)
+}
+
+test "ties are broken by each rule in turn" (sample: Sample, first: Stake, second: Stake) {
+  expect is_chosen_by(Rule.all, Sample { ..sample, shares: Shares { first, second } }.partnership())
+}
+
+test "the same holds for all sheets of four items in steps of 25, and no other order fits them" {
+  cases = small_partnerships()
+  for partnership in cases { expect is_chosen_by(Rule.all, partnership) }
+
+  // This shows that the cases are enough to notice two rules being swapped.
+  for at in 1..Rule.all.size {
+    var swapped = Rule.all.map(rule => rule)
+    swapped.swap(at - 1, at)
+    expect cases.any(partnership => not is_chosen_by(swapped, partnership))
+  }
+}
+
+fn small_partnerships() -> List<Partnership> {
+  sheets = List
+    .filled_by(625, n => [n % 5, n / 5 % 5, n / 25 % 5, n / 125])
+    .filter(quarters => quarters.sum() == 4)
+
+  var cases = List<Partnership>()
+  for first in sheets {
+    for second in sheets {
+      var points = List<(Points, Points)>()
+      for at in 0..4 {
+        if first[at] + second[at] > 0 { points.push((first[at] * 25, second[at] * 25)) }
+      }
+
+      for shares in [equal, Shares { first: 2, second: 1 }, Shares { first: 2, second: 3 }] {
+        cases.push(with_points(points, shares))
+      }
+    }
+  }
+
+  cases
 }
