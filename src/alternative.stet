@@ -1,7 +1,7 @@
 // The closest division that splits nothing, and how far it is from the agreed proportion.
-import ./division { Division, assign, first_total, handed_out, second_total }
+import ./division { Division, assign, first_total, handed_out, moves_from, second_total }
 import ./fraction { Fraction }
-import ./outcomes { Score, is_possible, reachable }
+import ./outcomes { Score, every_division_is_possible, has_way, is_possible, reachable }
 import ./partnership { Item, Partner, Shares }
 
 // The partner who is `ahead` has `excess` points more than their share of the two partners'
@@ -20,6 +20,16 @@ spec fn is_beaten(items: [Item], first: Int, second: Int) -> Bool {
   }
 }
 
+// Of two whole divisions, the one with the lower rank is chosen. Ranks compare from the left.
+spec fn rank(whole: Division, proposal: Division, shares: Shares) -> (Int, Int, Int, Int) {
+  moves = moves_from(proposal, whole.to_first, whole.to_second)
+  rank_of(first_total(whole), second_total(whole), moves, shares)
+}
+
+spec fn rank_of(first: Int, second: Int, moves: Int, shares: Shares) -> (Int, Int, Int, Int) {
+  (surplus(first, second, shares).abs(), -(first + second), moves, -first)
+}
+
 // Returns the whole division with the least imbalance, of those that no other beats for both
 // partners. A tie goes to the most points in all, then the fewest moves from the proposal, and then
 // the most points for the first partner.
@@ -31,6 +41,14 @@ pub fn closest_whole(proposal: Division, shares: Shares) -> Division {
         and not is_beaten(handed_out(proposal), rival.first, rival.second) {
       surplus(first_total(result), second_total(result), shares).abs()
         <= surplus(rival.first, rival.second, shares).abs()
+    }
+  }
+
+  claim every rival: Division {
+    if rival.split is none
+        and is_permutation(handed_out(rival), handed_out(proposal))
+        and not is_beaten(handed_out(proposal), first_total(rival), second_total(rival)) {
+      rank(result, proposal, shares) <= rank(rival, proposal, shares)
     }
   }
 
@@ -52,7 +70,30 @@ pub fn closest_whole(proposal: Division, shares: Shares) -> Division {
     lead(score, shares) == surplus(score.first, score.second, shares)
   }
 
-  assign(items, found[best].owners)
+  prove every score in unbeaten {
+    rank_of(best.first, best.second, found[best].moves, shares)
+      <= rank_of(score.first, score.second, found[score].moves, shares)
+  }
+
+  whole = assign(items, found[best].owners)
+  prove rank(whole, proposal, shares) == rank_of(best.first, best.second, found[best].moves, shares)
+  prove every rival: Division {
+    if rival.split is none
+        and is_permutation(handed_out(rival), items)
+        and not is_beaten(items, first_total(rival), second_total(rival)) {
+      rank(whole, proposal, shares) <= rank(rival, proposal, shares)
+    }
+  } by {
+    every_division_is_possible(items, proposal, rival.to_first, rival.to_second)
+    moves = moves_from(proposal, rival.to_first, rival.to_second)
+    prove has_way(found, first_total(rival), second_total(rival), moves)
+    score = Score { first: first_total(rival), second: second_total(rival) }
+    prove unbeaten.has(score)
+    prove rank_of(best.first, best.second, found[best].moves, shares)
+      <= rank_of(score.first, score.second, found[score].moves, shares)
+  }
+
+  whole
 }
 
 // Returns none if the division is exactly in proportion.

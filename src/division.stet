@@ -83,18 +83,47 @@ pub spec fn earned(items: [Item], owners: [Partner], partner: Partner) -> Int {
   if owner == partner { before + item.points(partner) } else { before }
 }
 
+// This is 1 if giving the item to `owner` takes it from the partner who has all of it in `near`.
+pub spec fn move_count(near: Division, item: Item, owner: Partner) -> Int {
+  is_moved = match owner {
+    :first => near.to_second.has(item) and not near.to_first.has(item)
+    :second => near.to_first.has(item)
+  }
+
+  if is_moved { 1 } else { 0 }
+}
+
+// How many items go whole to one partner in `near`, and to the other in these two lists.
+pub spec fn moves_from(near: Division, to_first: [Item], to_second: [Item]) -> Int {
+  to_first.sum(item => move_count(near, item, :first))
+    + to_second.sum(item => move_count(near, item, :second))
+}
+
+// The same count, if each item goes to its entry in `owners`.
+pub spec fn moves_by(near: Division, items: [Item], owners: [Partner]) -> Int {
+  item = items.last() else return 0
+  owner = owners.last() else return 0
+  moves_by(near, items[..items.size - 1], owners[..owners.size - 1]) + move_count(near, item, owner)
+}
+
 // Gives each item to the partner at the same position in `owners`.
 pub fn assign(items: [Item], owners: [Partner]) -> Division {
   require owners.size == items.size
   claim result.split is none and is_permutation(handed_out(result), items)
   claim first_total(result) == earned(items, owners, :first)
   claim second_total(result) == earned(items, owners, :second)
+  claim every near: Division {
+    moves_from(near, result.to_first, result.to_second) == moves_by(near, items, owners)
+  }
 
   var to_first = List<Item>(), to_second = List<Item>()
   for at, item in items {
     invariant is_permutation(to_first + to_second, items[..at])
     invariant to_first.sum(each => each.first) == earned(items[..at], owners[..at], :first)
     invariant to_second.sum(each => each.second) == earned(items[..at], owners[..at], :second)
+    invariant every near: Division {
+      moves_from(near, to_first, to_second) == moves_by(near, items[..at], owners[..at])
+    }
 
     if owners[at] == :first { to_first.push(item) } else { to_second.push(item) }
   }
