@@ -1,7 +1,7 @@
 // Puts the two sheets together with what the partners have agreed on.
 import unicode
 import ./partnership { Item, Partner, Partnership, Share, Shares }
-import ./sheet { Mistake, Sheet }
+import ./sheet { Entry, Mistake, Sheet }
 
 pub data Agreement {
   first_name: Text,
@@ -36,8 +36,54 @@ fn parse_share(text: Str) -> Share? {
   Share.of((try WrittenShare.read(text.trim().trim_suffix("%"))).units)
 }
 
+spec fn has_items_of(sheet: Sheet, other: Sheet) -> Bool {
+  every key, _ in other.entries { sheet.entries.has(key) }
+}
+
+// The points that the sheet gives to the item of this name.
+spec fn points_for(sheet: Sheet, name: Text) -> Int {
+  entry = sheet.entries.get(unicode.name_key(name)) else return 0
+  entry.points
+}
+
+spec fn is_valued(entry: Entry, second: Sheet) -> Bool {
+  entry.points > 0 or points_for(second, entry.name) > 0
+}
+
+spec fn is_sorted_out(rows: [Entry], second: Sheet, items: [Item], unvalued: [Text]) -> Bool {
+  items.map(item => item.name) == rows.filter(row => is_valued(row, second)).map(row => row.name)
+    and unvalued == rows.filter(row => not is_valued(row, second)).map(row => row.name)
+}
+
 // The items keep the order and the spelling of the first sheet.
 pub fn combine(first: Sheet, second: Sheet, shares: Shares, indivisible: [Text] = []) -> Agreement {
+  claim succeeds
+    == (printed_key(first.partner) != printed_key(second.partner)
+      and has_items_of(first, second)
+      and has_items_of(second, first)
+      and every name in indivisible { first.entries.has(unicode.name_key(name)) })
+
+  // Each row is in one of the two lists, once.
+  spec rows = first.entries.values()
+  claim if succeeds {
+    is_sorted_out(rows, second, result.partnership.items, result.unvalued)
+  }
+
+  claim if succeeds {
+    every item in result.partnership.items {
+      item.first == points_for(first, item.name)
+        and item.second == points_for(second, item.name)
+        and item.is_indivisible
+          == any name in indivisible { unicode.name_key(name) == unicode.name_key(item.name) }
+    }
+  }
+
+  claim if succeeds {
+    result.first_name == first.partner
+      and result.second_name == second.partner
+      and result.partnership.shares == shares
+  }
+
   if printed_key(first.partner) == printed_key(second.partner) {
     fail Mistake {
       message: "both sheets are headed \"{first.partner}\", but each needs its own partner's name",
@@ -56,6 +102,8 @@ pub fn combine(first: Sheet, second: Sheet, shares: Shares, indivisible: [Text] 
   marked = indivisible.map(name => unicode.name_key(name))
   var items = List<Item>(), unvalued = List<Text>()
   for key, entry in first.entries {
+    invariant is_sorted_out(rows[..rows.size - _rest.size()], second, items, unvalued)
+
     other = second.entries.get(key) else panic("the sheets have the same items")
     if entry.points + other.points == 0 {
       unvalued.push(entry.name)
@@ -79,6 +127,8 @@ fn printed_key(name: Str) -> Text { unicode.name_key(unicode.format_table([[name
 
 // A missing item isn't taken as 0 points, since it may have been misspelled or overlooked.
 fn check_has_items_of(sheet: Sheet, other: Sheet) {
+  claim succeeds == has_items_of(sheet, other)
+
   for key, entry in other.entries {
     if not sheet.entries.has(key) {
       fail Mistake {

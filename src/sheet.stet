@@ -11,6 +11,8 @@ pub data Entry { name: Text, points: Points }
 
 // The entries are in the sheet's order, under the `unicode.name_key` of their names.
 pub type Sheet { pub readonly partner: Text, pub readonly entries: Map<Text, Entry> }
+  claim @entries.values().sum(entry => entry.points) == 100
+  claim every key, entry in @entries { key == unicode.name_key(entry.name) }
 
 // A mistake in what the partners wrote, in words for them.
 pub data Mistake { message: Text }
@@ -19,16 +21,24 @@ const header_hint = "the first row must be \"item\" and the partner's name, as i
 
 pub fn parse(bytes: [u8]) -> Sheet {
   text = bytes.utf8() else fail Mistake { message: "the file isn't UTF-8 text" }
-  sheet = read_rows(text) catch csv.ParseError(e) { fail on_line(e.line, "{e.kind.message()}") }
-  total = sheet.entries.values().sum(entry => entry.points)
-  if total != total_points {
-    fail Mistake { message: "the points add up to {total}, but must add up to {total_points}" }
-  }
+  read_rows(text) catch csv.ParseError(e) { fail on_line(e.line, "{e.kind.message()}") }
+}
 
-  sheet
+// Whether the entry has just the name and the number that the row does.
+spec fn is_written_as(entry: Entry, row: [Text]) -> Bool {
+  row.size == 2 and row[0] == entry.name and row[1].parse_digits(10) == some(Int(entry.points))
 }
 
 fn read_rows(text: Str) -> Sheet {
+  // Each row between the header and the end becomes one entry, in order and as it's written.
+  claim if succeeds {
+    next_row.calls.size == result.entries.size + 2
+      and next_row.calls[result.entries.size + 1].result is some(none)
+      and every at, entry in result.entries.values() {
+        next_row.calls[at + 1].result is some(some(row)) and is_written_as(entry, row)
+      }
+  }
+
   var reader = csv.reader(text, csv.guess_separator(text))
   header = next_row(edit reader) else fail Mistake { message: "the file is empty; {header_hint}" }
   partner = partner_in(header) else fail on_line(reader.line, header_hint)
@@ -42,6 +52,11 @@ fn read_rows(text: Str) -> Sheet {
     }
 
     entries[key] = entry
+  }
+
+  total = entries.values().sum(entry => entry.points)
+  if total != total_points {
+    fail Mistake { message: "the points add up to {total}, but must add up to {total_points}" }
   }
 
   Sheet { partner, entries }

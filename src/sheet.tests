@@ -1,3 +1,5 @@
+import ./samples { LongSample }
+
 fn listing(text: Str) -> Text {
   sheet = parse(text) catch mistake { return mistake.message }
   entries = sheet.entries.values().map(entry => "{entry.name}={entry.points}")
@@ -51,4 +53,46 @@ test "a damaged sheet is refused, or still has 100 points" (position: u16, new_b
   if new_byte is some(byte) { input[at] = byte } else { input.truncate(at) }
   sheet = parse(input) catch _ { return }
   expect sheet.entries.values().sum(entry => entry.points) == 100
+}
+
+table Separator | text: Str {
+  comma         | ","
+  semicolon     | ";"
+  tab           | "\t"
+  bar           | "|"
+}
+
+table Oddity | text: Str {
+  nothing    | ""
+  commas     | ", big, small"
+  semicolons | "; big; small"
+  bars       | "|big|small"
+  quote      | " 27\""
+  line_break | "\nand more"
+}
+
+// Quotes a cell only where a spreadsheet would.
+fn cell(text: Str, separator: Separator) -> Text {
+  is_plain = [separator.text, "\"", "\n"].all(special => not text.contains(special))
+  if is_plain { text } else { "\"{text.replace("\"", "\"\"")}\"" }
+}
+
+test "a sheet is read back as it was written, and is refused if it's a point over" (
+  sample: LongSample,
+  separator: Separator,
+  oddities: [Oddity; 3],
+  has_blank_rows: Bool,
+) {
+  between = separator.text
+  end = if has_blank_rows { "{between}\r\n{between}\r\n" } else { "\n" }
+  var text = "item{between}Maya{end}", entries = List<Entry>()
+  for at, row in sample.rows() {
+    name = row.name + oddities[at % 3].text
+    text += "{cell(name, separator)}{between}{row.first}{end}"
+    entries.push(Entry { name, points: row.first })
+  }
+
+  sheet = parse(text)
+  expect sheet.partner == "Maya" and sheet.entries.values() == entries
+  expect listing("{text}Fern{between}1") == "the points add up to 101, but must add up to 100"
 }
