@@ -4,6 +4,7 @@
 // each item goes to whoever values it more, so no division has a greater combined value.
 import ./division { Division, first_total, handed_out, parts, second_total }
 import ./partnership { Item, Shares, total_points }
+import ./sharing { Piece, Sharing }
 
 pub spec fn is_in_proportion(division: Division, shares: Shares) -> Bool {
   first_total(division) * shares.second == second_total(division) * shares.first
@@ -19,6 +20,11 @@ pub spec fn covers_ownership(division: Division, shares: Shares) -> Bool {
 pub spec fn is_better_for_both(rival: Division, division: Division) -> Bool {
   first_total(rival) * parts(division) > first_total(division) * parts(rival)
     and second_total(rival) * parts(division) > second_total(division) * parts(rival)
+}
+
+pub spec fn is_gain_for_both(trade: Sharing, division: Division) -> Bool {
+  trade.first_total() * parts(division) > first_total(division) * trade.parts
+    and trade.second_total() * parts(division) > second_total(division) * trade.parts
 }
 
 // The first partner's items have at least the ratio of the item at the cut, and the second's at
@@ -78,6 +84,66 @@ proof fn value_of_division(division: Division, rate: Item) {
     prove best_value(handed_out(division), rate) == left + max(first, second) + right
     prove combined_value(division, rate) == split.parts * (first_whole + second_whole) + shared
   }
+}
+
+// The combined value that's lost by giving parts of an item to the partner who values them less.
+spec fn waste(piece: Piece, all_parts: Int, rate: Item) -> Int {
+  advantage = as_first(piece.item, rate) - as_second(piece.item, rate)
+  if advantage > 0 {
+    advantage * (all_parts - piece.first_parts)
+  } else {
+    -advantage * piece.first_parts
+  }
+}
+
+proof fn value_of_sharing(sharing: Sharing, rate: Item) {
+  claim rate.second * sharing.first_total() + rate.first * sharing.second_total()
+    == sharing.parts * best_value(sharing.pieces.map(piece => piece.item), rate)
+      - sharing.pieces.sum(piece => waste(piece, sharing.parts, rate))
+  decreases sharing.pieces.size
+
+  last = sharing.pieces.last() else return
+  rest = Sharing { ..sharing, pieces: sharing.pieces[..sharing.pieces.size - 1] }
+  value_of_sharing(rest, rate)
+  best = max(as_first(last.item, rate), as_second(last.item, rate))
+  first = last.item.first * last.first_parts
+  second = last.item.second * (sharing.parts - last.first_parts)
+  prove sharing.first_total() == rest.first_total() + first
+  prove sharing.second_total() == rest.second_total() + second
+  prove best_value(sharing.pieces.map(piece => piece.item), rate)
+    == best_value(rest.pieces.map(piece => piece.item), rate) + best
+  prove rate.second * first + rate.first * second
+    == sharing.parts * best - waste(last, sharing.parts, rate)
+}
+
+// Each partner's gain from a trade, valued at the rate, adds up to no more than nothing.
+proof fn gains_are_waste(division: Division, trade: Sharing, items: [Item], rate: Item) {
+  require is_cut_at(division, rate), is_permutation(handed_out(division), items), trade.is_of(items)
+
+  spec wasted = trade.pieces.sum(piece => waste(piece, trade.parts, rate))
+  claim every piece in trade.pieces { waste(piece, trade.parts, rate) >= 0 }
+  claim wasted >= 0
+  claim rate.second * (trade.first_total() * parts(division) - first_total(division) * trade.parts)
+      + rate.first * (trade.second_total() * parts(division) - second_total(division) * trade.parts)
+    == -wasted * parts(division)
+
+  value_of_division(division, rate)
+  value_of_sharing(trade, rate)
+  permutation_sum(
+    handed_out(division),
+    items,
+    item => max(as_first(item, rate), as_second(item, rate)),
+  )
+  prove combined_value(division, rate) == parts(division) * best_value(items, rate)
+  prove rate.second * trade.first_total() + rate.first * trade.second_total()
+    == trade.parts * best_value(items, rate) - wasted
+}
+
+pub proof fn no_trade_helps_both(division: Division, trade: Sharing, items: [Item]) {
+  require is_cut_by_ratio(division), is_permutation(handed_out(division), items), trade.is_of(items)
+  claim not is_gain_for_both(trade, division)
+
+  gains_are_waste(division, trade, items, handed_out(division)[division.to_first.size])
 }
 
 proof fn total_is_at_least(first: Int, second: Int, floor: Int, rate: Item) {

@@ -1,11 +1,12 @@
 // The main proposal, by the adjusted winner procedure with unequal shares.
 import ./division { Division, Split, assign, handed_out }
 import ./fairness {
-  covers_ownership, is_better_for_both, is_cut_by_ratio, is_in_proportion,
-  nothing_is_better_for_both, ownership_is_covered,
+  covers_ownership, is_better_for_both, is_cut_by_ratio, is_gain_for_both, is_in_proportion,
+  no_trade_helps_both, nothing_is_better_for_both, ownership_is_covered,
 }
 import ./outcomes { reachable }
 import ./partnership { Item, Partnership, Shares, total_points }
+import ./sharing { Sharing }
 
 // Items with the same ratio can be transferred in any order without changing anyone's points. So
 // if the split falls among them, this looks for an order that splits nothing, or failing that, one
@@ -25,6 +26,12 @@ pub fn propose(partnership: Partnership) -> Division {
     if is_permutation(handed_out(rival), partnership.items) {
       nothing_is_better_for_both(result, rival)
     }
+  }
+
+  claim every trade: Sharing {
+    if trade.is_of(partnership.items) { not is_gain_for_both(trade, result) }
+  } by {
+    no_trade_helps_both(result, trade, partnership.items)
   }
 
   plain = balance_by_ratio(partnership, [])
