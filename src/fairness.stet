@@ -4,7 +4,7 @@
 // each item goes to whoever values it more, so no division has a greater combined value.
 import ./division { Division, first_total, handed_out, parts, second_total }
 import ./partnership { Item, Shares, total_points }
-import ./sharing { Piece, Sharing }
+import ./sharing { Leeway, Piece, Sharing, may_split }
 
 pub spec fn is_in_proportion(division: Division, shares: Shares) -> Bool {
   first_total(division) * shares.second == second_total(division) * shares.first
@@ -25,6 +25,29 @@ pub spec fn is_better_for_both(rival: Division, division: Division) -> Bool {
 pub spec fn is_gain_for_both(trade: Sharing, division: Division) -> Bool {
   trade.first_total() * parts(division) > first_total(division) * trade.parts
     and trade.second_total() * parts(division) > second_total(division) * trade.parts
+}
+
+pub spec fn is_equally_good(rival: Sharing, division: Division) -> Bool {
+  rival.first_total() * parts(division) == first_total(division) * rival.parts
+    and rival.second_total() * parts(division) == second_total(division) * rival.parts
+}
+
+pub spec fn stays_within(division: Division, leeway: Leeway) -> Bool {
+  if division.split is some(split) { may_split(split.item, leeway) }
+}
+
+pub spec fn has_same_points(one: Division, other: Division) -> Bool {
+  first_total(one) * parts(other) == first_total(other) * parts(one)
+    and second_total(one) * parts(other) == second_total(other) * parts(one)
+}
+
+// The first partner has all of each item with a higher ratio than `rate`, and none of any with a
+// lower.
+pub spec fn follows_ratio(sharing: Sharing, rate: Item) -> Bool {
+  every piece in sharing.pieces {
+    (if piece.item.has_higher_ratio(rate) { piece.first_parts == sharing.parts })
+      and if rate.has_higher_ratio(piece.item) { piece.first_parts == 0 }
+  }
 }
 
 // The first partner's items have at least the ratio of the item at the cut, and the second's at
@@ -144,6 +167,64 @@ pub proof fn no_trade_helps_both(division: Division, trade: Sharing, items: [Ite
   claim not is_gain_for_both(trade, division)
 
   gains_are_waste(division, trade, items, handed_out(division)[division.to_first.size])
+}
+
+pub proof fn order_of_ties_changes_no_points(one: Division, other: Division, shares: Shares) {
+  require is_cut_by_ratio(one), is_in_proportion(one, shares)
+  require is_cut_by_ratio(other), is_in_proportion(other, shares)
+  require is_permutation(handed_out(one), handed_out(other))
+  claim has_same_points(one, other)
+
+  nothing_is_better_for_both(one, other)
+  nothing_is_better_for_both(other, one)
+  prove (first_total(one) * parts(other) - first_total(other) * parts(one)) * shares.second
+    == (second_total(one) * parts(other) - second_total(other) * parts(one)) * shares.first
+}
+
+proof fn equal_fractions(a: Int, a_parts: Int, b: Int, b_parts: Int, c: Int, c_parts: Int) {
+  require b_parts > 0, a * b_parts == b * a_parts, b * c_parts == c * b_parts
+  claim a * c_parts == c * a_parts
+
+  prove a * c_parts * b_parts == c * a_parts * b_parts
+}
+
+// `plain` is another cut with the same points as `division`.
+pub proof fn equally_good_sharing_follows_ratio(
+  rival: Sharing,
+  division: Division,
+  plain: Division,
+  items: [Item],
+  shares: Shares,
+) {
+  require rival.is_of(items), is_equally_good(rival, division), has_same_points(division, plain)
+  require is_cut_by_ratio(plain),
+    is_in_proportion(plain, shares),
+    is_permutation(handed_out(plain), items)
+  claim if plain.split is some(split) { follows_ratio(rival, split.item) }
+  claim rival.first_total() * shares.second == rival.second_total() * shares.first
+
+  equal_fractions(
+    rival.first_total(),
+    rival.parts,
+    first_total(division),
+    parts(division),
+    first_total(plain),
+    parts(plain),
+  )
+  equal_fractions(
+    rival.second_total(),
+    rival.parts,
+    second_total(division),
+    parts(division),
+    second_total(plain),
+    parts(plain),
+  )
+  prove rival.first_total() * shares.second * parts(plain)
+    == rival.second_total() * shares.first * parts(plain)
+  split = plain.split else return
+  gains_are_waste(plain, rival, items, split.item)
+  prove rival.pieces.sum(piece => waste(piece, rival.parts, split.item)) == 0
+  prove every piece in rival.pieces { waste(piece, rival.parts, split.item) == 0 }
 }
 
 proof fn total_is_at_least(first: Int, second: Int, floor: Int, rate: Item) {

@@ -17,7 +17,10 @@ pub data Shares { first: Share, second: Share }
 
 pub data Partnership { items: List<Item>, shares: Shares }
   where items.sum(item => item.first) == total_points,
-    items.sum(item => item.second) == total_points
+    items.sum(item => item.second) == total_points,
+    every at in 0..items.size {
+      every earlier in 0..at { items[earlier].name != items[at].name }
+    }
 
 pub fn Partner.other(self) -> Partner {
   if self == :first { :second } else { :first }

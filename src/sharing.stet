@@ -21,3 +21,16 @@ pub spec fn Sharing.first_total(self) -> Int {
 pub spec fn Sharing.second_total(self) -> Int {
   @pieces.sum(piece => piece.item.second * (@parts - piece.first_parts))
 }
+
+// Which items may be split.
+pub type Leeway = nothing | divisible
+
+pub spec fn may_split(item: Item, leeway: Leeway) -> Bool {
+  leeway == :divisible and not item.is_indivisible
+}
+
+pub spec fn Sharing.stays_within(self, leeway: Leeway) -> Bool {
+  every piece in @pieces {
+    if 0 < piece.first_parts < @parts { may_split(piece.item, leeway) }
+  }
+}
