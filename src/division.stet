@@ -47,8 +47,21 @@ pub fn Division.whole_items(self, owner: Partner) -> [Item] {
 
 // Returns what `owner` receives, in `judge`'s points.
 pub fn Division.worth(self, owner: Partner, judge: Partner) -> Fraction {
+  // A partner's view of the other's side is what's left of their points after their own side.
+  spec own = if judge == :first { first_total(self) } else { second_total(self) }
+  spec everything = if judge == :first {
+    handed_out(self).sum(item => item.first)
+  } else {
+    handed_out(self).sum(item => item.second)
+  }
+
+  claim result.denominator == parts(self)
+  claim result.numerator == if owner == judge { own } else { everything * parts(self) - own }
+
   whole = @whole_items(owner).sum(item => item.points(judge))
   split = @split else return Fraction.whole(whole)
+  spec other_side = @whole_items(owner.other()).sum(item => item.points(judge))
+  prove everything == whole + split.item.points(judge) + other_side
   portion = split.portion(owner)
   Fraction {
     numerator: whole * split.parts + split.item.points(judge) * portion.numerator,
