@@ -36,6 +36,14 @@ fn read_agreement(options: Options, shares: Shares) -> Agreement {
 }
 
 fn main() -> u8 {
+  claim before io.write_stdout(printed) {
+    any report.write(_) returned text { printed == text.bytes }
+  }
+
+  claim if result == 0 {
+    after read_agreement(_, _) returned _ { io.write_stdout returned _ }
+  }
+
   options = cli.read<Options>("divide") catch e { return cli.report(e) }
   shares = parse_shares(options.shares) else return cli.report(cli.invalid("divide", shares_hint))
   agreement = read_agreement(options, shares) catch e {

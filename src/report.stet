@@ -9,6 +9,10 @@ import ./partnership { Item, Partner, Shares, total_points }
 import ./proposal { propose }
 
 pub fn write(agreement: Agreement) -> Text {
+  claim if propose(agreement.partnership).split is some(split) and split.item.is_indivisible {
+    result.contains(warning(split.item))
+  }
+
   proposal = propose(agreement.partnership)
   sections = [
     ownership(agreement),
@@ -24,10 +28,17 @@ pub fn write(agreement: Agreement) -> Text {
 
 fn proposal_heading(proposal: Division) -> Text {
   item = proposal.split_indivisible() else return heading("Proposal")
-  line("\"{item.name}\" is marked indivisible, but the proposal would need to split it.")
+  warning(item)
     + line("The alternative below keeps it whole.")
     + "\n"
     + heading("Proposal (can't be carried out as it stands)")
+}
+
+fn warning(item: Item) -> Text {
+  claim result.contains("is marked indivisible")
+
+  name = printf.replace_control_chars(item.name)
+  "\"{name}\" is marked indivisible, but the proposal would need to split it.\n"
 }
 
 fn alternative(agreement: Agreement, proposal: Division) -> Text {
