@@ -1,8 +1,8 @@
 // The closest division that splits nothing, and how far it is from the agreed proportion.
 import ./division { Division, assign, first_total, handed_out, moves_from, second_total }
 import ./fraction { Fraction }
-import ./outcomes { Score, every_division_is_possible, has_way, is_possible, reachable }
-import ./partnership { Item, Partner, Shares }
+import ./outcomes { Assignment, Score, every_division_is_possible, has_way, is_possible, reachable }
+import ./partnership { Item, Partner, Shares, total_points }
 
 // The partner who is `ahead` has `excess` points more than their share of the two partners'
 // combined points, and so the other has that many fewer.
@@ -34,6 +34,10 @@ spec fn rank_of(first: Int, second: Int, moves: Int, shares: Shares) -> (Int, In
 // partners. A tie goes to the most points in all, then the fewest moves from the proposal, and then
 // the most points for the first partner.
 pub fn closest_whole(proposal: Division, shares: Shares) -> Division {
+  proved require handed_out(proposal).sum(item => item.first) == total_points
+  proved require handed_out(proposal).sum(item => item.second) == total_points
+  claim never panics
+  claim terminates
   claim result.split is none and is_permutation(handed_out(result), handed_out(proposal))
   claim not is_beaten(handed_out(proposal), first_total(result), second_total(result))
   claim every rival: Score {
@@ -54,27 +58,16 @@ pub fn closest_whole(proposal: Division, shares: Shares) -> Division {
 
   items = proposal.items()
   found = reachable(items, proposal)
-  scores = found.keys()
-  unbeaten = scores.filter(score => not scores.any(other => beats(other, score)))
-  best = unbeaten.min_by(score => {
-    gap = lead(score, shares).abs()
-    (gap, -(score.first + score.second), found[score].moves, -score.first)
-  }) else panic("nothing beats the first partner's highest score")
-
-  prove every score in unbeaten { lead(best, shares).abs() <= lead(score, shares).abs() }
-  prove every score in scores {
-    is_beaten(items, score.first, score.second) or unbeaten.has(score)
+  proof every_division_is_possible(items, proposal, items, [])
+  prove found.has(Score { first: total_points, second: 0 })
+  unbeaten = unbeaten_scores(found.keys())
+  prove unbeaten.has(Score { first: total_points, second: 0 })
+  prove every score in unbeaten { found.has(score) and is_in_range(score) }
+  prove every score in found.keys() {
+    is_beaten(items, score.first, score.second) != unbeaten.has(score)
   }
 
-  prove every score in unbeaten {
-    lead(score, shares) == surplus(score.first, score.second, shares)
-  }
-
-  prove every score in unbeaten {
-    rank_of(best.first, best.second, found[best].moves, shares)
-      <= rank_of(score.first, score.second, found[score].moves, shares)
-  }
-
+  best = best_ranked(unbeaten, found, shares)
   whole = assign(items, found[best].owners)
   prove rank(whole, proposal, shares) == rank_of(best.first, best.second, found[best].moves, shares)
   prove every rival: Division {
@@ -94,6 +87,37 @@ pub fn closest_whole(proposal: Division, shares: Shares) -> Division {
   }
 
   whole
+}
+
+spec fn is_in_range(score: Score) -> Bool {
+  0 <= score.first <= total_points and 0 <= score.second <= total_points
+}
+
+fn unbeaten_scores(scores: [Score]) -> List<Score> {
+  claim every score: Score {
+    result.has(score) == (scores.has(score) and not scores.any(other => beats(other, score)))
+  }
+
+  scores.filter(score => not scores.any(other => beats(other, score)))
+}
+
+fn best_ranked(scores: [Score], found: Map<Score, Assignment>, shares: Shares) -> Score {
+  proved require scores.size > 0, every score in scores { found.has(score) and is_in_range(score) }
+  claim never panics
+  claim scores.has(result)
+  claim every score in scores {
+    rank_of(result.first, result.second, found[result].moves, shares)
+      <= rank_of(score.first, score.second, found[score].moves, shares)
+  }
+
+  prove every score in scores {
+    lead(score, shares) == surplus(score.first, score.second, shares)
+  }
+
+  scores.min_by(score => {
+    gap = lead(score, shares).abs()
+    (gap, -(score.first + score.second), found[score].moves, -score.first)
+  }) else panic("nothing beats the first partner's highest score")
 }
 
 // Returns none if the division is exactly in proportion.

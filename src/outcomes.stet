@@ -11,6 +11,9 @@ pub data Assignment { owners: List<Partner>, moves: Int }
 // Whether handing out each item whole can leave the partners with these points.
 pub spec fn is_possible(items: [Item], first: Int, second: Int) -> Bool {
   claim if result { first >= 0 and second >= 0 }
+  claim if result {
+    first <= items.sum(item => item.first) and second <= items.sum(item => item.second)
+  }
 
   last = items.last() else return first == 0 and second == 0
   rest = items[..items.size - 1]

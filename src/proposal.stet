@@ -17,6 +17,8 @@ import ./ties {
 // if the split falls among them, this looks for an order that splits nothing, or failing that, one
 // that splits only a divisible item.
 pub fn propose(partnership: Partnership) -> Division {
+  claim never panics
+  claim terminates
   claim is_permutation(handed_out(result), partnership.items)
   claim is_in_proportion(result, partnership.shares)
   claim covers_ownership(result, partnership.shares) by {

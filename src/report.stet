@@ -3,7 +3,7 @@ import printf
 import unicode
 import ./agreement { Agreement }
 import ./alternative { closest_whole, imbalance }
-import ./division { Division }
+import ./division { Division, handed_out }
 import ./fraction { Fraction }
 import ./partnership { Item, Partner, Shares, total_points }
 import ./proposal { propose }
@@ -42,6 +42,8 @@ fn warning(item: Item) -> Text {
 }
 
 fn alternative(agreement: Agreement, proposal: Division) -> Text {
+  proved require is_permutation(handed_out(proposal), agreement.partnership.items)
+
   if proposal.split is none {
     return line("The proposal splits nothing, so none is needed.")
   }
