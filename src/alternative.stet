@@ -62,7 +62,6 @@ pub fn closest_whole(proposal: Division, shares: Shares) -> Division {
   prove found.has(Score { first: total_points, second: 0 })
   unbeaten = unbeaten_scores(found.keys())
   prove unbeaten.has(Score { first: total_points, second: 0 })
-  prove every score in unbeaten { found.has(score) and is_in_range(score) }
   prove every score in found.keys() {
     is_beaten(items, score.first, score.second) != unbeaten.has(score)
   }
@@ -82,8 +81,6 @@ pub fn closest_whole(proposal: Division, shares: Shares) -> Division {
     prove has_way(found, first_total(rival), second_total(rival), moves)
     score = Score { first: first_total(rival), second: second_total(rival) }
     prove unbeaten.has(score)
-    prove rank_of(best.first, best.second, found[best].moves, shares)
-      <= rank_of(score.first, score.second, found[score].moves, shares)
   }
 
   whole
@@ -108,10 +105,6 @@ fn best_ranked(scores: [Score], found: Map<Score, Assignment>, shares: Shares) -
   claim every score in scores {
     rank_of(result.first, result.second, found[result].moves, shares)
       <= rank_of(score.first, score.second, found[score].moves, shares)
-  }
-
-  prove every score in scores {
-    lead(score, shares) == surplus(score.first, score.second, shares)
   }
 
   scores.min_by(score => {

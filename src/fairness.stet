@@ -131,15 +131,13 @@ proof fn value_of_sharing(sharing: Sharing, rate: Item) {
   best = max(as_first(last.item, rate), as_second(last.item, rate))
   first = last.item.first * last.first_parts
   second = last.item.second * (sharing.parts - last.first_parts)
-  prove sharing.first_total() == rest.first_total() + first
-  prove sharing.second_total() == rest.second_total() + second
   prove best_value(sharing.pieces.map(piece => piece.item), rate)
     == best_value(rest.pieces.map(piece => piece.item), rate) + best
   prove rate.second * first + rate.first * second
     == sharing.parts * best - waste(last, sharing.parts, rate)
 }
 
-// Each partner's gain from a trade, valued at the rate, adds up to no more than nothing.
+// Valued at the rate, the partners' gains from a trade add up to minus its waste.
 proof fn gains_are_waste(division: Division, trade: Sharing, items: [Item], rate: Item) {
   require is_cut_at(division, rate), is_permutation(handed_out(division), items), trade.is_of(items)
 
@@ -157,7 +155,6 @@ proof fn gains_are_waste(division: Division, trade: Sharing, items: [Item], rate
     items,
     item => max(as_first(item, rate), as_second(item, rate)),
   )
-  prove combined_value(division, rate) == parts(division) * best_value(items, rate)
   prove rate.second * trade.first_total() + rate.first * trade.second_total()
     == trade.parts * best_value(items, rate) - wasted
 }
@@ -184,8 +181,6 @@ pub proof fn order_of_ties_changes_no_points(one: Division, other: Division, sha
 proof fn equal_fractions(a: Int, a_parts: Int, b: Int, b_parts: Int, c: Int, c_parts: Int) {
   require b_parts > 0, a * b_parts == b * a_parts, b * c_parts == c * b_parts
   claim a * c_parts == c * a_parts
-
-  prove a * c_parts * b_parts == c * a_parts * b_parts
 }
 
 // `plain` is another cut with the same points as `division`.
@@ -224,6 +219,8 @@ pub proof fn equally_good_sharing_follows_ratio(
   split = plain.split else return
   gains_are_waste(plain, rival, items, split.item)
   prove rival.pieces.sum(piece => waste(piece, rival.parts, split.item)) == 0
+
+  // No piece's waste is negative, so none has any, and only tied items can have moved.
   prove every piece in rival.pieces { waste(piece, rival.parts, split.item) == 0 }
 }
 

@@ -40,7 +40,6 @@ pub fn Fraction.exact(self) -> Text {
 
   units = @numerator / @denominator
   rest = @numerator % @denominator
-  proof numbers_read_back(units, 0, 0)
   if rest == 0 { return "{units}" }
 
   common = rest.gcd(@denominator)

@@ -130,6 +130,8 @@ pub fn reachable(items: [Item], near: Division) -> Map<Score, Assignment> {
   for at in 0..items.size {
     // The map has exactly the scores that the items so far can give.
     invariant has_every_score(found, items[..at]) and is_truthful(found, items[..at])
+
+    // The way that's kept to each is one with the fewest moves.
     invariant has_fewest_moves(found, items[..at], near)
 
     found = extended(found, items[..at + 1], near)

@@ -97,7 +97,7 @@ fn selections(items: [Item], near: Division) -> List<List<Item>> {
 
   found = reachable(items, near)
   var selected = List<List<Item>>()
-  for score, assignment in found {
+  for _, assignment in found {
     invariant every done, _ in found {
       _rest.has(done)
         or any early in selected { is_selection(early, items, done.first, done.second) }
@@ -105,16 +105,7 @@ fn selections(items: [Item], near: Division) -> List<List<Item>> {
 
     whole = assign(items, assignment.owners)
     proof first_side_is_selection(whole, items)
-    prove is_selection(whole.to_first, items, score.first, score.second)
     selected.push(whole.to_first)
-  }
-
-  prove every first: Int, second: Int {
-    if is_possible(items, first, second) {
-      any early in selected { is_selection(early, items, first, second) }
-    }
-  } by {
-    prove found.has(Score { first, second })
   }
 
   selected

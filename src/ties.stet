@@ -57,12 +57,8 @@ pub proof fn first_side_is_selection(whole: Division, items: [Item]) {
 
   early = whole.to_first
   permutation_distinct(handed_out(whole), items, item => item.name)
-  prove every at in 0..whole.to_second.size {
-    every before in 0..early.size { early[before].name != whole.to_second[at].name }
-  } by {
-    prove whole.to_second[at] == handed_out(whole)[early.size + at]
-  }
 
+  // Since the names differ, no item is on both sides.
   prove every item in whole.to_second { not early.has(item) }
   permutation_sum(handed_out(whole), items, item => if early.has(item) { item.first } else { 0 })
   permutation_sum(handed_out(whole), items, item => if early.has(item) { 0 } else { item.second })
@@ -133,22 +129,7 @@ proof fn split_is_at_target(division: Division, shares: Shares) {
 
   split = division.split else return
   weight_of_items(division.to_first, shares)
-  prove division.to_second.sum(item => item.second)
-    == total_points - division.to_first.sum(item => item.second) - split.item.second
   prove (target(shares) - before) * split.parts == weight(split.item, shares) * split.first_parts
-  prove weight(split.item, shares) > 0
-}
-
-proof fn earlier_items_are_done(
-  item: Item,
-  later: Item,
-  rate: Item,
-  early: [Item],
-  last_turn: Int,
-) {
-  claim if not goes_before(later, item, early) and is_done_by(later, rate, early, last_turn) {
-    is_done_by(item, rate, early, last_turn)
-  }
 }
 
 proof fn target_is_passed_with_split(
@@ -182,24 +163,19 @@ proof fn target_is_passed_with_split(
   left = weight_by(division.to_first, shares, rate, early, last_turn)
   right = weight_by(division.to_second, shares, rate, early, last_turn)
   if is_done_by(split.item, rate, early, last_turn) {
-    prove every item in division.to_first { is_done_by(item, rate, early, last_turn) } by {
-      earlier_items_are_done(item, split.item, rate, early, last_turn)
-    }
-
+    // What went before the split item is done too, so the weight is past the target.
+    prove every item in division.to_first { is_done_by(item, rate, early, last_turn) }
     prove left == division.to_first.sum(item => weight(item, shares))
     prove right >= 0
-    prove done == left + weight(split.item, shares) + right
   } else {
-    prove every item in division.to_second { not is_done_by(item, rate, early, last_turn) } by {
-      earlier_items_are_done(split.item, item, rate, early, last_turn)
-    }
-
+    // Nor is anything after the split item done, so the weight falls short.
+    prove every item in division.to_second { not is_done_by(item, rate, early, last_turn) }
     prove left <= division.to_first.sum(item => weight(item, shares))
-    prove right == 0
     prove done == left + right
   }
 }
 
+// The first half of the argument: transferring a selection that fits avoids the split.
 pub proof fn fitting_selection_works(
   division: Division,
   partnership: Partnership,
@@ -390,13 +366,12 @@ proof fn weight_of_sharing(
   moved = weight(last.item, shares)
   is_settled = is_settled_by(last, rate, leeway)
   is_slack = last.item.has_same_ratio(rate) and may_split(last.item, leeway)
-  prove items == rest + [last.item]
   prove slack(items, shares, rate, leeway)
     == slack(rest, shares, rate, leeway) + if is_slack { moved } else { 0 }
   prove transferred(sharing, shares) == transferred(earlier, shares) + moved * last.first_parts
   prove whole == settled_by(earlier, shares, rate, leeway) + if is_settled { moved } else { 0 }
-  prove moved > 0 and 0 <= moved * last.first_parts <= moved * sharing.parts
-  prove not (is_slack and is_settled)
+
+  // Any item but a tied one that may be split goes whole to one side.
   prove is_slack or last.first_parts == if is_settled { sharing.parts } else { 0 }
 }
 
@@ -417,9 +392,9 @@ proof fn transferred_by_points(sharing: Sharing, items: [Item], shares: Shares) 
   prove sharing.first_total() == earlier.first_total() + last.item.first * last.first_parts
   prove sharing.second_total()
     == earlier.second_total() + last.item.second * (sharing.parts - last.first_parts)
-  prove items.sum(item => item.second) == rest.sum(item => item.second) + last.item.second
 }
 
+// The second half: if a sharing avoids the split, the selection with the same score fits.
 pub proof fn some_selection_fits(
   rival: Sharing,
   partnership: Partnership,
