@@ -11,16 +11,16 @@
 2. The proposal splits at most one item, and the alternative splits none.
 3. In the proposal, my points and my partner's stand exactly in the proportion of our shares.
 4. The proposal gives me at least my ownership share of the whole, by my own points, and no trade would leave us both better off.
-5. If something that we marked indivisible has to be split, we're told so, and it isn't split when an equally good proposal keeps it whole.
+5. If something that we marked indivisible has to be split, we're told so, and it isn't split when an equally good proposal keeps it whole. Equally good means that it gives each of us the same points.
 6. The alternative is the closest there is, it's never worse for both of us than another whole division, and its imbalance is stated exactly.
 7. A sheet that doesn't spread exactly 100 points over the same items as my partner's is refused, never adjusted.
 
 ## Other rules
 - Names are matched without regard to case or to spaces at either end, and the first sheet's spelling is printed. The two partners' names have to differ as the tables print them, so a direction mark or a different control character isn't enough.
 - A sheet is UTF-8, and may be separated by commas, semicolons, tabs or bars. Empty rows are skipped.
-- An item that both partners gave 0 points goes to the larger owner, or to the first of two equal owners.
+- An item that both partners gave 0 points goes to the larger owner, or to the first of two equal owners. It's never split, so it isn't labeled even if it was marked indivisible.
 - Items with the same ratio keep the first sheet's order, divisible ones first, unless another order splits nothing or spares an indivisible item. That never changes anyone's points in the proposal.
-- Of equally close alternatives, the one with the most points in all is chosen, then the one that moves the fewest items from the proposal, and then the one that's better for the first partner.
+- Of equally close alternatives, the one with the most points in all is chosen, then the one that moves the fewest items from the proposal, and then the one that's better for the first partner. The item that the proposal splits doesn't count as moved, though the report marks it as changed.
 - If the proposal splits nothing, no separate alternative is printed.
 - A decimal beside a fraction is rounded half up to two places, and says "about" if it isn't exact.
 - Control characters in names are printed as U+FFFD.

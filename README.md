@@ -73,17 +73,35 @@ The exit code is 0 if a report was printed, even one that says an indivisible it
 
 ## What's proved, and what's tested
 
+Proved of the sheets, from the rows that the CSV reader gives:
+- If a sheet is accepted, each row after its header is one entry, with the name and the points that were written, and they add up to exactly 100.
+- Two such sheets are refused exactly when their items differ, their partners' names look the same, or an `--indivisible` item isn't on them.
+- Otherwise each item is listed once, either among those that nobody values, or among those to divide, with each partner's own points and its indivisible mark.
+
 Proved, for any points and shares, of the items that at least one partner values:
+- Working out the proposal and the alternative always ends, and never crashes or overflows.
 - The proposal hands out every item exactly once, and splits at most one.
 - In it, the partners' points stand exactly in the proportion of their shares.
-- It gives each partner at least their ownership share of 100 points, and no division that splits at most one item is better for both.
+- It gives each partner at least their ownership share of 100 points, and no trade would leave both better off, however many items it split.
+- It splits an indivisible item only if every division that gives them the same points does too. If one such division splits nothing, neither does the proposal.
 - The alternative hands out every item exactly once, and splits none. No whole division is better for both partners, and of the whole divisions for which that's true, none has less imbalance.
+- Of those that are equally close, it has the most points in all, then the fewest items moved from the proposal, and then the most points for the first partner.
 - The imbalance that's worked out is exact, and names the right partner.
+- All four figures that are worked out for the views are exact: each partner's own side, and their view of the other's.
+
+Proved of the text:
+- A written fraction, such as `7 2/3`, reads back as exactly the amount. The decimal beside it is the nearest hundredth, and says "about" just when it isn't exact.
+- If the proposal splits an indivisible item, the report has a warning that says so.
+- Once the sheets are accepted, the command exits with 0 only if it has written out the whole report.
 
 Only tested:
-- That the command always reaches an answer. The proofs cover the answers that it reaches, and overflow is checked at run time.
-- That an indivisible item isn't split when an equally good proposal keeps it whole. This is compared with a search of every division, on generated sheets.
-- Reading the sheets and the shares, handing out the items that nobody values, and breaking ties.
-- The printed report, including the warning about an indivisible item, each partner's view of the other's side, and how fractions are written.
+- That the report puts each of those results in the right place. Reports on generated sheets of up to 40 rows are read back, and the items, points, owners, portions, views, imbalance, warning and notes are checked against the sheets. That also covers who gets the items that nobody values, and that fractions are in lowest terms.
+- Splitting a file into rows and trimmed cells, reading its header, and that a good sheet is accepted. Generated sheets are written out and read back.
+- Reading the command line and the shares, and which names count as the same.
+- The order of tied items when no order avoids the split, the wording of the messages, and the other exit codes.
+
+Checked at run time: overflow in the rest of the program, and that the items to divide have different names and 100 points from each partner.
+
+The claims are at the top of the functions that they're about. src/fairness.stet and src/ties.stet have the longer arguments, and src/sharing.stet says what counts as a trade.
 
 NOTES.md has the open questions and the smaller rules.
