@@ -58,3 +58,27 @@ test "partners whose names would be printed alike are refused" {
     message: "both sheets are headed \"{first}\", but each needs its own partner's name",
   }
 }
+
+test "a zero-width space doesn't make a second partner" {
+  expect combine(
+    parse("item,Maya\na,100"),
+    parse("item,Maya\u{200b}\na,100"),
+    equal,
+  ) fails Mistake {
+    message: "both sheets are headed \"Maya\", but each needs its own partner's name",
+  }
+}
+
+test "a direction mark doesn't make a second item" {
+  expect combined("Mats,70\nMats\u{200e},30", "Mats,30\nMats\u{200e},70") fails Mistake {
+    message: "line 3: \"Mats\u{200e}\" is listed twice",
+  }
+}
+
+test "a name that was pasted matches one that was typed" {
+  agreement = combined("Studio\u{a0}name\u{200e},100", "Studio name,100", ["Studio name"])
+  expect agreement.partnership.items
+    == [Item { name: "Studio\u{a0}name\u{200e}", first: 100, second: 100, is_indivisible: true }]
+}
+
+test "a partner's name has to show" { expect parse("item,\u{200e}\na,100") fails Mistake { .. } }
