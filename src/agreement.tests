@@ -1,3 +1,4 @@
+import unicode
 import ./samples { equal }
 import ./sheet { parse }
 
@@ -82,3 +83,59 @@ test "a name that was pasted matches one that was typed" {
 }
 
 test "a partner's name has to show" { expect parse("item,\u{200e}\na,100") fails Mistake { .. } }
+
+// Another way to write a name, which a reader couldn't tell from the first.
+data Disguise { space: u8, hidden: List<Hidden> }
+data Hidden { range: u8, offset: u16, position: u8 }
+
+fn Disguise.apply(self, name: Str) -> Text {
+  space = char_with("Space_Separator", @space, @space)
+  var chars = name.char_list().map(char => if char == ' ' { space } else { char })
+  for hidden in @hidden {
+    char = char_with("Default_Ignorable_Code_Point", hidden.range, hidden.offset)
+
+    // A table shows the characters that override the direction of text, as U+FFFD.
+    if char is not '\u{202a}'..='\u{202e}' | '\u{2066}'..='\u{2069}' {
+      chars.insert(Int(hidden.position) % (chars.size + 1), char)
+    }
+  }
+
+  chars.map(char => "{char}").join("")
+}
+
+// Picks one of the characters that have a Unicode property.
+fn char_with(property: Str, range: Int, offset: Int) -> Char {
+  edges = unicode.property_ranges(property) else panic("no such property")
+  at = range % (edges.size / 2) * 2
+  Char.of(u32(edges[at] + offset % (edges[at + 1] - edges[at] + 1))) else panic("not a character")
+}
+
+test "names that look the same are the same, wherever they're compared" (disguises: [Disguise; 3]) {
+  names = disguises.map(disguise => disguise.apply("Zoë Li"))
+  expect combine(
+    parse("item,{names[0]}\na,100"),
+    parse("item,{names[1]}\na,100"),
+    equal,
+  ) fails Mistake { .. }
+  expect parse("item,Maya\n{names[0]},70\n{names[1]},30") fails Mistake { .. }
+
+  agreement = combined("{names[0]},70\nZoë,30", "Zoë,60\n{names[1]},40", [names[2]])
+  expect agreement.partnership.items == [
+    Item { name: unicode.trim(names[0]), first: 70, second: 40, is_indivisible: true },
+    Item { name: "Zoë", first: 30, second: 60 },
+  ]
+}
+
+test "a name that looks like nothing is refused" (disguise: Disguise) {
+  blank = disguise.apply(" ")
+  expect parse("item,{blank}\na,100") fails Mistake { .. }
+  expect parse("item,Maya\n{blank},100") fails Mistake { message: "line 2: the item has no name" }
+}
+
+test "names that look different stay different" (disguises: [Disguise; 2]) {
+  one = disguises[0].apply("Zoë Li")
+  other = disguises[1].apply(each("Zoe Li", "ZoëLi", "Zoë-Li", "Zoë Li 2"))
+  rows = "{one},70\n{other},30"
+  agreement = combine(parse("item,{one}\n{rows}"), parse("item,{other}\n{rows}"), equal, [other])
+  expect agreement.partnership.items.map(item => item.is_indivisible) == [false, true]
+}
