@@ -16,7 +16,7 @@
 7. A sheet that doesn't spread exactly 100 points over the same items as my partner's is refused, never adjusted.
 
 ## Other rules
-- Names are matched without regard to case or to spaces at either end, and the first sheet's spelling is printed. The two partners' names have to differ as the tables print them, so a direction mark or a different control character isn't enough.
+- Names of items and of partners are compared as the tables print them, without regard to case, to invisible characters, to spaces at either end, or to the kind and number of spaces between words. The first sheet's spelling is printed. The two partners' names have to differ, and a name of which nothing would show is refused.
 - A sheet is UTF-8, and may be separated by commas, semicolons, tabs or bars. Empty rows are skipped.
 - An item that both partners gave 0 points goes to the larger owner, or to the first of two equal owners. It's never split, so it isn't labeled even if it was marked indivisible.
 - Items with the same ratio keep the first sheet's order, divisible ones first, unless another order splits nothing or spares an indivisible item. That never changes anyone's points in the proposal.

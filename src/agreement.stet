@@ -1,5 +1,5 @@
 // Puts the two sheets together with what the partners have agreed on.
-import unicode
+import ./names
 import ./partnership { Item, Partner, Partnership, Share, Shares }
 import ./sheet { Entry, Mistake, Sheet }
 
@@ -42,7 +42,7 @@ spec fn has_items_of(sheet: Sheet, other: Sheet) -> Bool {
 
 // The points that the sheet gives to the item of this name.
 spec fn points_for(sheet: Sheet, name: Text) -> Int {
-  entry = sheet.entries.get(unicode.name_key(name)) else return 0
+  entry = sheet.entries.get(names.key(name)) else return 0
   entry.points
 }
 
@@ -58,10 +58,10 @@ spec fn is_sorted_out(rows: [Entry], second: Sheet, items: [Item], unvalued: [Te
 // The items keep the order and the spelling of the first sheet.
 pub fn combine(first: Sheet, second: Sheet, shares: Shares, indivisible: [Text] = []) -> Agreement {
   claim succeeds
-    == (printed_key(first.partner) != printed_key(second.partner)
+    == (names.key(first.partner) != names.key(second.partner)
       and has_items_of(first, second)
       and has_items_of(second, first)
-      and every name in indivisible { first.entries.has(unicode.name_key(name)) })
+      and every name in indivisible { first.entries.has(names.key(name)) })
 
   // Each row is in one of the two lists, once.
   spec rows = first.entries.values()
@@ -74,7 +74,7 @@ pub fn combine(first: Sheet, second: Sheet, shares: Shares, indivisible: [Text] 
       item.first == points_for(first, item.name)
         and item.second == points_for(second, item.name)
         and item.is_indivisible
-          == any name in indivisible { unicode.name_key(name) == unicode.name_key(item.name) }
+          == any name in indivisible { names.key(name) == names.key(item.name) }
     }
   }
 
@@ -84,7 +84,7 @@ pub fn combine(first: Sheet, second: Sheet, shares: Shares, indivisible: [Text] 
       and result.partnership.shares == shares
   }
 
-  if printed_key(first.partner) == printed_key(second.partner) {
+  if names.key(first.partner) == names.key(second.partner) {
     fail Mistake {
       message: "both sheets are headed \"{first.partner}\", but each needs its own partner's name",
     }
@@ -94,12 +94,12 @@ pub fn combine(first: Sheet, second: Sheet, shares: Shares, indivisible: [Text] 
   check_has_items_of(second, first)
 
   for name in indivisible {
-    if not first.entries.has(unicode.name_key(name)) {
+    if not first.entries.has(names.key(name)) {
       fail Mistake { message: "\"{name}\" is marked indivisible, but isn't on the sheets" }
     }
   }
 
-  marked = indivisible.map(name => unicode.name_key(name))
+  marked = indivisible.map(name => names.key(name))
   var items = List<Item>(), unvalued = List<Text>()
   for key, entry in first.entries {
     invariant is_sorted_out(rows[..rows.size - _rest.size()], second, items, unvalued)
@@ -120,10 +120,6 @@ pub fn combine(first: Sheet, second: Sheet, shares: Shares, indivisible: [Text] 
   partnership = Partnership { items, shares }
   Agreement { first_name: first.partner, second_name: second.partner, partnership, unvalued }
 }
-
-// A table leaves out direction marks, and prints all control characters alike. Names that differed
-// only in those wouldn't say who gets what.
-fn printed_key(name: Str) -> Text { unicode.name_key(unicode.format_table([[name]], [])) }
 
 // A missing item isn't taken as 0 points, since it may have been misspelled or overlooked.
 fn check_has_items_of(sheet: Sheet, other: Sheet) {

@@ -111,17 +111,17 @@ fn char_with(property: Str, range: Int, offset: Int) -> Char {
 }
 
 test "names that look the same are the same, wherever they're compared" (disguises: [Disguise; 3]) {
-  names = disguises.map(disguise => disguise.apply("Zoë Li"))
+  spellings = disguises.map(disguise => disguise.apply("Zoë Li"))
   expect combine(
-    parse("item,{names[0]}\na,100"),
-    parse("item,{names[1]}\na,100"),
+    parse("item,{spellings[0]}\na,100"),
+    parse("item,{spellings[1]}\na,100"),
     equal,
   ) fails Mistake { .. }
-  expect parse("item,Maya\n{names[0]},70\n{names[1]},30") fails Mistake { .. }
+  expect parse("item,Maya\n{spellings[0]},70\n{spellings[1]},30") fails Mistake { .. }
 
-  agreement = combined("{names[0]},70\nZoë,30", "Zoë,60\n{names[1]},40", [names[2]])
+  agreement = combined("{spellings[0]},70\nZoë,30", "Zoë,60\n{spellings[1]},40", [spellings[2]])
   expect agreement.partnership.items == [
-    Item { name: unicode.trim(names[0]), first: 70, second: 40, is_indivisible: true },
+    Item { name: unicode.trim(spellings[0]), first: 70, second: 40, is_indivisible: true },
     Item { name: "Zoë", first: 30, second: 60 },
   ]
 }

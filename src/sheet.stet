@@ -5,14 +5,15 @@
 //     Mats,40
 import csv
 import unicode
+import ./names
 import ./partnership { Points, total_points }
 
 pub data Entry { name: Text, points: Points }
 
-// The entries are in the sheet's order, under the `unicode.name_key` of their names.
+// The entries are in the sheet's order, under the `names.key` of their names.
 pub type Sheet { pub readonly partner: Text, pub readonly entries: Map<Text, Entry> }
   claim @entries.values().sum(entry => entry.points) == 100
-  claim every key, entry in @entries { key == unicode.name_key(entry.name) }
+  claim every key, entry in @entries { key == names.key(entry.name) }
 
 // A mistake in what the partners wrote, in words for them.
 pub data Mistake { message: Text }
@@ -46,7 +47,7 @@ fn read_rows(text: Str) -> Sheet {
   var entries = Map<Text, Entry>()
   while next_row(edit reader) is some(row) {
     entry = parse_entry(row, reader.line)
-    key = unicode.name_key(entry.name)
+    key = names.key(entry.name)
     if entries.has(key) {
       fail on_line(reader.line, "\"{entry.name}\" is listed twice")
     }
@@ -74,12 +75,12 @@ fn next_row(edit reader: csv.Reader) -> List<Text>? {
 
 fn partner_in(header: [Text]) -> Text? {
   [label, name] = header else return none
-  if label.equals_no_case_ascii("item") { name } else { none }
+  if label.equals_no_case_ascii("item") and not names.key(name).is_empty() { name } else { none }
 }
 
 fn parse_entry(row: [Text], line: Int) -> Entry {
   [name, digits] = row else fail on_line(line, "expected an item and its points, as in: Mats,15")
-  if name.is_empty() { fail on_line(line, "the item has no name") }
+  if names.key(name).is_empty() { fail on_line(line, "the item has no name") }
   points = parse_points(digits) else fail on_line(
     line,
     "points must be a whole number from 0 to {total_points}, not \"{digits}\"",
