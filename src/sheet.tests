@@ -96,3 +96,10 @@ test "a sheet is read back as it was written, and is refused if it's a point ove
   expect sheet.partner == "Maya" and sheet.entries.values() == entries
   expect listing("{text}Fern{between}1") == "the points add up to 101, but must add up to 100"
 }
+
+test "commas in names aren't taken for the separator" {
+  expect listing("item|Rao, Maya\nMats, blocks|60\nName, logo|40")
+    == "Rao, Maya: Mats, blocks=60 Name, logo=40"
+  expect listing("item\tMaya\n \nMats, blocks\t60\nName, logo\t40\t")
+    == "Maya: Mats, blocks=60 Name, logo=40"
+}
