@@ -77,23 +77,37 @@ fn cell(text: Str, separator: Separator) -> Text {
   if is_plain { text } else { "\"{text.replace("\"", "\"\"")}\"" }
 }
 
+// What may follow a row's last cell, and mean nothing. Each _ stands for the separator.
+table Ending | pattern: Str {
+  plain      | "\n"
+  empty_cell | "_\r\n"
+  empty_row  | "_\r\n_\r\n"
+  spaces     | "\n \t\n"
+}
+
+fn Ending.text(self, separator: Separator) -> Text { @pattern.replace("_", separator.text) }
+
 test "a sheet is read back as it was written, and is refused if it's a point over" (
   sample: LongSample,
   separator: Separator,
   oddities: [Oddity; 3],
-  has_blank_rows: Bool,
+  partner_oddity: Oddity,
+  margin: Ending?,
+  header_ending: Ending,
+  endings: [Ending; 2],
 ) {
   between = separator.text
-  end = if has_blank_rows { "{between}\r\n{between}\r\n" } else { "\n" }
-  var text = "item{between}Maya{end}", entries = List<Entry>()
+  partner = "Maya{partner_oddity.text}"
+  var text = margin?.text(separator) else "", entries = List<Entry>()
+  text += "item{between}{cell(partner, separator)}{header_ending.text(separator)}"
   for at, row in sample.rows() {
     name = row.name + oddities[at % 3].text
-    text += "{cell(name, separator)}{between}{row.first}{end}"
+    text += "{cell(name, separator)}{between}{row.first}{endings[at % 2].text(separator)}"
     entries.push(Entry { name, points: row.first })
   }
 
   sheet = parse(text)
-  expect sheet.partner == "Maya" and sheet.entries.values() == entries
+  expect sheet.partner == partner and sheet.entries.values() == entries
   expect listing("{text}Fern{between}1") == "the points add up to 101, but must add up to 100"
 }
 
