@@ -22,7 +22,24 @@ const header_hint = "the first row must be \"item\" and the partner's name, as i
 
 pub fn parse(bytes: [u8]) -> Sheet {
   text = bytes.utf8() else fail Mistake { message: "the file isn't UTF-8 text" }
-  read_rows(text) catch csv.ParseError(e) { fail on_line(e.line, "{e.kind.message()}") }
+  read_rows(text, separator_of(text)) catch csv.ParseError(e) {
+    fail on_line(e.line, "{e.kind.message()}")
+  }
+}
+
+// The tab is last, since it may only be there to line up cells that have another separator.
+const separators: List<csv.Separator> = [',', ';', '|', '\t']
+
+// The header settles the separator, whatever the names have in them. If there's no good header, the
+// sheet will be refused, and the guess only decides in which words.
+fn separator_of(text: Str) -> csv.Separator {
+  separators.first_where(separator => has_header(text, separator)) else csv.guess_separator(text)
+}
+
+fn has_header(text: Str, separator: csv.Separator) -> Bool {
+  var reader = csv.reader(text, separator)
+  first_row = next_row(edit reader) catch csv.ParseError(_) { return false }
+  first_row is some(row) and partner_in(row) is not none
 }
 
 // Whether the entry has just the name and the number that the row does.
@@ -30,7 +47,7 @@ spec fn is_written_as(entry: Entry, row: [Text]) -> Bool {
   row.size == 2 and row[0] == entry.name and row[1].parse_digits(10) == some(Int(entry.points))
 }
 
-fn read_rows(text: Str) -> Sheet {
+fn read_rows(text: Str, separator: csv.Separator) -> Sheet {
   // Each row between the header and the end becomes one entry, in order and as it's written.
   claim if succeeds {
     next_row.calls.size == result.entries.size + 2
@@ -40,7 +57,7 @@ fn read_rows(text: Str) -> Sheet {
       }
   }
 
-  var reader = csv.reader(text, csv.guess_separator(text))
+  var reader = csv.reader(text, separator)
   header = next_row(edit reader) else fail Mistake { message: "the file is empty; {header_hint}" }
   partner = partner_in(header) else fail on_line(reader.line, header_hint)
 

@@ -117,3 +117,7 @@ test "commas in names aren't taken for the separator" {
   expect listing("item\tMaya\n \nMats, blocks\t60\nName, logo\t40\t")
     == "Maya: Mats, blocks=60 Name, logo=40"
 }
+
+test "tabs may line up cells that have another separator" {
+  expect listing("item\t| Maya\nMats\t| 100") == "Maya: Mats=100"
+}
