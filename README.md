@@ -67,7 +67,7 @@ That example prints:
     Exact imbalance, in points: 2 1/2 (2.50).
     Against a 1:1 division of their total, Noor is that much over and Maya that much under.
 
-The **imbalance** is how many points one partner has above their share of the two partners' combined points. Here 60 and 65 would be 62 1/2 each. The **closest alternative** is the whole division with the least imbalance, leaving out any that another whole division beats for both partners. Unlike the proposal, it may give a partner less than their own share of 100.
+The **imbalance** is how many points one partner has above their share of the two partners' combined points. Here 60 and 65 would be 62 1/2 each. The **closest alternative** is the whole division with the least imbalance, leaving out any that another whole division beats for both partners. Unlike the proposal, it may give a partner less than their own share of 100. And to get closer to the proportion, it may pass over a division that gives one partner more and the other just as much.
 
 The exit code is 0 if a report was printed, even one that says an indivisible item would need splitting. It's 1 for a mistake in the sheets or an unknown `--indivisible` item, 2 for a wrong command line or an unreadable file, and 3 if the output was lost.
 
@@ -75,7 +75,7 @@ The exit code is 0 if a report was printed, even one that says an indivisible it
 
 Proved of the sheets, from the rows that the CSV reader gives:
 - If a sheet is accepted, each row after its header is one entry, with the name and the points that were written, and they add up to exactly 100.
-- Two such sheets are refused exactly when their items differ, their partners' names look the same, or an `--indivisible` item isn't on them.
+- Two such sheets are refused exactly when their items differ, their partners' names count as the same, or an `--indivisible` item isn't on them.
 - Otherwise each item is listed once, either among those that nobody values, or among those to divide, with each partner's own points and its indivisible mark.
 
 Proved, for any points and shares, of the items that at least one partner values:
@@ -83,7 +83,7 @@ Proved, for any points and shares, of the items that at least one partner values
 - The proposal hands out every item exactly once, and splits at most one.
 - In it, the partners' points stand exactly in the proportion of their shares.
 - It gives each partner at least their ownership share of 100 points, and no trade would leave both better off, however many items it split.
-- It splits an indivisible item only if every division that gives them the same points does too. If one such division splits nothing, neither does the proposal.
+- It splits an indivisible item only if every division that gives them the same points splits one too, though perhaps a different one. If one such division splits nothing, neither does the proposal.
 - The alternative hands out every item exactly once, and splits none. No whole division is better for both partners, and of the whole divisions for which that's true, none has less imbalance.
 - Of those that are equally close, it has the most points in all, then the fewest items moved from the proposal, and then the most points for the first partner.
 - The imbalance that's worked out is exact, and names the right partner.
@@ -96,8 +96,8 @@ Proved of the text:
 
 Only tested:
 - That the report puts each of those results in the right place. Reports on generated sheets of up to 40 rows are read back, and the items, points, owners, portions, views, imbalance, warning and notes are checked against the sheets. That also covers who gets the items that nobody values, and that fractions are in lowest terms.
-- Splitting a file into rows and trimmed cells, reading its header, and that a good sheet is accepted. Generated sheets are written out and read back.
-- Reading the command line and the shares, and which names count as the same.
+- Finding the separator, splitting a file into rows and trimmed cells, reading its header, and that a good sheet is accepted. Generated sheets are written out and read back.
+- Reading the command line and the shares, and which names count as the same, for items as well as partners.
 - The order of tied items when no order avoids the split, the wording of the messages, and the other exit codes.
 
 Checked at run time: overflow in the rest of the program, and that the items to divide have different names and 100 points from each partner.
