@@ -67,7 +67,7 @@ That example prints:
     Exact imbalance, in points: 2 1/2 (2.50).
     Against a 1:1 division of their total, Noor is that much over and Maya that much under.
 
-The **imbalance** is how many points one partner has above their share of the two partners' combined points. Here 60 and 65 would be 62 1/2 each. The **closest alternative** is the whole division with the least imbalance, leaving out any that another whole division beats for both partners. Unlike the proposal, it may give a partner less than their own share of 100. And to get closer to the proportion, it may pass over a division that gives one partner more and the other just as much.
+The **imbalance** is how many points one partner has above their share of the two partners' combined points. Here 60 and 65 would be 62 1/2 each. The **closest alternative** is the whole division with the least imbalance, leaving out any that another whole division **beats**, by giving one partner more and the other at least as much. So it wastes no points, even where that would come closer to the proportion. Unlike the proposal, it may give a partner less than their own share of 100.
 
 The exit code is 0 if a report was printed, even one that says an indivisible item would need splitting. It's 1 for a mistake in the sheets or an unknown `--indivisible` item, 2 for a wrong command line or an unreadable file, and 3 if the output was lost.
 

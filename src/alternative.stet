@@ -13,10 +13,13 @@ spec fn surplus(first: Int, second: Int, shares: Shares) -> Int {
   first * (shares.first + shares.second) - (first + second) * shares.first
 }
 
-// Whether some way to hand out the items whole gives both partners more than this.
+// Whether some way to hand out the items whole gives one partner more than this, and the other at
+// least as much.
 spec fn is_beaten(items: [Item], first: Int, second: Int) -> Bool {
   any other: Score {
-    is_possible(items, other.first, other.second) and other.first > first and other.second > second
+    is_possible(items, other.first, other.second)
+      and ((other.first > first and other.second >= second)
+        or (other.second > second and other.first >= first))
   }
 }
 
@@ -30,9 +33,9 @@ spec fn rank_of(first: Int, second: Int, moves: Int, shares: Shares) -> (Int, In
   (surplus(first, second, shares).abs(), -(first + second), moves, -first)
 }
 
-// Returns the whole division with the least imbalance, of those that no other beats for both
-// partners. A tie goes to the most points in all, then the fewest moves from the proposal, and then
-// the most points for the first partner.
+// Returns the whole division with the least imbalance, of those that no other beats. A tie goes to
+// the most points in all, then the fewest moves from the proposal, and then the most points for the
+// first partner.
 pub fn closest_whole(proposal: Division, shares: Shares) -> Division {
   proved require handed_out(proposal).sum(item => item.first) == total_points
   proved require handed_out(proposal).sum(item => item.second) == total_points
@@ -61,7 +64,6 @@ pub fn closest_whole(proposal: Division, shares: Shares) -> Division {
   proof every_division_is_possible(items, proposal, items, [])
   prove found.has(Score { first: total_points, second: 0 })
   unbeaten = unbeaten_scores(found.keys())
-  prove unbeaten.has(Score { first: total_points, second: 0 })
   prove every score in found.keys() {
     is_beaten(items, score.first, score.second) != unbeaten.has(score)
   }
@@ -110,7 +112,7 @@ fn best_ranked(scores: [Score], found: Map<Score, Assignment>, shares: Shares) -
   scores.min_by(score => {
     gap = lead(score, shares).abs()
     (gap, -(score.first + score.second), found[score].moves, -score.first)
-  }) else panic("nothing beats the first partner's highest score")
+  }) else panic("nothing beats the score with the most points in all")
 }
 
 // Returns none if the division is exactly in proportion.
@@ -132,7 +134,7 @@ pub fn imbalance(whole: Division, shares: Shares) -> Imbalance? {
 }
 
 fn beats(score: Score, other: Score) -> Bool {
-  score.first > other.first and score.second > other.second
+  score != other and score.first >= other.first and score.second >= other.second
 }
 
 // This is positive if the first partner is ahead of the proportion, and negative if the second is.

@@ -40,23 +40,51 @@ test "they aren't balanced by giving each what they don't want" {
     == "a | b, first by 33 1/3"
 }
 
+test "a closer division is passed over if another gives one partner more at no cost" {
+  // The swap would give 50 to 30, which is only 2 away from 3:2.
+  expect described(with_points([(50, 30), (50, 70)], Shares { first: 3, second: 2 }))
+    == "a | b, second by 22"
+  expect described(with_points([(30, 50), (70, 50)], Shares { first: 2, second: 3 }))
+    == "b | a, first by 22"
+}
+
+test "so is one that's exactly in proportion" {
+  // The swap would give 50 to 30.
+  expect described(with_points([(50, 30), (50, 70)], Shares { first: 5, second: 3 }))
+    == "a | b, second by 25"
+}
+
+test "divisions with the same points don't beat each other" {
+  expect described(with_points([(50, 50), (50, 50)], Shares { first: 3, second: 2 }))
+    == "a | b, second by 10"
+}
+
 test "a single item goes to the larger owner, or else to the first" {
   expect described(with_points([(100, 100)], Shares { first: 2, second: 3 }))
     == " | a, second by 40"
   expect described(with_points([(100, 100)], equal)) == "a | , first by 50"
 }
 
-test "it's the closest of all the assignments that aren't worse for both" (sample: Sample) {
+// Whether no other score gives one partner more without giving the other less.
+fn wastes_nothing(score: (Int, Int), every_score: [(Int, Int)]) -> Bool {
+  (a, b) = score
+  every_score.all(((c, d)) => (c <= a or d < b) and (d <= b or c < a))
+}
+
+test "it's the closest of all the assignments that waste nothing" (sample: Sample) {
   partnership = sample.partnership()
   shares = partnership.shares
   proposal = propose(partnership)
   whole = closest_whole(proposal, shares)
   expect whole.split is none and hands_out_everything(whole, partnership)
-  if proposal.split is none { expect outline(whole) == outline(proposal) }
+  expect whole.to_first.all(item => item.first > 0) and whole.to_second.all(item => item.second > 0)
 
   every_score = whole_divisions(partnership.items).map(division => whole_points(division))
-  efficient = every_score.filter(((a, b)) => every_score.all(((c, d)) => c <= a or d <= b))
+  efficient = every_score.filter(score => wastes_nothing(score, every_score))
   expect efficient.has(whole_points(whole))
+  if proposal.split is none and efficient.has(whole_points(proposal)) {
+    expect outline(whole) == outline(proposal)
+  }
 
   // How far the first partner is from their share of the combined points, times all the shares.
   all_shares = shares.first + shares.second
@@ -79,15 +107,11 @@ fn cost(rule: Rule, whole: Division, proposal: Division, shares: Shares) -> Int 
   }
 }
 
-// Lists the whole divisions that no other beats for both, and that are left after each rule in
-// turn.
+// Lists the whole divisions that waste nothing, and that are left after each rule in turn.
 fn finalists(proposal: Division, shares: Shares, rules: [Rule]) -> List<Division> {
   wholes = whole_divisions(proposal.items())
   scores = wholes.map(whole => whole_points(whole))
-  var left = wholes.filter(whole => {
-    (a, b) = whole_points(whole)
-    scores.all(((c, d)) => c <= a or d <= b)
-  })
+  var left = wholes.filter(whole => wastes_nothing(whole_points(whole), scores))
 
   for rule in rules {
     least = left.map(whole => cost(rule, whole, proposal, shares)).min()
@@ -108,7 +132,10 @@ test "ties are broken by each rule in turn" (sample: Sample, first: Stake, secon
 }
 
 test "the same holds for all sheets of four items in steps of 25, and no other order fits them" {
-  cases = small_partnerships()
+  // No sheet in steps of 25 sets the most points against the fewest moves, so this one is added. It
+  // ends at 80 to 60, though 20 to 90 is as close and moves nothing.
+  points_or_moves = with_points([(0, 50), (20, 10), (80, 40)], Shares { first: 2, second: 3 })
+  cases = small_partnerships() + [points_or_moves]
   for partnership in cases { expect is_chosen_by(Rule.all, partnership) }
 
   // This shows that the cases are enough to notice two rules being swapped.

@@ -52,7 +52,7 @@ fn alternative(agreement: Agreement, proposal: Division) -> Text {
   sections = [
     item_table(agreement, whole, proposal),
     views(agreement, whole),
-    balance_of_whole(agreement, whole) + unwanted_notes(agreement, whole),
+    balance_of_whole(agreement, whole),
   ]
   sections.join("\n")
 }

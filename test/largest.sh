@@ -16,8 +16,8 @@ sheet A 100000 'i < 100'
 sheet B 100000 'i >= 100 && i < 200'
 "$PROGRAM" A B --shares 7:3 > out
 expect_text 'A has 100 and B has 42 6/7: exactly 7:3.'
-expect_text 'A has 100 and B has 43.'
-expect_text 'Exact imbalance, in points: 1/10 (0.10).'
+expect_text 'A has 100 and B has 100.'
+expect_text 'Exact imbalance, in points: 40.'
 [ "$(grep -c '^item ' out)" = 200000 ]
 
 # The largest shares, which have no common factor.
@@ -29,4 +29,6 @@ sheet A 100 1
 sheet B 100 1
 "$PROGRAM" A B --shares 2:1 --indivisible 'item 66' > out
 expect_text 'A has 66 2/3 and B has 33 1/3: exactly 2:1.'
+expect_text 'A has 67 and B has 33.'
+expect_text 'Exact imbalance, in points: 1/3 (about 0.33).'
 if grep -q 'is marked indivisible' out; then echo "a tied item could have been split"; exit 1; fi
