@@ -19,7 +19,7 @@ Build the command, and give it the two sheets:
     stet release -o out/divide
     out/divide examples/maya.csv examples/noor.csv --shares 50:50 --indivisible "Studio name"
 
-- `--shares A:B` is the ownership, in the order of the sheets, such as `60:40`, `2:1` or `62.5:37.5`. Each share is above 0 and at most a billion, with up to four decimals.
+- `--shares A:B` is the ownership, in the order of the sheets, such as `60:40`, `2:1` or `62.5:37.5`. Each share is above 0 and at most a billion, with up to four decimals. If either has a % sign, as in `60%:40%`, both are percentages, and they must add up to exactly 100.
 - `--indivisible ITEM` marks an item that can't be split. Repeat it for each one.
 
 That example prints:

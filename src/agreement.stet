@@ -13,6 +13,8 @@ pub data Agreement {
 
 type WrittenShare = Decimal(4)
 
+const hundred_percent: WrittenShare = 100
+
 pub fn Agreement.name(self, partner: Partner) -> Str {
   if partner == :first { @first_name } else { @second_name }
 }
@@ -23,11 +25,17 @@ pub fn Agreement.owner_of_unvalued(self) -> Partner {
   if shares.first >= shares.second { :first } else { :second }
 }
 
-// Reads a proportion such as "60:40", "2:1" or "62.5%:37.5%", and puts it in lowest terms.
+// A % sign on either share makes both of them percentages.
+pub fn are_percentages(shares: Str) -> Bool { shares.has('%') }
+
+// Reads a proportion such as "60:40" or "2:1", or percentages that add up to 100, such as
+// "62.5%:37.5%", and puts it in lowest terms.
 pub fn parse_shares(text: Str) -> Shares? {
   (left, right) = text.cut(':')
   first = try parse_share(left)
   second = try parse_share(try right)
+  if are_percentages(text) and first + second != hundred_percent.units { return none }
+
   common = first.gcd(second)
   Shares { first: first / common, second: second / common }
 }

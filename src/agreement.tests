@@ -14,6 +14,19 @@ test "other shares are refused, and never rounded" {
   expect parse_shares(text) is none
 }
 
+test "percentages are accepted if they add up to exactly 100" {
+  expect parse_shares(each("60%:40%", "60%:40", "60:40%", "60.0000%:4e1%"))
+    == Shares { first: 3, second: 2 }
+  expect parse_shares("33.3333%:66.6667%") == Shares { first: 333_333, second: 666_667 }
+}
+
+test "other percentages are refused, and never rescaled" {
+  expect parse_shares(each("60%:50%", "60%:50", "0.6:40%", "0.6%:0.4%", "33%:66%")) is none
+  expect parse_shares(each("33.3333%:66.6666%", "33.3334%:66.6667%", "100%:0%", "110%:-10%"))
+    is none
+  expect parse_shares("60:50") == Shares { first: 6, second: 5 }
+}
+
 fn combined(maya: Str, noor: Str, indivisible: [Text] = []) -> Agreement {
   combine(parse("item,Maya\n{maya}"), parse("item,Noor\n{noor}"), equal, indivisible)
 }

@@ -2,7 +2,7 @@
 import cli
 import io
 import system
-import ./agreement { Agreement, combine, parse_shares }
+import ./agreement { Agreement, are_percentages, combine, parse_shares }
 import ./partnership { Shares }
 import ./report
 import ./sheet { Mistake, Sheet }
@@ -24,6 +24,7 @@ Options is cli.Cli {
 }
 
 const shares_hint: LogLine = "--shares must be like 60:40, with each share above 0, at most a billion, and to at most 4 decimals"
+const percentages_hint: LogLine = "--shares must be like 60%:40%: percentages must add up to 100, with each share above 0, and to at most 4 decimals"
 
 fn read_sheet(file: cli.File) -> Sheet {
   sheet.parse(io.read(file.path())) catch Mistake(mistake) {
@@ -45,7 +46,11 @@ fn main() -> u8 {
   }
 
   options = cli.read<Options>("divide") catch e { return cli.report(e) }
-  shares = parse_shares(options.shares) else return cli.report(cli.invalid("divide", shares_hint))
+  shares = parse_shares(options.shares) else {
+    hint = if are_percentages(options.shares) { percentages_hint } else { shares_hint }
+    return cli.report(cli.invalid("divide", hint))
+  }
+
   agreement = read_agreement(options, shares) catch e {
     return match e {
       Mistake(mistake) => io.report(1, "divide: {system.unquoted_line(mistake.message)}")

@@ -68,6 +68,19 @@ test "a wrong command line or a missing file exits with 2" with scenarios {
   })
 }
 
+test "percentages that don't add up to 100 exit with 2, and say so" with scenarios {
+  with_tool(() => {
+    for shares in ["60%:50%", "0.6:40%", "33%:66%", "0%:50%", "33.33333%:33.33333%"] {
+      run = run_command("maya noor --shares {shares}")
+      expect run.exit_code == 2 and run.stdout == ""
+      expect run.stderr.contains("percentages must add up to 100")
+    }
+
+    expect not run_command("maya noor --shares 100:0").stderr.contains("percentages")
+    expect run_command("maya noor --shares 60%:40") == run_command("maya noor --shares 3:2")
+  })
+}
+
 test "lost output exits with 3" with scenarios {
   with_tool(() => {
     process = start_command("maya noor --shares 1:1")
