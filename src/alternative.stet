@@ -97,6 +97,11 @@ fn unbeaten_scores(scores: [Score]) -> List<Score> {
     result.has(score) == (scores.has(score) and not scores.any(other => beats(other, score)))
   }
 
+  // Nothing beats the highest score for the first partner, if ties go to the second's highest.
+  claim if scores.size > 0 { result.size > 0 }
+
+  spec highest = scores.max_by(score => (score.first, score.second))
+  prove if highest is some(top) { scores.has(top) and not scores.any(other => beats(other, top)) }
   scores.filter(score => not scores.any(other => beats(other, score)))
 }
 
@@ -112,7 +117,7 @@ fn best_ranked(scores: [Score], found: Map<Score, Assignment>, shares: Shares) -
   scores.min_by(score => {
     gap = lead(score, shares).abs()
     (gap, -(score.first + score.second), found[score].moves, -score.first)
-  }) else panic("nothing beats the score with the most points in all")
+  }) else panic("some score is always unbeaten")
 }
 
 // Returns none if the division is exactly in proportion.
