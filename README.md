@@ -84,8 +84,9 @@ Proved, for any points and shares, of the items that at least one partner values
 - In it, the partners' points stand exactly in the proportion of their shares.
 - It gives each partner at least their ownership share of 100 points, and no trade would leave both better off, however many items it split.
 - It splits an indivisible item only if every division that gives them the same points splits one too, though perhaps a different one. If one such division splits nothing, neither does the proposal.
-- The alternative hands out every item exactly once, and splits none. No whole division is better for both partners, and of the whole divisions for which that's true, none has less imbalance.
-- Of those that are equally close, it has the most points in all, then the fewest items moved from the proposal, and then the most points for the first partner.
+- The alternative hands out every item exactly once, and splits none. No other whole division gives one partner more without giving the other less, and of the whole divisions for which that's true, none has less imbalance.
+- The alternative never gives a partner an item that they gave 0 points.
+- Of the unbeaten divisions that are equally close, it has the most points in all, then the fewest items moved from the proposal, and then the most points for the first partner.
 - The imbalance that's worked out is exact, and names the right partner.
 - All four figures that are worked out for the views are exact: each partner's own side, and their view of the other's.
 

@@ -23,6 +23,47 @@ spec fn is_beaten(items: [Item], first: Int, second: Int) -> Bool {
   }
 }
 
+spec fn wastes_nothing(whole: Division, items: [Item]) -> Bool {
+  every rival: Division {
+    if rival.split is none and is_permutation(handed_out(rival), items) {
+      (first_total(rival) <= first_total(whole) or second_total(rival) < second_total(whole))
+        and (second_total(rival) <= second_total(whole) or first_total(rival) < first_total(whole))
+    }
+  }
+}
+
+spec fn gives_nothing_unwanted(whole: Division) -> Bool {
+  whole.to_first.all(item => item.first > 0) and whole.to_second.all(item => item.second > 0)
+}
+
+proof fn unbeaten_wastes_nothing(whole: Division, items: [Item]) {
+  require not is_beaten(items, first_total(whole), second_total(whole))
+  claim wastes_nothing(whole, items)
+
+  prove every rival: Division {
+    if rival.split is none and is_permutation(handed_out(rival), items) {
+      is_possible(items, first_total(rival), second_total(rival))
+    }
+  } by {
+    every_division_is_possible(items, whole, rival.to_first, rival.to_second)
+  }
+}
+
+// Handing such an item to the other partner, who values it, would beat the division.
+proof fn unbeaten_gives_nothing_unwanted(whole: Division, items: [Item]) {
+  require whole.split is none and is_permutation(handed_out(whole), items)
+  require not is_beaten(items, first_total(whole), second_total(whole))
+  claim gives_nothing_unwanted(whole)
+
+  if whole.to_first.find_where(item => item.first == 0) is some(at) {
+    item = whole.to_first[at]
+    every_division_is_possible(items, whole, whole.to_first.without(at), whole.to_second + [item])
+  } else if whole.to_second.find_where(item => item.second == 0) is some(at) {
+    item = whole.to_second[at]
+    every_division_is_possible(items, whole, whole.to_first + [item], whole.to_second.without(at))
+  }
+}
+
 // Of two whole divisions, the one with the lower rank is chosen. Ranks compare from the left.
 spec fn rank(whole: Division, proposal: Division, shares: Shares) -> (Int, Int, Int, Int) {
   moves = moves_from(proposal, whole.to_first, whole.to_second)
@@ -57,6 +98,12 @@ pub fn closest_whole(proposal: Division, shares: Shares) -> Division {
         and not is_beaten(handed_out(proposal), first_total(rival), second_total(rival)) {
       rank(result, proposal, shares) <= rank(rival, proposal, shares)
     }
+  }
+
+  // Neither partner could gain without the other losing, or receives an item that they don't value.
+  claim wastes_nothing(result, handed_out(proposal)) and gives_nothing_unwanted(result) by {
+    unbeaten_wastes_nothing(result, handed_out(proposal))
+    unbeaten_gives_nothing_unwanted(result, handed_out(proposal))
   }
 
   items = proposal.items()
@@ -101,7 +148,10 @@ fn unbeaten_scores(scores: [Score]) -> List<Score> {
   claim if scores.size > 0 { result.size > 0 }
 
   spec highest = scores.max_by(score => (score.first, score.second))
-  prove if highest is some(top) { scores.has(top) and not scores.any(other => beats(other, top)) }
+  prove if highest is some(top) {
+    scores.has(top) and not scores.any(other => beats(other, top))
+  }
+
   scores.filter(score => not scores.any(other => beats(other, score)))
 }
 

@@ -66,7 +66,7 @@ test "a single item goes to the larger owner, or else to the first" {
 }
 
 // Whether no other score gives one partner more without giving the other less.
-fn wastes_nothing(score: (Int, Int), every_score: [(Int, Int)]) -> Bool {
+fn is_efficient(score: (Int, Int), every_score: [(Int, Int)]) -> Bool {
   (a, b) = score
   every_score.all(((c, d)) => (c <= a or d < b) and (d <= b or c < a))
 }
@@ -80,7 +80,7 @@ test "it's the closest of all the assignments that waste nothing" (sample: Sampl
   expect whole.to_first.all(item => item.first > 0) and whole.to_second.all(item => item.second > 0)
 
   every_score = whole_divisions(partnership.items).map(division => whole_points(division))
-  efficient = every_score.filter(score => wastes_nothing(score, every_score))
+  efficient = every_score.filter(score => is_efficient(score, every_score))
   expect efficient.has(whole_points(whole))
   if proposal.split is none and efficient.has(whole_points(proposal)) {
     expect outline(whole) == outline(proposal)
@@ -111,7 +111,7 @@ fn cost(rule: Rule, whole: Division, proposal: Division, shares: Shares) -> Int 
 fn finalists(proposal: Division, shares: Shares, rules: [Rule]) -> List<Division> {
   wholes = whole_divisions(proposal.items())
   scores = wholes.map(whole => whole_points(whole))
-  var left = wholes.filter(whole => wastes_nothing(whole_points(whole), scores))
+  var left = wholes.filter(whole => is_efficient(whole_points(whole), scores))
 
   for rule in rules {
     least = left.map(whole => cost(rule, whole, proposal, shares)).min()
