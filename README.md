@@ -73,6 +73,11 @@ The exit code is 0 if a report was printed, even one that says an indivisible it
 
 ## What's proved, and what's tested
 
+Proved of the shares, from the two numbers that are read from `--shares`:
+- If there's a % sign, they're accepted exactly when they add up to 100, and each partner then owns just the percentage that was written.
+- If there's none, they're accepted, in the proportion that was written.
+- If the shares are refused, the command exits with 2 and prints no report.
+
 Proved of the sheets, from the rows that the CSV reader gives:
 - If a sheet is accepted, each row after its header is one entry, with the name and the points that were written, and they add up to exactly 100.
 - Two such sheets are refused exactly when their items differ, their partners' names count as the same, or an `--indivisible` item isn't on them.
@@ -98,11 +103,11 @@ Proved of the text:
 Only tested:
 - That the report puts each of those results in the right place. Reports on generated sheets of up to 40 rows are read back, and the items, points, owners, portions, views, imbalance, warning and notes are checked against the sheets. That also covers who gets the items that nobody values, and that fractions are in lowest terms.
 - Finding the separator, splitting a file into rows and trimmed cells, reading its header, and that a good sheet is accepted. Generated sheets are written out and read back.
-- Reading the command line and the shares, and which names count as the same, for items as well as partners.
+- Reading the command line, reading each share as a number within its limits, and which names count as the same, for items as well as partners.
 - The order of tied items when no order avoids the split, the wording of the messages, and the other exit codes.
 
 Checked at run time: overflow in the rest of the program, and that the items to divide have different names and 100 points from each partner.
 
 The claims are at the top of the functions that they're about. src/fairness.stet and src/ties.stet have the longer arguments, and src/sharing.stet says what counts as a trade.
 
-NOTES.md has the open questions and the smaller rules.
+NOTES.md has the rules that must always hold, and the smaller ones.

@@ -45,6 +45,10 @@ fn main() -> u8 {
     after read_agreement(_, _) returned _ { io.write_stdout returned _ }
   }
 
+  // The shares that are divided by are ones that were accepted.
+  claim before read_agreement(_, used) { parse_shares returned some(used) }
+  claim after parse_shares returned none { result == 2 and io.write_stdout never called }
+
   options = cli.read<Options>("divide") catch e { return cli.report(e) }
   shares = parse_shares(options.shares) else {
     hint = if are_percentages(options.shares) { percentages_hint } else { shares_hint }
