@@ -108,8 +108,9 @@ pub fn closest_whole(proposal: Division, shares: Shares) -> Division {
 
   items = proposal.items()
   found = reachable(items, proposal)
+
+  // There's a score to choose, since the first partner could have everything.
   proof every_division_is_possible(items, proposal, items, [])
-  prove found.has(Score { first: total_points, second: 0 })
   unbeaten = unbeaten_scores(found.keys())
   prove every score in found.keys() {
     is_beaten(items, score.first, score.second) != unbeaten.has(score)

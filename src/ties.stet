@@ -56,7 +56,6 @@ pub proof fn first_side_is_selection(whole: Division, items: [Item]) {
   claim is_selection(whole.to_first, items, first_total(whole), second_total(whole))
 
   early = whole.to_first
-  permutation_distinct(handed_out(whole), items, item => item.name)
 
   // Since the names differ, no item is on both sides.
   prove every item in whole.to_second { not early.has(item) }
@@ -153,7 +152,6 @@ proof fn target_is_passed_with_split(
   }
 
   split = division.split else return
-  permutation_sum(handed_out(division), partnership.items, item => item.second)
   split_is_at_target(division, shares)
   permutation_sum(
     handed_out(division),
