@@ -12,6 +12,9 @@ None.
 6. When an alternative is printed, no other division that splits nothing gives one of us more without giving the other less. Of the divisions for which that's true, the alternative is the closest, and its imbalance is stated exactly.
 7. A sheet that doesn't spread exactly 100 points over the same items as my partner's is refused, never adjusted.
 8. Percentages that don't add up to exactly 100 are refused, never rescaled.
+9. The workable division hands out everything once, splits at most one item and never an indivisible one, and is exactly in the proportion of our shares.
+10. No workable division gives us more than the one that's printed, and we're told that there's none only if there's none. One that gives us both 0 points doesn't count.
+11. Counting the payment as points, before it's rounded, the alternative leaves us exactly in the proportion of our shares.
 
 ## Other rules
 - If either share has a % sign, both are percentages. Any refusal of them exits with 2, prints no report, and says that percentages must add up to 100, along with the limits on each share. Shares with no % sign are a proportion.
@@ -27,6 +30,12 @@ None.
 - The "closest" alternative has the least imbalance of the whole divisions that none beats, even where a beaten one is closer, or exactly in proportion. So it never gives a partner an item that they gave 0 points and the other values.
 - Of equally close alternatives, the one with the most points in all is chosen, then the one that moves the fewest items from the proposal, and then the one that's better for the first partner. The item that the proposal splits doesn't count as moved, though the report marks it as changed.
 - If the proposal splits nothing, no separate alternative is printed, even if the proposal gives someone an item that they don't value.
+- The best workable division is printed only when the proposal would split an indivisible item, between the proposal and the alternative. If there's one, the warning points to it. If there's none, the section says so in one line, and the warning points to the alternative.
+- Of equally good workable divisions, the alternative is chosen if it's one of them, else one that splits nothing, else any, the same on every run.
+- In the workable division's table, each partner's items keep the proposal's order, and every row that differs from the proposal is marked as changed, the split row too.
+- After the workable division, the report says what each partner gives up against the proposal. Then, where they apply, it says that each gets less than their own share of 100, that the alternative beats this division, and which items a partner receives and gave 0 points.
+- `--worth` never changes a division. It adds a last line with the payment, just when an alternative is printed and has an imbalance. The payment is rounded once, half up, always shows two decimals, and says "about" if rounding changed it, even to 0.00.
+- The amount after `--worth` is digits, with one or two more after a point if it has one, above 0 and at most a billion. So `5.`, `.5`, `1.500`, `+5` and `1e3` are refused, as `48,000` is: the command exits with 2, prints no report, and names `--worth`.
 - The report shows both partners' points.
 - A decimal beside a fraction is rounded half up to two places, and says "about" if it isn't exact.
 - Control characters in names are printed as U+FFFD. So are direction marks, except that the tables leave out the invisible ones.
