@@ -181,8 +181,9 @@ pub fn imbalance(whole: Division, shares: Shares) -> Imbalance? {
       and off.excess.numerator == if off.ahead == :first { above } else { -above }
   }
 
-  score = Score { first: whole.points(:first).numerator, second: whole.points(:second).numerator }
-  gap = lead(score, shares)
+  first = Int(whole.points(:first).numerator)
+  second = Int(whole.points(:second).numerator)
+  gap = lead(Score { first, second }, shares)
   if gap == 0 { return none }
 
   excess = Fraction { numerator: gap.abs(), denominator: shares.first + shares.second }

@@ -1,10 +1,30 @@
 // Exact amounts, and how they're written for people.
 
-pub data Fraction { numerator: Int, denominator: Int } where numerator >= 0, denominator >= 1
+// The difference between two divisions' points can have a denominator of 31 digits, which is too
+// many for an Int. This limit leaves room to count hundredths.
+pub type Term = i128 where 0 <= it <= 1 << 120
+
+pub data Fraction { numerator: Term, denominator: Term } where denominator >= 1
 
 pub fn Fraction.whole(number: Size) -> Fraction { Fraction { numerator: number, denominator: 1 } }
 
 pub fn Fraction.is_zero(self) -> Bool { @numerator == 0 }
+
+pub fn Fraction.exceeds(self, other: Fraction) -> Bool {
+  @numerator * other.denominator > other.numerator * @denominator
+}
+
+pub fn Fraction.minus(self, other: Fraction) -> Fraction {
+  Fraction {
+    numerator: @numerator * other.denominator - other.numerator * @denominator,
+    denominator: @denominator * other.denominator,
+  }
+}
+
+// Returns the greatest common divisor. An i128 has no `gcd` of its own.
+fn common_divisor(a: Term, b: Term) -> Term {
+  if b == 0 { a } else { common_divisor(b, a % b) }
+}
 
 // What a reader takes "7", "2/3" or "7 2/3" to mean, as a numerator and a denominator.
 spec fn meaning(text: [u8]) -> (Int, Int)? {
@@ -42,7 +62,7 @@ pub fn Fraction.exact(self) -> Text {
   rest = @numerator % @denominator
   if rest == 0 { return "{units}" }
 
-  common = rest.gcd(@denominator)
+  common = common_divisor(rest, @denominator)
   proof numbers_read_back(units, rest / common, @denominator / common)
   prove (rest / common) * @denominator == rest * (@denominator / common)
   part = "{rest / common}/{@denominator / common}"
@@ -63,7 +83,7 @@ pub fn Fraction.with_decimal(self) -> Text {
 
   if @numerator % @denominator == 0 { return @exact() }
 
-  scaled = i128(@numerator) * 100
+  scaled = @numerator * 100
   hundredths = (scaled + @denominator / 2) / @denominator
   prove hundredths == nearest
   about = if scaled % @denominator == 0 { "" } else { "about " }
