@@ -69,23 +69,32 @@ pub fn Fraction.exact(self) -> Text {
   if units == 0 { part } else { "{units} {part}" }
 }
 
+// The nearest hundredth, with a half going up, and with "about" in front unless it's exact.
+spec fn in_hundredths(amount: Fraction) -> [u8] {
+  nearest = (200 * amount.numerator + amount.denominator) / (2 * amount.denominator)
+  prefix = if nearest * amount.denominator == 100 * amount.numerator { "" } else { "about " }
+  prefix.bytes + decimal(nearest / 100) + ['.'] + zero_padded(nearest % 100, 2)
+}
+
+// Writes the amount with two decimals, as in "7.50" or "about 7.67".
+pub fn Fraction.rounded(self) -> Text {
+  claim result.bytes == in_hundredths(self)
+
+  scaled = @numerator * 100
+  hundredths = (scaled + @denominator / 2) / @denominator
+  prove hundredths == (200 * @numerator + @denominator) / (2 * @denominator)
+  about = if scaled % @denominator == 0 { "" } else { "about " }
+  "{about}{hundredths / 100}.{Int(hundredths % 100).zero_pad(2)}"
+}
+
 // Writes the exact amount, with a decimal beside it unless it's whole, as in "7 2/3 (about 7.67)".
 pub fn Fraction.with_decimal(self) -> Text {
-  spec nearest = (200 * @numerator + @denominator) / (2 * @denominator)
-  spec prefix = if nearest * @denominator == 100 * @numerator { " (" } else { " (about " }
-  spec rounded = decimal(nearest / 100) + ['.'] + zero_padded(nearest % 100, 2)
   claim result.bytes
     == if @numerator % @denominator == 0 {
       @exact().bytes
     } else {
-      @exact().bytes + prefix.bytes + rounded + [')']
+      @exact().bytes + " (".bytes + in_hundredths(self) + [')']
     }
 
-  if @numerator % @denominator == 0 { return @exact() }
-
-  scaled = @numerator * 100
-  hundredths = (scaled + @denominator / 2) / @denominator
-  prove hundredths == nearest
-  about = if scaled % @denominator == 0 { "" } else { "about " }
-  "{@exact()} ({about}{hundredths / 100}.{Int(hundredths % 100).zero_pad(2)})"
+  if @numerator % @denominator == 0 { @exact() } else { "{@exact()} ({@rounded()})" }
 }

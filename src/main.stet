@@ -4,27 +4,32 @@ import io
 import system
 import ./agreement { Agreement, are_percentages, combine, parse_shares }
 import ./partnership { Shares }
+import ./payment { Worth, parse_worth }
 import ./report
 import ./sheet { Mistake, Sheet }
 
 // Divides a partnership's belongings by the partners' own valuations. Each partner writes a CSV
 // sheet: a first row such as "item,Maya", then rows such as "Mats,15" that add up to 100 points.
+// With --worth, the report ends with the payment that makes up for the alternative's imbalance.
 data Options {
   first: cli.File,          // the first partner's sheet
   second: cli.File,         // the second partner's sheet
   shares: Text,             // the ownership shares, in the order of the sheets, such as 60:40
   indivisible: List<Text>,  // an item that can't be split; repeat this for each one
+  worth: Text?,             // the agreed value of everything together, such as 48000 or 1250.50
 }
 
 Options is cli.Cli {
   first as "FIRST.csv",
   second as "SECOND.csv",
   shares as "--shares A:B",
-  indivisible as "--indivisible ITEM"
+  indivisible as "--indivisible ITEM",
+  worth as "--worth AMOUNT"
 }
 
 const shares_hint: LogLine = "--shares must be like 60:40, with each share above 0, at most a billion, and to at most 4 decimals"
 const percentages_hint: LogLine = "--shares must be like 60%:40%: percentages must add up to 100, with each share above 0, and to at most 4 decimals"
+const worth_hint: LogLine = "--worth must be like 48000 or 1250.50: digits with at most 2 decimals, above 0 and at most a billion"
 
 fn read_sheet(file: cli.File) -> Sheet {
   sheet.parse(io.read(file.path())) catch Mistake(mistake) {
@@ -38,7 +43,7 @@ fn read_agreement(options: Options, shares: Shares) -> Agreement {
 
 fn main() -> u8 {
   claim before io.write_stdout(printed) {
-    any report.write(_) returned text { printed == text.bytes }
+    any report.write(_, _) returned text { printed == text.bytes }
   }
 
   claim if result == 0 {
@@ -55,6 +60,11 @@ fn main() -> u8 {
     return cli.report(cli.invalid("divide", hint))
   }
 
+  var worth: Worth? = none
+  if options.worth is some(amount) {
+    worth = parse_worth(amount) else return cli.report(cli.invalid("divide", worth_hint))
+  }
+
   agreement = read_agreement(options, shares) catch e {
     return match e {
       Mistake(mistake) => io.report(1, "divide: {system.unquoted_line(mistake.message)}")
@@ -62,7 +72,7 @@ fn main() -> u8 {
     }
   }
 
-  io.write_stdout(report.write(agreement)) catch e {
+  io.write_stdout(report.write(agreement, worth)) catch e {
     return io.report(3, "divide: the output is incomplete: {e}")
   }
 

@@ -2,8 +2,9 @@
 import server/scenarios { CommandResult, run_command, start_command, write_file }
 import ./alternative { closest_whole }
 import ./division { Division }
+import ./payment { Worth }
 import ./proposal { propose }
-import ./readback { Printed, check_report }
+import ./readback { Printed, check_payment, check_report }
 import ./samples { LongSample, Row, Stake, partnership_of }
 
 fn with_tool(scene: fn()) {
@@ -81,6 +82,15 @@ test "percentages that don't add up to 100 exit with 2, and say so" with scenari
   })
 }
 
+test "a worth that isn't a plain amount exits with 2, and is named" with scenarios {
+  with_tool(() => {
+    for worth in ["48,000", "'$500'", "0", "-5", "1.234", "1000000000.01", "''", "-x", ""] {
+      run = run_command("maya noor --shares 50:50 --indivisible Name --worth {worth}")
+      expect run.exit_code == 2 and run.stdout == "" and run.stderr.contains("--worth")
+    }
+  })
+}
+
 test "lost output exits with 3" with scenarios {
   with_tool(() => {
     process = start_command("maya noor --shares 1:1")
@@ -89,27 +99,30 @@ test "lost output exits with 3" with scenarios {
   })
 }
 
-test "the report agrees with the sheets" (sample: LongSample, shares: Shares) with scenarios {
-  with_tool(() => check_command(sample.rows(), shares))
+test "the report agrees with the sheets" (sample: LongSample, shares: Shares, worth: Worth)
+    with scenarios {
+  with_tool(() => check_command(sample.rows(), shares, worth))
 }
 
 test "the same holds for small shares, which often balance exactly" (
   sample: LongSample,
   first: Stake,
   second: Stake,
+  worth: Worth,
 ) with scenarios {
-  with_tool(() => check_command(sample.rows(), Shares { first, second }))
+  with_tool(() => check_command(sample.rows(), Shares { first, second }, worth))
 }
 
 // Noor lists the items in the opposite order, and in capitals.
-fn check_command(rows: [Row], shares: Shares) {
+fn check_command(rows: [Row], shares: Shares, worth: Worth) {
   maya = rows.map(row => "{row.name},{row.first}\n")
   noor = rows.reversed().map(row => "{row.name.upper_ascii()},{row.second}\n")
   write_file("maya", "item,Maya\n{maya.join("")}")
   write_file("noor", "item,Noor\n{noor.join("")}")
   marks = rows.filter(row => row.is_indivisible).map(row => " --indivisible '{row.name}'")
   proportion = "{written_share(shares.first)}:{written_share(shares.second)}"
-  run = run_command("maya noor --shares {proportion}{marks.join("")}")
+  arguments = "maya noor --shares {proportion}{marks.join("")}"
+  run = run_command(arguments)
   expect run.exit_code == 0 and run.stderr == ""
 
   // The report's divisions have to be the ones that the claims are about.
@@ -117,6 +130,12 @@ fn check_command(rows: [Row], shares: Shares) {
   proposal = propose(partnership_of(rows, shares))
   check_owners(printed[0], proposal)
   if printed.size > 1 { check_owners(printed[1], closest_whole(proposal, shares)) }
+
+  // A worth changes nothing but the end.
+  priced = run_command("{arguments} --worth {worth}")
+  expect priced.exit_code == 0 and priced.stderr == ""
+  added = priced.stdout.strip_prefix(run.stdout) else panic("--worth changed the report")
+  check_payment(added, printed[printed.size - 1], rows, shares, worth)
 }
 
 fn written_share(share: Int) -> Text { "{share / 10_000}.{(share % 10_000).zero_pad(4)}" }

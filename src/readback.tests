@@ -1,6 +1,7 @@
 // Reads a printed report as Maya and Noor would, and checks each line against their sheets. It does
 // its own arithmetic, and uses none of the code that wrote the report.
 import ./partnership { Shares }
+import ./payment { Worth }
 import ./samples { Row }
 
 // What an item table says: Maya gets `maya_parts[name]` out of `parts` of each item.
@@ -37,6 +38,25 @@ pub fn check_report(report: Str, rows: [Row], shares: Shares) -> List<Printed> {
   }
 
   [proposal, whole]
+}
+
+// `added` is what --worth adds to the end of a report whose last division is `printed`.
+pub fn check_payment(added: Str, printed: Printed, rows: [Row], shares: Shares, worth: Worth) {
+  surplus = printed.surplus(rows, shares)
+  if surplus == 0 {
+    expect added == ""
+    return
+  }
+
+  some([payer, payee, units, cents]) =
+    blanks(added, "To make it exact, _ pays _ _._.\n") else panic("{added}")
+  expect [payer, payee] == if surplus > 0 { ["Maya", "Noor"] } else { ["Noor", "Maya"] }
+  check_rounded(
+    units,
+    cents,
+    surplus.abs() * worth.units,
+    i128(shares.first + shares.second) * 10_000,
+  )
 }
 
 fn check_ownership(line: Str, shares: Shares) {
@@ -167,8 +187,13 @@ fn check_amount(text: Str, top: Int, bottom: Int) {
 
   some([exact, units, cents]) = blanks(text, "_ (_._)") else panic("{text}")
   check_exact(exact, top, bottom)
+  check_rounded(units, cents, top, bottom)
+}
+
+// Checks the two sides of a decimal such as "about 7.67".
+fn check_rounded(units: Str, cents: Str, top: i128, bottom: i128) {
   hundredths = number(units.trim_prefix("about ")) * 100 + number(cents)
-  error = i128(hundredths) * bottom - i128(top) * 100
+  error = i128(hundredths) * bottom - top * 100
   expect cents.size == 2 and -bottom < 2 * error <= bottom
   expect units.starts_with("about ") == (error != 0)
 }

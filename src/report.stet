@@ -6,9 +6,10 @@ import ./alternative { closest_whole, imbalance }
 import ./division { Division, handed_out }
 import ./fraction { Fraction }
 import ./partnership { Item, Partner, Shares, total_points }
+import ./payment { Worth, payment_for }
 import ./proposal { propose }
 
-pub fn write(agreement: Agreement) -> Text {
+pub fn write(agreement: Agreement, worth: Worth? = none) -> Text {
   claim if propose(agreement.partnership).split is some(split) and split.item.is_indivisible {
     result.contains(warning(split.item))
   }
@@ -21,7 +22,7 @@ pub fn write(agreement: Agreement) -> Text {
     views(agreement, proposal),
     in_proportion(agreement, proposal) + unwanted_notes(agreement, proposal),
     heading("Closest alternative that splits nothing"),
-    alternative(agreement, proposal),
+    alternative(agreement, proposal, worth),
   ]
   sections.join("\n")
 }
@@ -41,7 +42,7 @@ fn warning(item: Item) -> Text {
   "\"{name}\" is marked indivisible, but the proposal would need to split it.\n"
 }
 
-fn alternative(agreement: Agreement, proposal: Division) -> Text {
+fn alternative(agreement: Agreement, proposal: Division, worth: Worth?) -> Text {
   proved require is_permutation(handed_out(proposal), agreement.partnership.items)
 
   if proposal.split is none {
@@ -52,7 +53,7 @@ fn alternative(agreement: Agreement, proposal: Division) -> Text {
   sections = [
     item_table(agreement, whole, proposal),
     views(agreement, whole),
-    balance_of_whole(agreement, whole),
+    balance_of_whole(agreement, whole) + payment_line(agreement, whole, worth),
   ]
   sections.join("\n")
 }
@@ -129,6 +130,14 @@ fn balance_of_whole(agreement: Agreement, whole: Division) -> Text {
     + line(
       "Against a {proportion(shares)} division of their total, {ahead} is that much over and {behind} that much under."
     )
+}
+
+fn payment_line(agreement: Agreement, whole: Division, worth: Worth?) -> Text {
+  agreed = worth else return ""
+  payment = payment_for(whole, agreement.partnership.shares, agreed) else return ""
+  payer = agreement.name(payment.payer)
+  payee = agreement.name(payment.payer.other())
+  line("To make it exact, {payer} pays {payee} {payment.amount.rounded()}.")
 }
 
 fn standing(agreement: Agreement, division: Division) -> Text {

@@ -1,0 +1,41 @@
+// The money that makes up for the alternative's imbalance.
+import ./alternative { imbalance }
+import ./division { Division }
+import ./fraction { Fraction }
+import ./partnership { Partner, Shares, total_points }
+
+type Money = Decimal(2)
+
+// The agreed value of everything together.
+pub type Worth = Money where 0 < it <= 1_000_000_000
+
+// The amount is exact, and is only rounded when it's written.
+pub data Payment { payer: Partner, amount: Fraction }
+
+const cents_per_unit = 100
+
+// Reads an amount such as "48000" or "12345.67".
+pub fn parse_worth(text: Str) -> Worth? {
+  // `Money.read` alone would also take "+5", "1e3", ".5" and "1.500".
+  (units, rest) = text.cut('.')
+  if not is_digits(units) { return none }
+  if rest is some(decimals) and not (is_digits(decimals) and decimals.size <= 2) { return none }
+  Worth.of(try Money.read(text))
+}
+
+fn is_digits(text: Str) -> Bool {
+  not text.is_empty() and text.bytes.all(byte => byte.is_digit())
+}
+
+// Returns none if the division is exactly in proportion.
+pub fn payment_for(whole: Division, shares: Shares, worth: Worth) -> Payment? {
+  require whole.split is none
+
+  off = try imbalance(whole, shares)
+  amount = Fraction {
+    numerator: off.excess.numerator * worth.units,
+    denominator: off.excess.denominator * total_points * cents_per_unit,
+  }
+
+  Payment { payer: off.ahead, amount }
+}
