@@ -1,8 +1,8 @@
 import ./partnership { Partnership, Points }
 import ./proposal { propose }
 import ./samples {
-  Sample, Stake, equal, hands_out_everything, moves_between, outline, whole_divisions, whole_points,
-  with_points,
+  Sample, Stake, equal, hands_out_everything, moves_between, outline, small_partnerships,
+  whole_divisions, whole_points, with_points,
 }
 
 fn described(partnership: Partnership) -> Text {
@@ -144,26 +144,4 @@ test "the same holds for all sheets of four items in steps of 25, and no other o
     swapped.swap(at - 1, at)
     expect cases.any(partnership => not is_chosen_by(swapped, partnership))
   }
-}
-
-fn small_partnerships() -> List<Partnership> {
-  sheets = List
-    .filled_by(625, n => [n % 5, n / 5 % 5, n / 25 % 5, n / 125])
-    .filter(quarters => quarters.sum() == 4)
-
-  var cases = List<Partnership>()
-  for first in sheets {
-    for second in sheets {
-      var points = List<(Points, Points)>()
-      for at in 0..4 {
-        if first[at] + second[at] > 0 { points.push((first[at] * 25, second[at] * 25)) }
-      }
-
-      for shares in [equal, Shares { first: 2, second: 1 }, Shares { first: 2, second: 3 }] {
-        cases.push(with_points(points, shares))
-      }
-    }
-  }
-
-  cases
 }

@@ -10,6 +10,10 @@ pub fn Fraction.whole(number: Size) -> Fraction { Fraction { numerator: number, 
 
 pub fn Fraction.is_zero(self) -> Bool { @numerator == 0 }
 
+pub fn Fraction.equals(self, other: Fraction) -> Bool {
+  @numerator * other.denominator == other.numerator * @denominator
+}
+
 pub fn Fraction.exceeds(self, other: Fraction) -> Bool {
   @numerator * other.denominator > other.numerator * @denominator
 }

@@ -20,6 +20,7 @@ test "a decimal says when it's rounded" {
 test "amounts are compared and subtracted exactly" {
   expect over(2, 3).exceeds(over(3, 5)) and not over(3, 5).exceeds(over(2, 3))
   expect not over(2, 3).exceeds(over(4, 6))
+  expect over(2, 3).equals(over(4, 6)) and not over(2, 3).equals(over(3, 5))
   expect over(2, 3).minus(over(3, 5)).exact() == "1/15"
   expect over(2, 3).minus(over(4, 6)).is_zero()
 }

@@ -1,5 +1,5 @@
 // The main proposal, by the adjusted winner procedure with unequal shares.
-import ./division { Division, Split, assign, handed_out }
+import ./division { Division, Split, assign, first_total, handed_out, parts, second_total }
 import ./fairness {
   covers_ownership, is_better_for_both, is_cut_by_ratio, equally_good_sharing_follows_ratio,
   stays_within, is_equally_good, order_of_ties_changes_no_points, is_gain_for_both,
@@ -135,23 +135,41 @@ fn balance_by_ratio(partnership: Partnership, early: [Item]) -> Division {
     tied_items_kept_order(items, by_turn, i, j, (a, b) => a.has_higher_ratio(b))
   }
 
-  balance(items, partnership.shares)
+  balance(items, partnership.shares, held: Score { first: 0, second: 0 })
+    else panic("the first partner is ahead before they have everything")
 }
 
-// Starts with everything on the second partner's side, and transfers items to the first, in order,
-// until their points are in proportion. The last transfer may be only part of an item.
-fn balance(items: [Item], shares: Shares) -> Division {
-  proved require items.sum(item => item.first) == total_points
-  proved require items.sum(item => item.second) == total_points
-  claim handed_out(result) == items
-  claim is_in_proportion(result, shares)
-  claim result.to_first.size < items.size
+// Whether the first partner isn't ahead with none of the items, and isn't behind with all of them.
+pub spec fn can_balance(items: [Item], shares: Shares, held: Score) -> Bool {
+  held.first * shares.second <= (held.second + items.sum(item => item.second)) * shares.first
+    and held.second * shares.first <= (held.first + items.sum(item => item.first)) * shares.second
+}
 
-  var shortfall = shares.first * total_points
+// Whether the partners' points are in proportion, counting those in `held`.
+pub spec fn balances(division: Division, shares: Shares, held: Score) -> Bool {
+  (held.first * parts(division) + first_total(division)) * shares.second
+    == (held.second * parts(division) + second_total(division)) * shares.first
+}
+
+// Starts with all the items on the second partner's side, and transfers them to the first, in
+// order, until their points are in proportion. The last transfer may be only part of an item. The
+// points in `held` count too, and this returns none if the items can't make up for those.
+pub fn balance(items: [Item], shares: Shares, held: Score) -> Division? {
+  proved require 0 <= held.first <= total_points - items.sum(item => item.first)
+  proved require 0 <= held.second <= total_points - items.sum(item => item.second)
+  claim (result is not none) == can_balance(items, shares, held)
+  claim if result is some(division) {
+    handed_out(division) == items and balances(division, shares, held)
+  }
+
+  var shortfall =
+    shares.first * (held.second + items.sum(item => item.second)) - shares.second * held.first
+  if shortfall < 0 { return none }
+
   for at, item in items {
     invariant shortfall
-      == shares.first * items[at..].sum(each => each.second)
-        - shares.second * items[..at].sum(each => each.first)
+      == shares.first * (held.second + items[at..].sum(each => each.second))
+        - shares.second * (held.first + items[..at].sum(each => each.first))
 
     if shortfall == 0 {
       return Division { to_first: items[..at], to_second: items[at..] }
@@ -166,5 +184,5 @@ fn balance(items: [Item], shares: Shares) -> Division {
     shortfall -= transfer
   }
 
-  panic("the first partner is ahead before they have everything")
+  if shortfall == 0 { Division { to_first: items, to_second: [] } } else { none }
 }

@@ -1,8 +1,7 @@
 import random
-import ./fraction { Fraction }
 import ./partnership { Partner, Points, Share }
 import ./samples {
-  Sample, Stake, hands_out_everything, outline, whole_divisions, whole_points, with_points,
+  Sample, Stake, balanced_divisions, compare, hands_out_everything, outline, with_points,
 }
 
 test "equal owners end with equal points" {
@@ -77,34 +76,6 @@ test "an indivisible item is split if no equally good proposal avoids it" {
   expect outline(propose(with_points([(10, 60), (50, 10), (40, 30)], indivisible: "c")))
     == "b | 4/7 of c | a"
   expect outline(propose(with_points([(80, 80), (20, 20)], indivisible: "a"))) == "b | 3/8 of a | "
-}
-
-// A slow model that knows nothing of ratios. It tries every assignment, and every item that could
-// be split in it, and returns those that are in proportion.
-fn balanced_divisions(partnership: Partnership) -> List<Division> {
-  shares = partnership.shares
-  var balanced = List<Division>()
-  for whole in whole_divisions(partnership.items) {
-    (first, second) = whole_points(whole)
-    if first * shares.second == second * shares.first { balanced.push(whole) }
-    for item in whole.to_second {
-      // Solves (first + x * item.first) / shares.first == (second - x * item.second) /
-      // shares.second.
-      first_parts = second * shares.first - first * shares.second
-      parts = item.first * shares.second + item.second * shares.first
-      if 0 < first_parts < parts {
-        to_second = whole.to_second.filter(other => other != item)
-        split = Split { item, first_parts, parts }
-        balanced.push(Division { to_first: whole.to_first, split, to_second })
-      }
-    }
-  }
-
-  balanced
-}
-
-fn compare(a: Fraction, b: Fraction) -> i128 {
-  i128(a.numerator) * b.denominator - i128(b.numerator) * a.denominator
 }
 
 test "no balanced division gives more, or as much with less splitting" (sample: Sample) {

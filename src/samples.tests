@@ -1,5 +1,6 @@
 // Partnerships for the tests to divide.
-import ./division { Division }
+import ./division { Division, Split }
+import ./fraction { Fraction }
 import ./partnership { Item, Partnership, Points, Shares }
 
 // Names the items a, b, c and so on. `indivisible` has the names of those that are.
@@ -56,6 +57,29 @@ pub fn Sample.partnership(self) -> Partnership {
   partnership
 }
 
+// Lists all sheets of up to four items in steps of 25, with three proportions for each.
+pub fn small_partnerships() -> List<Partnership> {
+  sheets = List
+    .filled_by(625, n => [n % 5, n / 5 % 5, n / 25 % 5, n / 125])
+    .filter(quarters => quarters.sum() == 4)
+
+  var cases = List<Partnership>()
+  for first in sheets {
+    for second in sheets {
+      var points = List<(Points, Points)>()
+      for at in 0..4 {
+        if first[at] + second[at] > 0 { points.push((first[at] * 25, second[at] * 25)) }
+      }
+
+      for shares in [equal, Shares { first: 2, second: 1 }, Shares { first: 2, second: 3 }] {
+        cases.push(with_points(points, shares))
+      }
+    }
+  }
+
+  cases
+}
+
 fn names(items: [Item]) -> Text { items.map(item => item.name).sorted().join("") }
 
 // Writes a division as in "ab | 1/3 of c | d", with the first partner's part on the left.
@@ -87,6 +111,34 @@ pub fn whole_divisions(items: [Item]) -> List<Division> {
 // Returns both partners' points for the items that they receive whole.
 pub fn whole_points(division: Division) -> (Int, Int) {
   (division.to_first.sum(item => item.first), division.to_second.sum(item => item.second))
+}
+
+// A slow model that knows nothing of ratios. It tries every assignment, and every item that could
+// be split in it, and returns those that are in proportion.
+pub fn balanced_divisions(partnership: Partnership) -> List<Division> {
+  shares = partnership.shares
+  var balanced = List<Division>()
+  for whole in whole_divisions(partnership.items) {
+    (first, second) = whole_points(whole)
+    if first * shares.second == second * shares.first { balanced.push(whole) }
+    for item in whole.to_second {
+      // Solves (first + x * item.first) / shares.first == (second - x * item.second) /
+      // shares.second.
+      first_parts = second * shares.first - first * shares.second
+      parts = item.first * shares.second + item.second * shares.first
+      if 0 < first_parts < parts {
+        to_second = whole.to_second.filter(other => other != item)
+        split = Split { item, first_parts, parts }
+        balanced.push(Division { to_first: whole.to_first, split, to_second })
+      }
+    }
+  }
+
+  balanced
+}
+
+pub fn compare(a: Fraction, b: Fraction) -> i128 {
+  i128(a.numerator) * b.denominator - i128(b.numerator) * a.denominator
 }
 
 // Counts the items that go whole to one partner in `from`, and to the other in `to`.
