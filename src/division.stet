@@ -77,6 +77,12 @@ pub fn Division.points(self, partner: Partner) -> Fraction {
   @worth(partner, partner)
 }
 
+// Whether this gives one partner more than `other` does, and the other partner at least as much.
+pub fn Division.beats(self, other: Division) -> Bool {
+  Partner.all.any(partner => @points(partner).exceeds(other.points(partner)))
+    and not Partner.all.any(partner => other.points(partner).exceeds(@points(partner)))
+}
+
 // Returns the item that's split, if it's one that can't be.
 pub fn Division.split_indivisible(self) -> Item? {
   item = (try @split).item

@@ -10,6 +10,8 @@ import ./sheet { Mistake, Sheet }
 
 // Divides a partnership's belongings by the partners' own valuations. Each partner writes a CSV
 // sheet: a first row such as "item,Maya", then rows such as "Mats,15" that add up to 100 points.
+// If the proposal would split an indivisible item, the report adds the best workable division:
+// one that keeps every indivisible item whole, and is still exactly in proportion to the shares.
 // With --worth, the report ends with the payment that makes up for the alternative's imbalance.
 data Options {
   first: cli.File,          // the first partner's sheet

@@ -6,6 +6,7 @@ import ./payment { Worth }
 import ./proposal { propose }
 import ./readback { Printed, check_payment, check_report }
 import ./samples { LongSample, Row, Stake, partnership_of }
+import ./workable { best_workable }
 
 fn with_tool(scene: fn()) {
   scenarios.run(
@@ -91,6 +92,13 @@ test "a worth that isn't a plain amount exits with 2, and is named" with scenari
   })
 }
 
+test "the help explains the workable division and the payment" with scenarios {
+  with_tool(() => {
+    help = run_command("--help").stdout
+    expect help.contains("best workable division") and help.contains("--worth AMOUNT")
+  })
+}
+
 test "lost output exits with 3" with scenarios {
   with_tool(() => {
     process = start_command("maya noor --shares 1:1")
@@ -129,7 +137,15 @@ fn check_command(rows: [Row], shares: Shares, worth: Worth) {
   printed = check_report(run.stdout, rows, shares)
   proposal = propose(partnership_of(rows, shares))
   check_owners(printed[0], proposal)
-  if printed.size > 1 { check_owners(printed[1], closest_whole(proposal, shares)) }
+  if printed.size > 1 {
+    whole = closest_whole(proposal, shares)
+    check_owners(printed[printed.size - 1], whole)
+    if proposal.split_indivisible() is not none {
+      workable = best_workable(proposal, whole, shares)
+      expect (workable is none) == (printed.size == 2)
+      if workable is some(division) { check_owners(printed[1], division) }
+    }
+  }
 
   // A worth changes nothing but the end.
   priced = run_command("{arguments} --worth {worth}")
@@ -246,7 +262,7 @@ test "the alternative passes over a beaten division that's exactly in proportion
       Ownership: Maya 50%, Noor 50% (1:1)
 
       "Studio name" is marked indivisible, but the proposal would need to split it.
-      The alternative below keeps it whole.
+      The workable division below keeps it whole, and is still exact.
 
       Proposal (can't be carried out as it stands)
       --------------------------------------------
@@ -264,6 +280,24 @@ test "the alternative passes over a beaten division that's exactly in proportion
       Own share of 100  50           50
 
       By their own points, Maya has 62 and Noor has 62: exactly 1:1.
+
+      Best workable division
+      ----------------------
+
+      Item                       Maya's points  Noor's points  Goes to
+      Client list                           10              5  Maya
+      Studio name (indivisible)             30             20  Maya (changed)
+      Morning slots                         40             25  split: 7/13 to Maya, 6/13 to Noor (changed)
+      Evening slots                         15             35  Noor
+      Sound system                           5             15  Noor
+
+      In points         Maya's view            Noor's view
+      Maya receives     61 7/13 (about 61.54)  38 6/13 (about 38.46)
+      Noor receives     38 6/13 (about 38.46)  61 7/13 (about 61.54)
+      Own share of 100  50                     50
+
+      By their own points, Maya has 61 7/13 and Noor has 61 7/13: exactly 1:1.
+      Against the proposal, Maya gives up 6/13 (about 0.46) and Noor gives up 6/13 (about 0.46).
 
       Closest alternative that splits nothing
       ---------------------------------------
@@ -296,7 +330,7 @@ test "of two equally close divisions, the alternative is the one that isn't beat
       Ownership: Maya 50%, Noor 50% (1:1)
 
       "Studio name" is marked indivisible, but the proposal would need to split it.
-      The alternative below keeps it whole.
+      The workable division below keeps it whole, and is still exact.
 
       Proposal (can't be carried out as it stands)
       --------------------------------------------
@@ -314,6 +348,24 @@ test "of two equally close divisions, the alternative is the one that isn't beat
       Own share of 100  50              50
 
       By their own points, Maya has 62 1/2 and Noor has 62 1/2: exactly 1:1.
+
+      Best workable division
+      ----------------------
+
+      Item                       Maya's points  Noor's points  Goes to
+      Morning slots                         20              5  Maya
+      Studio name (indivisible)             35             35  Maya (changed)
+      Client list                           15              5  split: 1/4 to Maya, 3/4 to Noor (changed)
+      Sound system                          25             35  Noor
+      Evening slots                          5             20  Noor
+
+      In points         Maya's view     Noor's view
+      Maya receives     58 3/4 (58.75)  41 1/4 (41.25)
+      Noor receives     41 1/4 (41.25)  58 3/4 (58.75)
+      Own share of 100  50              50
+
+      By their own points, Maya has 58 3/4 and Noor has 58 3/4: exactly 1:1.
+      Against the proposal, Maya gives up 3 3/4 (3.75) and Noor gives up 3 3/4 (3.75).
 
       Closest alternative that splits nothing
       ---------------------------------------

@@ -7,7 +7,8 @@ import ./samples { Row }
 // What an item table says: Maya gets `maya_parts[name]` out of `parts` of each item.
 pub data Printed { maya_parts: Map<Text, Int>, parts: Int, changed: List<Text> }
 
-// Returns the divisions that the report has, which are the proposal and then any alternative.
+// Returns the divisions that the report has, which are the proposal, any workable division, and
+// then any alternative.
 pub fn check_report(report: Str, rows: [Row], shares: Shares) -> List<Printed> {
   var paragraphs: List<Text> = report.trim_end().split_text("\n\n").map(each => copy each)
   check_ownership(paragraphs.remove(0), shares)
@@ -17,8 +18,18 @@ pub fn check_report(report: Str, rows: [Row], shares: Shares) -> List<Printed> {
   expect proposal.changed.is_empty() and proposal.surplus(rows, shares) == 0
   split = rows.filter(row => proposal.splits(row))
   expect split.size <= 1
+  var workable = List<Text>()
   if split.first_where(row => row.is_indivisible) is some(row) {
+    expect paragraphs.remove(4) == "Best workable division\n----------------------"
+    while not paragraphs[4].starts_with("Closest") { workable.push(paragraphs.remove(4)) }
+    remedy = if workable.size == 1 {
+      "The alternative below keeps it whole."
+    } else {
+      "The workable division below keeps it whole, and is still exact."
+    }
+
     expect warning.starts_with("\"{row.name}\" is marked indivisible, but")
+    expect warning.lines()[1..] == [remedy]
     expect paragraphs[0].starts_with("Proposal (can't be carried out as it stands)\n")
   } else {
     expect warning == "" and paragraphs[0].starts_with("Proposal\n")
@@ -32,12 +43,66 @@ pub fn check_report(report: Str, rows: [Row], shares: Shares) -> List<Printed> {
 
   whole = check_division(paragraphs[5..], rows, shares)
   expect whole.parts == 1
-  for row in rows {
-    is_same = whole.maya_parts[row.name] * proposal.parts == proposal.maya_parts[row.name]
-    expect whole.changed.has(row.name) != is_same
+  check_changes(whole, proposal, rows)
+  if workable.size > 1 {
+    return [proposal, check_workable(workable, proposal, whole, rows, shares), whole]
+  }
+
+  if workable is [line] {
+    some([proportion]) = blanks(
+      line,
+      "No division in exactly _ keeps every indivisible item whole.",
+    ) else panic("{line}")
+    check_proportion(proportion, shares)
   }
 
   [proposal, whole]
+}
+
+fn check_changes(printed: Printed, proposal: Printed, rows: [Row]) {
+  for row in rows {
+    is_same =
+      i128(printed.to_maya(row)) * proposal.parts == i128(proposal.to_maya(row)) * printed.parts
+    expect printed.changed.has(row.name) != is_same
+  }
+}
+
+fn check_workable(
+  paragraphs: [Text],
+  proposal: Printed,
+  whole: Printed,
+  rows: [Row],
+  shares: Shares,
+) -> Printed {
+  [items, views, summary] = paragraphs else panic("a division has three paragraphs")
+  printed = read_items(items, rows, shares)
+  expect printed.surplus(rows, shares) == 0 and printed.maya_points(rows) > 0
+  expect not rows.any(row => row.is_indivisible and printed.splits(row))
+  check_changes(printed, proposal, rows)
+  check_views(views, printed, rows, shares)
+
+  var lines = summary.lines()
+  some([maya, noor]) = blanks(
+    lines.remove(1),
+    "Against the proposal, Maya gives up _ and Noor gives up _.",
+  ) else panic("{summary}")
+  (maya_loss, noor_loss) = proposal.gains_over(printed, rows)
+  check_amount(maya, maya_loss, i128(proposal.parts) * printed.parts)
+  check_amount(noor, noor_loss, i128(proposal.parts) * printed.parts)
+
+  // If they're short of their shares of 100, they have less than 100 between them.
+  if printed.maya_points(rows) + printed.noor_points(rows) < 100 * printed.parts {
+    expect lines.remove(1) == "Each gets less than their own share of 100."
+  }
+
+  (maya_gain, noor_gain) = whole.gains_over(printed, rows)
+  if maya_gain >= 0 and noor_gain >= 0 and maya_gain + noor_gain > 0 {
+    expect lines.remove(1)
+      == "The alternative below gives one partner more and the other at least as much."
+  }
+
+  check_summary(lines.join("\n"), printed, rows, shares)
+  printed
 }
 
 // `added` is what --worth adds to the end of a report whose last division is `printed`.
@@ -110,7 +175,7 @@ fn read_portion(goes_to: Str) -> (Int, Int) {
   (top, bottom) = read_exact(maya)
   expect 0 < top < bottom
   check_exact(noor, bottom - top, bottom)
-  (top, bottom)
+  (Int(top), Int(bottom))
 }
 
 fn check_views(text: Str, printed: Printed, rows: [Row], shares: Shares) {
@@ -139,7 +204,7 @@ fn check_summary(text: Str, printed: Printed, rows: [Row], shares: Shares) {
   } else {
     expect verdict is none
     some([excess]) = blanks(lines.remove(0), "Exact imbalance, in points: _.") else panic("{text}")
-    check_amount(excess, Int(surplus).abs(), shares.first + shares.second)
+    check_amount(excess, surplus.abs(), shares.first + shares.second)
     some([proportion, over, under]) = blanks(
       lines.remove(0),
       "Against a _ division of their total, _ is that much over and _ that much under.",
@@ -167,6 +232,14 @@ fn Printed.splits(self, row: Row) -> Bool { 0 < @to_maya(row) < @parts }
 fn Printed.maya_points(self, rows: [Row]) -> Int { rows.sum(row => row.first * @to_maya(row)) }
 fn Printed.noor_points(self, rows: [Row]) -> Int { rows.sum(row => row.second * @to_noor(row)) }
 
+// How much more Maya and Noor each get than in `other`, times the parts of both.
+fn Printed.gains_over(self, other: Printed, rows: [Row]) -> (i128, i128) {
+  (
+    i128(@maya_points(rows)) * other.parts - i128(other.maya_points(rows)) * @parts,
+    i128(@noor_points(rows)) * other.parts - i128(other.noor_points(rows)) * @parts,
+  )
+}
+
 // How far Maya is above her share of their combined points, times all the shares and the parts.
 fn Printed.surplus(self, rows: [Row], shares: Shares) -> i128 {
   maya = i128(@maya_points(rows))
@@ -179,7 +252,7 @@ fn check_proportion(text: Str, shares: Shares) {
 }
 
 // Checks an amount such as "7" or "7 2/3 (about 7.67)".
-fn check_amount(text: Str, top: Int, bottom: Int) {
+fn check_amount(text: Str, top: i128, bottom: i128) {
   if top % bottom == 0 {
     check_exact(text, top, bottom)
     return
@@ -193,18 +266,19 @@ fn check_amount(text: Str, top: Int, bottom: Int) {
 // Checks the two sides of a decimal such as "about 7.67".
 fn check_rounded(units: Str, cents: Str, top: i128, bottom: i128) {
   hundredths = number(units.trim_prefix("about ")) * 100 + number(cents)
-  error = i128(hundredths) * bottom - top * 100
+  error = hundredths * bottom - top * 100
   expect cents.size == 2 and -bottom < 2 * error <= bottom
   expect units.starts_with("about ") == (error != 0)
 }
 
-fn check_exact(text: Str, top: Int, bottom: Int) {
-  common = top.gcd(bottom)
+fn check_exact(text: Str, top: i128, bottom: i128) {
+  var common = top, rest = bottom
+  while rest != 0 { (common, rest) = (rest, common % rest) }
   expect read_exact(text) == (top / common, bottom / common)
 }
 
 // Reads "7", "2/3" or "7 2/3", as a numerator and a denominator.
-fn read_exact(text: Str) -> (Int, Int) {
+fn read_exact(text: Str) -> (i128, i128) {
   if blanks(text, "_ _/_") is some([units, top, bottom]) {
     return (number(units) * number(bottom) + number(top), number(bottom))
   }
@@ -213,7 +287,10 @@ fn read_exact(text: Str) -> (Int, Int) {
   (number(top), number(bottom else "1"))
 }
 
-fn number(digits: Str) -> Int { digits.parse_digits(10) else panic("not a number: {digits}") }
+fn number(digits: Str) -> i128 {
+  expect digits.bytes.all(byte => byte.is_digit())
+  i128.parse(digits) catch _ { panic("not a number: {digits}") }
+}
 
 fn cells(line: Str) -> List<Text> {
   line.split_text("  ").map(cell => copy cell.trim()).filter(cell => not cell.is_empty())

@@ -3,36 +3,52 @@ import printf
 import unicode
 import ./agreement { Agreement }
 import ./alternative { closest_whole, imbalance }
-import ./division { Division, handed_out }
+import ./division { Division }
 import ./fraction { Fraction }
 import ./partnership { Item, Partner, Shares, total_points }
 import ./payment { Worth, payment_for }
 import ./proposal { propose }
+import ./workable { best_workable }
 
 pub fn write(agreement: Agreement, worth: Worth? = none) -> Text {
   claim if propose(agreement.partnership).split is some(split) and split.item.is_indivisible {
     result.contains(warning(split.item))
   }
 
+  shares = agreement.partnership.shares
   proposal = propose(agreement.partnership)
-  sections = [
+  closest: Division? = if proposal.split is none { none } else { closest_whole(proposal, shares) }
+
+  var has_workable = false, in_kind = List<Text>()
+  if proposal.split_indivisible() is not none and closest is some(whole) {
+    best = best_workable(proposal, whole, shares)
+    has_workable = best is not none
+    in_kind = [heading("Best workable division"), workable(agreement, best, proposal, whole)]
+  }
+
+  opening: List<Text> = [
     ownership(agreement),
-    proposal_heading(proposal),
+    proposal_heading(proposal, has_workable),
     item_table(agreement, proposal, proposal),
     views(agreement, proposal),
     in_proportion(agreement, proposal) + unwanted_notes(agreement, proposal),
-    heading("Closest alternative that splits nothing"),
-    alternative(agreement, proposal, worth),
   ]
-  sections.join("\n")
+  closing: List<Text> = [
+    heading("Closest alternative that splits nothing"),
+    alternative(agreement, closest, proposal, worth),
+  ]
+  (opening + in_kind + closing).join("\n")
 }
 
-fn proposal_heading(proposal: Division) -> Text {
+fn proposal_heading(proposal: Division, has_workable: Bool) -> Text {
   item = proposal.split_indivisible() else return heading("Proposal")
-  warning(item)
-    + line("The alternative below keeps it whole.")
-    + "\n"
-    + heading("Proposal (can't be carried out as it stands)")
+  remedy = if has_workable {
+    "The workable division below keeps it whole, and is still exact."
+  } else {
+    "The alternative below keeps it whole."
+  }
+
+  warning(item) + line(remedy) + "\n" + heading("Proposal (can't be carried out as it stands)")
 }
 
 fn warning(item: Item) -> Text {
@@ -42,14 +58,54 @@ fn warning(item: Item) -> Text {
   "\"{name}\" is marked indivisible, but the proposal would need to split it.\n"
 }
 
-fn alternative(agreement: Agreement, proposal: Division, worth: Worth?) -> Text {
-  proved require is_permutation(handed_out(proposal), agreement.partnership.items)
-
-  if proposal.split is none {
-    return line("The proposal splits nothing, so none is needed.")
+fn workable(agreement: Agreement, best: Division?, proposal: Division, whole: Division) -> Text {
+  division = best else {
+    exactly = proportion(agreement.partnership.shares)
+    return line("No division in exactly {exactly} keeps every indivisible item whole.")
   }
 
-  whole = closest_whole(proposal, agreement.partnership.shares)
+  sections = [
+    item_table(agreement, division, proposal),
+    views(agreement, division),
+    in_proportion(agreement, division)
+      + drawbacks(agreement, division, proposal, whole)
+      + unwanted_notes(agreement, division),
+  ]
+  sections.join("\n")
+}
+
+// Compares the workable `division` with the proposal, the partners' shares and the alternative.
+fn drawbacks(
+  agreement: Agreement,
+  division: Division,
+  proposal: Division,
+  whole: Division,
+) -> Text {
+  losses = Partner.all.map(partner => {
+    loss = proposal.points(partner).minus(division.points(partner))
+    "{agreement.name(partner)} gives up {loss.with_decimal()}"
+  })
+
+  var lines = line("Against the proposal, {losses.join(" and ")}.")
+  shares = agreement.partnership.shares
+  if Partner.all.all(partner => percentage(shares, partner).exceeds(division.points(partner))) {
+    lines += line("Each gets less than their own share of 100.")
+  }
+
+  if whole.beats(division) {
+    lines += line("The alternative below gives one partner more and the other at least as much.")
+  }
+
+  lines
+}
+
+fn alternative(
+  agreement: Agreement,
+  closest: Division?,
+  proposal: Division,
+  worth: Worth?,
+) -> Text {
+  whole = closest else return line("The proposal splits nothing, so none is needed.")
   sections = [
     item_table(agreement, whole, proposal),
     views(agreement, whole),
@@ -78,7 +134,8 @@ fn item_table(agreement: Agreement, division: Division, proposal: Division) -> T
       "{split.portion(partner).exact()} to {agreement.name(partner)}"
     })
 
-    rows.push(item_row(split.item, "split: {portions.join(", ")}"))
+    change = change_mark(proposal.split != split)
+    rows.push(item_row(split.item, "split: {portions.join(", ")}{change}"))
   }
 
   for item in division.to_second { rows.push(whole_row(agreement, item, :second, proposal)) }
@@ -90,8 +147,11 @@ fn item_table(agreement: Agreement, division: Division, proposal: Division) -> T
 }
 
 fn whole_row(agreement: Agreement, item: Item, owner: Partner, proposal: Division) -> List<Text> {
-  change = if proposal.sole_owner(item) == owner { "" } else { " (changed)" }
-  item_row(item, "{agreement.name(owner)}{change}")
+  item_row(item, "{agreement.name(owner)}{change_mark(proposal.sole_owner(item) != owner)}")
+}
+
+fn change_mark(is_changed: Bool) -> Str {
+  if is_changed { " (changed)" } else { "" }
 }
 
 fn item_row(item: Item, owner: Str) -> List<Text> {

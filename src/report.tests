@@ -58,6 +58,26 @@ test "it says so first when an indivisible item would need splitting" {
   expect report.contains("Maya has 70 and Noor has 50.\nExact imbalance, in points: 10.\n")
 }
 
+test "a workable division that gives each just their own share isn't said to give less" {
+  report = report_for("a,50\nb,30\nc,20", "a,50\nb,25\nc,25", indivisible: ["a", "b", "c"])
+  expect report.contains(
+    """
+      By their own points, Maya has 50 and Noor has 50: exactly 1:1.
+      Against the proposal, Maya gives up 2 1/2 (2.50) and Noor gives up 2 1/2 (2.50).
+
+      """
+      + "\n"
+  )
+}
+
+test "what the partners give up is exact, even with the largest shares" {
+  maya = "a,35\nb,25\nc,10\nd,15\ne,5\nf,10"
+  noor = "a,30\nb,5\nc,30\nd,20\ne,11\nf,4"
+  expect report_for(maya, noor, "1000000000:999999999.9999", ["a"]).contains(
+    "Maya gives up 1 1059999999997987999999999993/1819999999999772000000000007 (about 1.58) and"
+  )
+}
+
 test "an indivisible item that stays whole is only labeled" {
   report = report_for("a,70\nb,30", "a,50\nb,50", indivisible: ["b"])
   expect report.contains("\nb (indivisible)  ") and not report.contains("is marked indivisible")
