@@ -24,6 +24,32 @@ expect_text 'Exact imbalance, in points: 40.'
 "$PROGRAM" A B --shares 1000000000:999999999.9999 > out
 expect_text 'A has 100 and B has 99 99999999999/100000000000: exactly'
 
+# Divides A and B with their first $1 items marked indivisible, and with any other options. That
+# takes a tenth of a second, and the limit allows for a busy machine.
+divide_marked() {
+  count=$1
+  shift
+  for i in $(seq 0 $((count - 1))); do set -- "$@" --indivisible "item $i"; done
+  timeout 5 "$PROGRAM" A B "$@" > out
+}
+
+# The search for a workable division, from each of the 101 * 101 scores.
+sheet A 200 'i < 100'
+sheet B 200 'i >= 100'
+divide_marked 200 --shares 7:3
+expect_text 'A has 98 and B has 42: exactly 7:3.'
+expect_text 'Against the proposal, A gives up 2 and B gives up 6/7 (about 0.86).'
+
+divide_marked 200 --shares 1000000000:999999999.9999 --worth 1000000000
+expect_text 'No division in exactly 10000000000000:9999999999999 keeps'
+expect_text 'To make it exact, B pays A about 0.00.'
+
+# With divisible items to even it up. B values none of those, so B's points have to be whole.
+sheet A 200 'i >= 100'
+sheet B 200 'i < 100'
+divide_marked 150 --shares 13:10
+expect_text 'A has 98 4/5 and B has 76: exactly 13:10.'
+
 # The most items that can be tied for the split.
 sheet A 100 1
 sheet B 100 1
