@@ -27,17 +27,28 @@ pub fn Fraction.minus(self, other: Fraction) -> Fraction {
 
 // Returns the greatest common divisor. An i128 has no `gcd` of its own.
 fn common_divisor(a: Term, b: Term) -> Term {
+  claim if a + b > 0 { result > 0 and a % result == 0 and b % result == 0 }
+
   if b == 0 { a } else { common_divisor(b, a % b) }
+}
+
+// What a run of digits means, however long it is.
+spec fn number(text: [u8]) -> Int? {
+  if text.size > 0 and every c in text { '0' <= c <= '9' } {
+    value_of_digits(text, 10)
+  } else {
+    none
+  }
 }
 
 // What a reader takes "7", "2/3" or "7 2/3" to mean, as a numerator and a denominator.
 spec fn meaning(text: [u8]) -> (Int, Int)? {
   (front, back) = text.cut('/')
-  below = back else return (try front.parse_digits(10), 1)
-  bottom = try below.parse_digits(10)
+  below = back else return (try number(front), 1)
+  bottom = try number(below)
   (units, rest) = front.cut(' ')
-  above = rest else return (try front.parse_digits(10), bottom)
-  ((try units.parse_digits(10)) * bottom + (try above.parse_digits(10)), bottom)
+  above = rest else return (try number(front), bottom)
+  ((try number(units)) * bottom + (try number(above)), bottom)
 }
 
 spec fn means(text: [u8], amount: Fraction) -> Bool {
@@ -47,15 +58,15 @@ spec fn means(text: [u8], amount: Fraction) -> Bool {
 }
 
 proof fn numbers_read_back(units: Int, top: Int, bottom: Int) {
-  require 0 <= units <= Int.max_value(), 0 <= top <= Int.max_value(), 0 <= bottom <= Int.max_value()
+  require units >= 0, top >= 0, bottom >= 0
   claim meaning(decimal(units)) == some((units, 1))
   claim meaning(decimal(top) + ['/'] + decimal(bottom)) == some((top, bottom))
   claim meaning(decimal(units) + [' '] + decimal(top) + ['/'] + decimal(bottom))
     == some((units * bottom + top, bottom))
 
-  number_reads_back(units, 0)
-  number_reads_back(top, 0)
-  number_reads_back(bottom, 0)
+  decimal_back(units)
+  decimal_back(top)
+  decimal_back(bottom)
 }
 
 // Writes the amount in lowest terms, as in "7", "2/3" or "7 2/3".

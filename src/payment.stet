@@ -1,6 +1,7 @@
 // The money that makes up for the alternative's imbalance.
 import ./alternative { imbalance }
-import ./division { Division }
+import ./division { Division, first_total, second_total }
+import ./fairness { is_in_proportion }
 import ./fraction { Fraction }
 import ./partnership { Partner, Shares, total_points }
 
@@ -27,9 +28,27 @@ fn is_digits(text: Str) -> Bool {
   not text.is_empty() and text.bytes.all(byte => byte.is_digit())
 }
 
+// Whether the partners are exactly in proportion once the payment has changed hands,
+// with a point worth a hundredth of everything.
+spec fn evens_up(payment: Payment, whole: Division, shares: Shares, worth: Worth) -> Bool {
+  // These count each point as this many parts, so that they're whole numbers.
+  parts = payment.amount.denominator * worth.units
+  paid = payment.amount.numerator * 100 * 100
+  to_first = if payment.payer == :first { -paid } else { paid }
+  (first_total(whole) * parts + to_first) * shares.second
+    == (second_total(whole) * parts - to_first) * shares.first
+}
+
 // Returns none if the division is exactly in proportion.
 pub fn payment_for(whole: Division, shares: Shares, worth: Worth) -> Payment? {
   require whole.split is none
+  claim (result is none) == is_in_proportion(whole, shares)
+  claim if result is some(payment) { evens_up(payment, whole, shares, worth) }
+
+  // Nobody pays nothing, or more than everything is worth.
+  claim if result is some(payment) and first_total(whole) <= 100 and second_total(whole) <= 100 {
+    0 < payment.amount.numerator * 100 <= worth.units * payment.amount.denominator
+  }
 
   off = try imbalance(whole, shares)
   amount = Fraction {

@@ -135,6 +135,7 @@ fn balance_by_ratio(partnership: Partnership, early: [Item]) -> Division {
     tied_items_kept_order(items, by_turn, i, j, (a, b) => a.has_higher_ratio(b))
   }
 
+  prove can_balance(items, partnership.shares, Score { first: 0, second: 0 })
   balance(items, partnership.shares, held: Score { first: 0, second: 0 })
     else panic("the first partner is ahead before they have everything")
 }

@@ -1,14 +1,34 @@
 // The best division that's exactly in proportion, and keeps every indivisible item whole.
-import ./division { Division, assign }
+import ./division { Division, assign, first_total, handed_out, parts, second_total }
+import ./fairness { has_same_points, is_in_proportion, stays_within }
 import ./fraction { Fraction }
-import ./outcomes { reachable }
-import ./partnership { Item, Partner, Shares }
+import ./outcomes { Score, reachable }
+import ./partnership { Item, Partner, Shares, total_points }
 import ./proposal { balance }
-import ./sharing { Leeway }
+import ./sharing { Leeway, may_split }
+import ./workability {
+  bottom, covering_carries_over, covering_every_score_is_enough, covers, cut_covers_score,
+  fluid_part, gives_no_more, is_best, is_in_ratio_order, is_workable, parts_make_the_whole,
+  solid_part, top,
+}
 
 // Of equally good divisions, this takes `alternative` if it's one, or else one that splits nothing.
 // Each partner's items are in the order that `proposal` has them.
 pub fn best_workable(proposal: Division, alternative: Division, shares: Shares) -> Division? {
+  spec items = handed_out(proposal)
+  proved require items.sum(item => item.first) == total_points
+  proved require items.sum(item => item.second) == total_points
+  proved require alternative.split is none and is_permutation(handed_out(alternative), items)
+  claim is_best(result, items, shares, :divisible)
+  claim if result is some(chosen) and has_same_points(alternative, chosen) { chosen == alternative }
+  claim every rival: Division {
+    if result is some(chosen)
+        and is_workable(rival, items, shares, :nothing)
+        and gives_no_more(chosen, rival) {
+      chosen.split is none
+    }
+  }
+
   best = try best_within(proposal, shares, :divisible)
   if gives_same_points(alternative, best) { return alternative }
   if best_within(proposal, shares, :nothing) is some(whole) and gives_same_points(whole, best) {
@@ -19,24 +39,64 @@ pub fn best_workable(proposal: Division, alternative: Division, shares: Shares) 
 }
 
 fn gives_same_points(one: Division, other: Division) -> Bool {
+  claim result == has_same_points(one, other)
+
   Partner.all.all(partner => one.points(partner).equals(other.points(partner)))
 }
 
 // Tries each score that the items which have to stay whole can give. From there, the best way to
 // reach the proportion is to transfer the others in order of ratio, as the proposal does.
 fn best_within(proposal: Division, shares: Shares, leeway: Leeway) -> Division? {
+  proved require handed_out(proposal).sum(item => item.first) == total_points
+  proved require handed_out(proposal).sum(item => item.second) == total_points
+  claim is_best(result, handed_out(proposal), shares, leeway)
+
   items = proposal.items()
   solid = items.filter(item => not can_split(item, leeway))
   var fluid = items.filter(item => can_split(item, leeway))
+  prove solid == solid_part(items, leeway) and fluid == fluid_part(items, leeway)
   fluid.sort_with((a, b) => a.has_higher_ratio(b))
+  proof parts_make_the_whole(items, leeway)
+  prove is_in_ratio_order(fluid)
+  prove every item in fluid { may_split(item, leeway) }
 
+  found = reachable(solid, proposal)
   var best: Division? = none
-  for score, assignment in reachable(solid, proposal) {
-    rest = balance(fluid, shares, held: score) else continue
-    candidate = joined(assign(solid, assignment.owners), rest)
+  for score, assignment in found {
+    invariant if best is some(division) { is_workable(division, items, shares, leeway) }
+    invariant every done, _ in found {
+      _rest.has(done) or covers(top(best), bottom(best), done, items, shares, leeway)
+    }
+
+    evened = balance(fluid, shares, held: score)
+    proof cut_covers_score(evened, items, fluid, shares, leeway, score)
+    prove if evened is none {
+      covers(top(best), bottom(best), score, items, shares, leeway)
+    }
+
+    rest = evened else continue
+    whole = assign(solid, assignment.owners)
+    candidate = joined(whole, rest)
+    prove is_permutation(handed_out(candidate), items)
+    prove parts(candidate) == parts(rest)
+    prove first_total(candidate) == score.first * parts(rest) + first_total(rest)
+    prove second_total(candidate) == score.second * parts(rest) + second_total(rest)
+    prove is_in_proportion(candidate, shares)
+    prove if rest.split is some(split) { fluid.has(split.item) }
+    prove stays_within(candidate, leeway)
+    prove covers(top(candidate), bottom(candidate), score, items, shares, leeway)
+    proof covering_carries_over(best, candidate, items, shares, leeway)
+    proof covering_carries_over(candidate, best, items, shares, leeway)
     if is_improvement(candidate, best) { best = candidate }
   }
 
+  prove every score: Score {
+    if found.has(score) {
+      covers(top(best), bottom(best), score, items, shares, leeway)
+    }
+  }
+
+  proof covering_every_score_is_enough(best, items, shares, leeway)
   in_order_of(items, try best)
 }
 
@@ -47,10 +107,18 @@ fn can_split(item: Item, leeway: Leeway) -> Bool {
 // The divisions are in proportion, so one partner's points are enough to compare them. One that
 // gives 0 points is no improvement on having none.
 fn is_improvement(candidate: Division, best: Division?) -> Bool {
+  claim result == (first_total(candidate) * bottom(best) > top(best) * parts(candidate))
+
   candidate.points(:first).exceeds(best?.points(:first) else Fraction.whole(0))
 }
 
 fn joined(whole: Division, rest: Division) -> Division {
+  proved require whole.split is none
+  claim result.split == rest.split
+  claim is_permutation(handed_out(result), handed_out(whole) + handed_out(rest))
+  claim first_total(result) == first_total(whole) * parts(rest) + first_total(rest)
+  claim second_total(result) == second_total(whole) * parts(rest) + second_total(rest)
+
   Division {
     to_first: whole.to_first + rest.to_first,
     split: rest.split,
@@ -59,6 +127,10 @@ fn joined(whole: Division, rest: Division) -> Division {
 }
 
 fn in_order_of(items: [Item], division: Division) -> Division {
+  claim is_permutation(handed_out(result), handed_out(division)) and result.split == division.split
+  claim first_total(result) == first_total(division)
+    and second_total(result) == second_total(division)
+
   Division {
     to_first: division.to_first.sorted_by(item => position(items, item)),
     split: division.split,
