@@ -10,15 +10,24 @@ pub fn Fraction.whole(number: Size) -> Fraction { Fraction { numerator: number, 
 
 pub fn Fraction.is_zero(self) -> Bool { @numerator == 0 }
 
+// Two such fractions can be cross-multiplied without overflow.
+fn Fraction.is_narrow(self) -> Bool { @numerator <= 1 << 60 and @denominator <= 1 << 60 }
+
 pub fn Fraction.equals(self, other: Fraction) -> Bool {
+  require @is_narrow(), other.is_narrow()
+
   @numerator * other.denominator == other.numerator * @denominator
 }
 
 pub fn Fraction.exceeds(self, other: Fraction) -> Bool {
+  require @is_narrow(), other.is_narrow()
+
   @numerator * other.denominator > other.numerator * @denominator
 }
 
 pub fn Fraction.minus(self, other: Fraction) -> Fraction {
+  require @is_narrow(), other.is_narrow(), not other.exceeds(self)
+
   Fraction {
     numerator: @numerator * other.denominator - other.numerator * @denominator,
     denominator: @denominator * other.denominator,

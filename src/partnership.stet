@@ -10,7 +10,8 @@ pub data Item { name: Text, first: Points, second: Points, is_indivisible: Bool 
   where first + second > 0
 
 // The upper limit keeps all the exact arithmetic within an Int.
-pub type Share = Int where 1 <= it <= 10_000_000_000_000
+pub const max_share = 10_000_000_000_000
+pub type Share = Int where 1 <= it <= max_share
 
 // The partners own the business in the proportion `first` to `second`.
 pub data Shares { first: Share, second: Share }

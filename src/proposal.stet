@@ -6,7 +6,7 @@ import ./fairness {
   is_in_proportion, no_trade_helps_both, nothing_is_better_for_both, ownership_is_covered,
 }
 import ./outcomes { Score, is_possible, reachable }
-import ./partnership { Item, Partnership, Shares, total_points }
+import ./partnership { Item, Partnership, Shares, max_share, total_points }
 import ./sharing { Leeway, Sharing }
 import ./ties {
   choices_are_tied_items, first_side_is_selection, goes_before, turn, fits, fitting_selection_works,
@@ -140,6 +140,9 @@ fn balance_by_ratio(partnership: Partnership, early: [Item]) -> Division {
     else panic("the first partner is ahead before they have everything")
 }
 
+// The most parts that an item is cut into, which takes the largest shares.
+pub const max_parts = 2 * total_points * max_share
+
 // Whether the first partner isn't ahead with none of the items, and isn't behind with all of them.
 pub spec fn can_balance(items: [Item], shares: Shares, held: Score) -> Bool {
   held.first * shares.second <= (held.second + items.sum(item => item.second)) * shares.first
@@ -160,7 +163,9 @@ pub fn balance(items: [Item], shares: Shares, held: Score) -> Division? {
   proved require 0 <= held.second <= total_points - items.sum(item => item.second)
   claim (result is not none) == can_balance(items, shares, held)
   claim if result is some(division) {
-    handed_out(division) == items and balances(division, shares, held)
+    handed_out(division) == items
+      and balances(division, shares, held)
+      and parts(division) <= max_parts
   }
 
   var shortfall =

@@ -114,7 +114,7 @@ proof fn fluid_items_even_it_up(
   parts_make_the_whole(rival.to_second, leeway)
 }
 
-proof fn totals_are_in_range(division: Division, items: [Item]) {
+pub proof fn totals_are_in_range(division: Division, items: [Item]) {
   require is_permutation(handed_out(division), items)
   claim 0 <= first_total(division) <= items.sum(item => item.first) * parts(division)
   claim 0 <= second_total(division) <= items.sum(item => item.second) * parts(division)

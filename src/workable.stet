@@ -4,12 +4,21 @@ import ./fairness { has_same_points, is_in_proportion, stays_within }
 import ./fraction { Fraction }
 import ./outcomes { Score, reachable }
 import ./partnership { Item, Partner, Shares, total_points }
-import ./proposal { balance }
+import ./proposal { balance, max_parts }
 import ./sharing { Leeway, may_split }
 import ./workability {
   bottom, covering_carries_over, covering_every_score_is_enough, covers, cut_covers_score,
   fluid_part, gives_no_more, is_best, is_in_ratio_order, is_workable, parts_make_the_whole,
-  solid_part, top,
+  solid_part, top, totals_are_in_range,
+}
+
+// Whether the division's points are small enough to be worked out and compared without overflow.
+spec fn is_measurable(division: Division) -> Bool {
+  handed_out(division).sum(item => item.first) == total_points
+    and handed_out(division).sum(item => item.second) == total_points
+    and parts(division) <= max_parts
+    and first_total(division) <= total_points * max_parts
+    and second_total(division) <= total_points * max_parts
 }
 
 // Of equally good divisions, this takes `alternative` if it's one, or else one that splits nothing.
@@ -19,6 +28,8 @@ pub fn best_workable(proposal: Division, alternative: Division, shares: Shares) 
   proved require items.sum(item => item.first) == total_points
   proved require items.sum(item => item.second) == total_points
   proved require alternative.split is none and is_permutation(handed_out(alternative), items)
+  claim never panics
+  claim terminates
   claim is_best(result, items, shares, :divisible)
   claim if result is some(chosen) and has_same_points(alternative, chosen) { chosen == alternative }
   claim every rival: Division {
@@ -29,6 +40,7 @@ pub fn best_workable(proposal: Division, alternative: Division, shares: Shares) 
     }
   }
 
+  proof totals_are_in_range(alternative, items)
   best = try best_within(proposal, shares, :divisible)
   if gives_same_points(alternative, best) { return alternative }
   if best_within(proposal, shares, :nothing) is some(whole) and gives_same_points(whole, best) {
@@ -39,6 +51,8 @@ pub fn best_workable(proposal: Division, alternative: Division, shares: Shares) 
 }
 
 fn gives_same_points(one: Division, other: Division) -> Bool {
+  proved require is_measurable(one), is_measurable(other)
+  claim never panics
   claim result == has_same_points(one, other)
 
   Partner.all.all(partner => one.points(partner).equals(other.points(partner)))
@@ -49,7 +63,9 @@ fn gives_same_points(one: Division, other: Division) -> Bool {
 fn best_within(proposal: Division, shares: Shares, leeway: Leeway) -> Division? {
   proved require handed_out(proposal).sum(item => item.first) == total_points
   proved require handed_out(proposal).sum(item => item.second) == total_points
+  claim never panics
   claim is_best(result, handed_out(proposal), shares, leeway)
+  claim if result is some(division) { is_measurable(division) }
 
   items = proposal.items()
   solid = items.filter(item => not can_split(item, leeway))
@@ -63,7 +79,10 @@ fn best_within(proposal: Division, shares: Shares, leeway: Leeway) -> Division? 
   found = reachable(solid, proposal)
   var best: Division? = none
   for score, assignment in found {
-    invariant if best is some(division) { is_workable(division, items, shares, leeway) }
+    invariant if best is some(division) {
+      is_workable(division, items, shares, leeway) and is_measurable(division)
+    }
+
     invariant every done, _ in found {
       _rest.has(done) or covers(top(best), bottom(best), done, items, shares, leeway)
     }
@@ -81,6 +100,8 @@ fn best_within(proposal: Division, shares: Shares, leeway: Leeway) -> Division? 
     prove parts(candidate) == parts(rest)
     prove first_total(candidate) == score.first * parts(rest) + first_total(rest)
     prove second_total(candidate) == score.second * parts(rest) + second_total(rest)
+    proof totals_are_in_range(candidate, items)
+    prove is_measurable(candidate)
     prove is_in_proportion(candidate, shares)
     prove if rest.split is some(split) { fluid.has(split.item) }
     prove stays_within(candidate, leeway)
@@ -107,6 +128,8 @@ fn can_split(item: Item, leeway: Leeway) -> Bool {
 // The divisions are in proportion, so one partner's points are enough to compare them. One that
 // gives 0 points is no improvement on having none.
 fn is_improvement(candidate: Division, best: Division?) -> Bool {
+  proved require is_measurable(candidate), if best is some(division) { is_measurable(division) }
+  claim never panics
   claim result == (first_total(candidate) * bottom(best) > top(best) * parts(candidate))
 
   candidate.points(:first).exceeds(best?.points(:first) else Fraction.whole(0))
@@ -127,6 +150,8 @@ fn joined(whole: Division, rest: Division) -> Division {
 }
 
 fn in_order_of(items: [Item], division: Division) -> Division {
+  proved require is_permutation(handed_out(division), items)
+  claim never panics
   claim is_permutation(handed_out(result), handed_out(division)) and result.split == division.split
   claim first_total(result) == first_total(division)
     and second_total(result) == second_total(division)
