@@ -62,6 +62,7 @@ pub fn Division.worth(self, owner: Partner, judge: Partner) -> Fraction {
   split = @split else return Fraction.whole(whole)
   spec other_side = @whole_items(owner.other()).sum(item => item.points(judge))
   prove everything == whole + split.item.points(judge) + other_side
+  prove everything * split.parts == (whole + split.item.points(judge) + other_side) * split.parts
   portion = split.portion(owner)
   Fraction {
     numerator: whole * split.parts + split.item.points(judge) * portion.numerator,

@@ -65,8 +65,6 @@ pub proof fn parts_make_the_whole(items: [Item], leeway: Leeway) {
     == items.sum(item => item.first)
   claim solid.sum(item => item.second) + fluid.sum(item => item.second)
     == items.sum(item => item.second)
-
-  permutation_partition(items, item => not may_split(item, leeway), item => may_split(item, leeway))
 }
 
 spec fn fluid_division(division: Division, leeway: Leeway) -> Division {
@@ -88,8 +86,6 @@ proof fn solid_score_is_possible(rival: Division, items: [Item], leeway: Leeway)
     to_second.sum(item => item.second),
   )
 
-  permutation_filter(handed_out(rival), items, item => not may_split(item, leeway))
-  prove solid_part(handed_out(rival), leeway) == to_first + to_second
   every_division_is_possible(solid_part(items, leeway), rival, to_first, to_second)
 }
 
@@ -108,7 +104,6 @@ proof fn fluid_items_even_it_up(
   claim second_total(rival) == held.second * parts(rest) + second_total(rest)
   claim balances(rest, shares, held)
 
-  permutation_filter(handed_out(rival), items, item => may_split(item, leeway))
   prove fluid_part(handed_out(rival), leeway) == handed_out(rest)
   parts_make_the_whole(rival.to_first, leeway)
   parts_make_the_whole(rival.to_second, leeway)
@@ -126,8 +121,6 @@ pub proof fn totals_are_in_range(division: Division, items: [Item]) {
   second = division.to_second.sum(item => item.second)
   prove 0 <= first and first + split.item.first <= items.sum(item => item.first)
   prove 0 <= second and second + split.item.second <= items.sum(item => item.second)
-  prove first_total(division) <= (first + split.item.first) * split.parts
-  prove second_total(division) <= (second + split.item.second) * split.parts
 }
 
 proof fn balance_is_within_reach(rival: Division, items: [Item], shares: Shares, held: Score) {
@@ -135,12 +128,6 @@ proof fn balance_is_within_reach(rival: Division, items: [Item], shares: Shares,
   claim can_balance(items, shares, held)
 
   totals_are_in_range(rival, items)
-  all_first = items.sum(item => item.first)
-  all_second = items.sum(item => item.second)
-  prove held.first * shares.second * parts(rival)
-    <= (held.second + all_second) * shares.first * parts(rival)
-  prove held.second * shares.first * parts(rival)
-    <= (held.first + all_first) * shares.second * parts(rival)
 }
 
 proof fn cut_is_best(cut: Division, rival: Division, shares: Shares, held: Score) {
@@ -151,7 +138,6 @@ proof fn cut_is_best(cut: Division, rival: Division, shares: Shares, held: Score
   if cut.to_first.size == handed_out(cut).size {
     totals_are_in_range(rival, handed_out(cut))
   } else {
-    prove is_cut_by_ratio(cut)
     nothing_is_better_for_both(cut, rival)
     prove (first_total(rival) * parts(cut) - first_total(cut) * parts(rival)) * shares.second
       == (second_total(rival) * parts(cut) - second_total(cut) * parts(rival)) * shares.first
@@ -228,19 +214,6 @@ pub proof fn covering_carries_over(
   }
 }
 
-// Of two divisions in proportion, the one that's better for one partner is better for both.
-proof fn proportion_carries_over(rival: Division, division: Division, shares: Shares) {
-  require is_in_proportion(rival, shares), is_in_proportion(division, shares)
-  claim if is_at_most(rival, first_total(division), parts(division)) {
-    gives_no_more(rival, division)
-  }
-
-  prove (first_total(rival) * parts(division) - first_total(division) * parts(rival))
-      * shares.second
-    == (second_total(rival) * parts(division) - second_total(division) * parts(rival))
-      * shares.first
-}
-
 pub proof fn covering_every_score_is_enough(
   found: Division?,
   items: [Item],
@@ -258,7 +231,6 @@ pub proof fn covering_every_score_is_enough(
 
   claim is_best(found, items, shares, leeway)
 
-  parts_make_the_whole(items, leeway)
   prove every rival: Division {
     if is_workable(rival, items, shares, leeway) {
       found is some(best) and gives_no_more(rival, best)
@@ -272,6 +244,5 @@ pub proof fn covering_every_score_is_enough(
 
     prove covers(top(found), bottom(found), score, items, shares, leeway)
     prove is_at_most(rival, top(found), bottom(found))
-    if found is some(best) { proportion_carries_over(rival, best, shares) }
   }
 }

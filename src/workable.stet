@@ -73,7 +73,6 @@ fn best_within(proposal: Division, shares: Shares, leeway: Leeway) -> Division? 
   prove solid == solid_part(items, leeway) and fluid == fluid_part(items, leeway)
   fluid.sort_with((a, b) => a.has_higher_ratio(b))
   proof parts_make_the_whole(items, leeway)
-  prove is_in_ratio_order(fluid)
   prove every item in fluid { may_split(item, leeway) }
 
   found = reachable(solid, proposal)
@@ -96,25 +95,22 @@ fn best_within(proposal: Division, shares: Shares, leeway: Leeway) -> Division? 
     rest = evened else continue
     whole = assign(solid, assignment.owners)
     candidate = joined(whole, rest)
+
+    // The candidate is workable unless it gives 0 points, and no other with this score gives more.
     prove is_permutation(handed_out(candidate), items)
     prove parts(candidate) == parts(rest)
     prove first_total(candidate) == score.first * parts(rest) + first_total(rest)
     prove second_total(candidate) == score.second * parts(rest) + second_total(rest)
     proof totals_are_in_range(candidate, items)
-    prove is_measurable(candidate)
     prove is_in_proportion(candidate, shares)
     prove if rest.split is some(split) { fluid.has(split.item) }
     prove stays_within(candidate, leeway)
     prove covers(top(candidate), bottom(candidate), score, items, shares, leeway)
+
+    // Whichever gives more covers all that the other did.
     proof covering_carries_over(best, candidate, items, shares, leeway)
     proof covering_carries_over(candidate, best, items, shares, leeway)
     if is_improvement(candidate, best) { best = candidate }
-  }
-
-  prove every score: Score {
-    if found.has(score) {
-      covers(top(best), bottom(best), score, items, shares, leeway)
-    }
   }
 
   proof covering_every_score_is_enough(best, items, shares, leeway)
