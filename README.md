@@ -17,17 +17,18 @@ Each partner privately writes a CSV sheet that spreads 100 whole points over the
 Build the command, and give it the two sheets:
 
     stet release -o out/divide
-    out/divide examples/maya.csv examples/noor.csv --shares 50:50 --indivisible "Studio name"
+    out/divide examples/maya.csv examples/noor.csv --shares 50:50 --indivisible "Studio name" --worth 48000
 
 - `--shares A:B` is the ownership, in the order of the sheets, such as `60:40`, `2:1` or `62.5:37.5`. Each share is above 0 and at most a billion, with up to four decimals. If either has a % sign, as in `60%:40%`, both are percentages, and they must add up to exactly 100.
 - `--indivisible ITEM` marks an item that can't be split. Repeat it for each one.
+- `--worth AMOUNT` is the agreed value of everything together, and may be left out. It's digits with up to two decimals, such as `48000` or `1250.50`, above 0 and at most a billion.
 
 That example prints:
 
     Ownership: Maya 50%, Noor 50% (1:1)
 
     "Studio name" is marked indivisible, but the proposal would need to split it.
-    The alternative below keeps it whole.
+    The workable division below keeps it whole, and is still exact.
 
     Proposal (can't be carried out as it stands)
     --------------------------------------------
@@ -46,6 +47,25 @@ That example prints:
     Own share of 100  50                      50
 
     By their own points, Maya has 65 2/13 and Noor has 65 2/13: exactly 1:1.
+
+    Best workable division
+    ----------------------
+
+    Item                       Maya's points  Noor's points  Goes to
+    Morning slots                         25              5  Maya
+    Studio name (indivisible)             35             30  Maya (changed)
+    Sound system                          10              4  split: 5/14 to Maya, 9/14 to Noor (changed)
+    Client list                           15             20  Noor
+    Mats and props                         5             11  Noor
+    Evening slots                         10             30  Noor
+
+    In points         Maya's view           Noor's view
+    Maya receives     63 4/7 (about 63.57)  36 3/7 (about 36.43)
+    Noor receives     36 3/7 (about 36.43)  63 4/7 (about 63.57)
+    Own share of 100  50                    50
+
+    By their own points, Maya has 63 4/7 and Noor has 63 4/7: exactly 1:1.
+    Against the proposal, Maya gives up 1 53/91 (about 1.58) and Noor gives up 1 53/91 (about 1.58).
 
     Closest alternative that splits nothing
     ---------------------------------------
@@ -66,8 +86,13 @@ That example prints:
     By their own points, Maya has 60 and Noor has 65.
     Exact imbalance, in points: 2 1/2 (2.50).
     Against a 1:1 division of their total, Noor is that much over and Maya that much under.
+    To make it exact, Noor pays Maya 1200.00.
 
 The **imbalance** is how many points one partner has above their share of the two partners' combined points. Here 60 and 65 would be 62 1/2 each. The **closest alternative** is the whole division with the least imbalance, leaving out any that another whole division **beats**, by giving one partner more and the other at least as much. So it wastes no points, even where that would come closer to the proportion. Unlike the proposal, it may give a partner less than their own share of 100.
+
+A division is **workable** if it's exactly in the proportion of the shares, splits at most one item, and splits none that's marked indivisible. One that gives both partners 0 points doesn't count. When the proposal would split an indivisible item, the report has the **best workable division**, which gives them the most points, or else it says that there's none. It may move any items, and it costs both partners something, so the report says how much. It also says so if each gets less than their own share of 100, or if the alternative beats it.
+
+With `--worth`, a point is worth a hundredth of the amount. If the alternative has an imbalance, the report ends with the **payment** that makes it exact: the partner who is over pays the imbalance times the worth of a point. Here that's 2 1/2 times 480. It's rounded once, half up, and says "about" if that changed it. The option never changes a division.
 
 The exit code is 0 if a report was printed, even one that says an indivisible item would need splitting. It's 1 for a mistake in the sheets or an unknown `--indivisible` item, 2 for a wrong command line or an unreadable file, and 3 if the output was lost.
 
@@ -84,7 +109,7 @@ Proved of the sheets, from the rows that the CSV reader gives:
 - Otherwise each item is listed once, either among those that nobody values, or among those to divide, with each partner's own points and its indivisible mark.
 
 Proved, for any points and shares, of the items that at least one partner values:
-- Working out the proposal and the alternative always ends, and never crashes or overflows.
+- Working out the proposal, the alternative and the workable division always ends, and never crashes or overflows.
 - The proposal hands out every item exactly once, and splits at most one.
 - In it, the partners' points stand exactly in the proportion of their shares.
 - It gives each partner at least their ownership share of 100 points, and no trade would leave both better off, however many items it split.
@@ -93,21 +118,25 @@ Proved, for any points and shares, of the items that at least one partner values
 - The alternative never gives a partner an item that they gave 0 points.
 - Of the unbeaten divisions that are equally close, it has the most points in all, then the fewest items moved from the proposal, and then the most points for the first partner.
 - The imbalance that's worked out is exact, and names the right partner.
+- The workable division hands out every item exactly once, splits at most one and never an indivisible one, is exactly in the proportion of the shares, and gives more than 0 points.
+- No workable division gives either partner more, and the search finds none only if there's none.
+- If the alternative gives the same points, it's the one that's chosen. If any division that splits nothing does, the chosen one splits nothing.
+- A payment is worked out just when the alternative is out of proportion. Counting it as points, before it's rounded, the partners are exactly in proportion. It's above 0, and no more than everything is worth.
 - All four figures that are worked out for the views are exact: each partner's own side, and their view of the other's.
 
 Proved of the text:
-- A written fraction, such as `7 2/3`, reads back as exactly the amount. The decimal beside it is the nearest hundredth, and says "about" just when it isn't exact.
+- A written fraction, such as `7 2/3`, reads back as exactly the amount. The decimal beside it, or in a payment, is the nearest hundredth, and says "about" just when it isn't exact.
 - If the proposal splits an indivisible item, the report has a warning that says so.
 - Once the sheets are accepted, the command exits with 0 only if it has written out the whole report.
 
 Only tested:
-- That the report puts each of those results in the right place. Reports on generated sheets of up to 40 rows are read back, and the items, points, owners, portions, views, imbalance, warning and notes are checked against the sheets. That also covers who gets the items that nobody values, and that fractions are in lowest terms.
+- That the report puts each of those results in the right place. Reports on generated sheets of up to 40 rows are read back, and the items, points, owners, portions, views, imbalance, warning, notes and payment are checked against the sheets. That also covers who gets the items that nobody values, that fractions are in lowest terms, and the lines after the workable division: what each partner gives up, and whether it's below their shares or beaten.
 - Finding the separator, splitting a file into rows and trimmed cells, reading its header, and that a good sheet is accepted. Generated sheets are written out and read back.
-- Reading the command line, reading each share as a number within its limits, and which names count as the same, for items as well as partners.
-- The order of tied items when no order avoids the split, the wording of the messages, and the other exit codes.
+- Reading the command line, reading each share and the worth as a number within its limits, and which names count as the same, for items as well as partners.
+- The order of tied items when no order avoids the split, the order of the workable division's rows, the speed, the wording of the messages, and the other exit codes.
 
-Checked at run time: overflow in the rest of the program, and that the items to divide have different names and 100 points from each partner.
+Checked at run time: overflow in the rest of the program, that what a partner gives up is never negative, and that the items to divide have different names and 100 points from each partner.
 
-The claims are at the top of the functions that they're about. src/fairness.stet and src/ties.stet have the longer arguments, and src/sharing.stet says what counts as a trade.
+The claims are at the top of the functions that they're about. src/fairness.stet, src/ties.stet and src/workability.stet have the longer arguments, and src/sharing.stet says what counts as a trade.
 
 NOTES.md has the rules that must always hold, and the smaller ones.
