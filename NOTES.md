@@ -1,7 +1,7 @@
 # Notes
 
 ## Open questions
-None.
+- The ticket for `--same` doesn't say what happens when two matches disagree, as `A=X` and `A=Y` do, or `A=X` and `B=X`. They're refused with exit code 1, since following both would count a row twice (rule 1), and following one would drop a match (rule 12). Should that be 2, as for a wrong command line?
 
 ## Rules that must always hold
 1. Everything we own is handed out, and nothing is handed out twice.
@@ -10,16 +10,22 @@ None.
 4. The proposal gives me at least my ownership share of the whole, by my own points, and no trade would leave us both better off.
 5. If something that we marked indivisible has to be split, we're told so, and it isn't split when an equally good proposal keeps it whole. Equally good means that it gives each of us the same points.
 6. When an alternative is printed, no other division that splits nothing gives one of us more without giving the other less. Of the divisions for which that's true, the alternative is the closest, and its imbalance is stated exactly.
-7. A sheet that doesn't spread exactly 100 points over the same items as my partner's is refused, never adjusted.
+7. A sheet that doesn't spread exactly 100 points over the same items as my partner's is refused, never adjusted. Two rows that `--same` matches are the same item, and each row is paired with exactly one on the other sheet.
 8. Percentages that don't add up to exactly 100 are refused, never rescaled.
 9. The workable division hands out everything once, splits at most one item and never an indivisible one, and is exactly in the proportion of our shares.
 10. No workable division gives us more than the one that's printed, and we're told that there's none only if there's none. One that gives us both 0 points doesn't count.
 11. Counting the payment as points, before it's rounded, the alternative leaves us exactly in the proportion of our shares.
+12. The report shows every match that we asked for, so that both of us can check it.
+13. Without `--same`, no answer depends on that option: items are matched by name alone.
 
 ## Other rules
 - If either share has a % sign, both are percentages. Any refusal of them exits with 2, prints no report, and says that percentages must add up to 100, along with the limits on each share. Shares with no % sign are a proportion.
 - Points are whole numbers from 0 to 100.
 - Names of items and of partners are compared as the tables print them, without regard to case, to invisible characters, to spaces at either end, or to the kind and number of spaces between words. The first sheet's spelling is printed. The two partners' names have to differ, and a name of which nothing would show is refused.
+- `--same FIRST=SECOND` makes one item of the first sheet's FIRST and the second sheet's SECOND. The value is cut at its first `=`. If it has none, or a side of which nothing would show, the command exits with 2 and names `--same`. A name that isn't on its own sheet exits with 1, and is given.
+- A row that `--same` mentions is no longer matched by its name. So names may be swapped (`A=B` and `B=A`), and if the other sheet has a row of that name, it needs a match of its own, or the sheets are refused.
+- Each matched item has one line directly under `Ownership`, in the first sheet's order and with each sheet's own spelling. That holds even if the match was given twice, its two names are the same, or nobody values the item.
+- `--indivisible` takes either sheet's name for an item. A name that's on both sheets means the first sheet's item.
 - Look-alike letters from different alphabets are different letters, so "Maya" with a Cyrillic а is another name.
 - A sheet is UTF-8, and may be separated by commas, semicolons, tabs or bars, whichever follows `item` in its first row. Empty rows are skipped.
 - A sheet that isn't strict CSV is refused with its line, and isn't repaired. That includes a quote in an unquoted cell (`27" mirror`), and a line that ends in CR alone.
