@@ -1,4 +1,5 @@
 // Puts the two sheets together with what the partners have agreed on.
+import ./matching { Match, pair_rows }
 import ./names
 import ./partnership { Item, Partner, Partnership, Share, Shares }
 import ./sheet { Entry, Mistake, Sheet }
@@ -9,6 +10,8 @@ pub data Agreement {
   partnership: Partnership,
   // The items that both partners gave 0 points. They have no ratio, and can't affect the balance.
   unvalued: List<Text>,
+  // The items that the partners asked to match, as each sheet spells them.
+  matches: List<Match>,
 }
 
 type WrittenShare = Decimal(4)
@@ -86,7 +89,13 @@ spec fn is_sorted_out(rows: [Entry], second: Sheet, items: [Item], unvalued: [Te
 }
 
 // The items keep the order and the spelling of the first sheet.
-pub fn combine(first: Sheet, second: Sheet, shares: Shares, indivisible: [Text] = []) -> Agreement {
+pub fn combine(
+  first: Sheet,
+  second: Sheet,
+  shares: Shares,
+  indivisible: [Text] = [],
+  same: [Match] = [],
+) -> Agreement {
   claim succeeds
     == (names.key(first.partner) != names.key(second.partner)
       and has_items_of(first, second)
@@ -120,8 +129,7 @@ pub fn combine(first: Sheet, second: Sheet, shares: Shares, indivisible: [Text] 
     }
   }
 
-  check_has_items_of(first, second)
-  check_has_items_of(second, first)
+  (to_second, _) = pair_rows(first, second, same)
 
   for name in indivisible {
     if not first.entries.has(names.key(name)) {
@@ -130,11 +138,15 @@ pub fn combine(first: Sheet, second: Sheet, shares: Shares, indivisible: [Text] 
   }
 
   marked = indivisible.map(name => names.key(name))
-  var items = List<Item>(), unvalued = List<Text>()
+  var items = List<Item>(), unvalued = List<Text>(), matches = List<Match>()
   for key, entry in first.entries {
     invariant is_sorted_out(rows[..rows.size - _rest.size()], second, items, unvalued)
 
-    other = second.entries.get(key) else panic("the sheets have the same items")
+    other = second.entries.get(to_second.get(key) else key) else panic("every row is paired")
+    if to_second.has(key) {
+      matches.push(Match { first: entry.name, second: other.name })
+    }
+
     if entry.points + other.points == 0 {
       unvalued.push(entry.name)
     } else {
@@ -148,18 +160,11 @@ pub fn combine(first: Sheet, second: Sheet, shares: Shares, indivisible: [Text] 
   }
 
   partnership = Partnership { items, shares }
-  Agreement { first_name: first.partner, second_name: second.partner, partnership, unvalued }
-}
-
-// A missing item isn't taken as 0 points, since it may have been misspelled or overlooked.
-fn check_has_items_of(sheet: Sheet, other: Sheet) {
-  claim succeeds == has_items_of(sheet, other)
-
-  for key, entry in other.entries {
-    if not sheet.entries.has(key) {
-      fail Mistake {
-        message: "\"{entry.name}\" is on {other.partner}'s sheet, but not on {sheet.partner}'s",
-      }
-    }
+  Agreement {
+    first_name: first.partner,
+    second_name: second.partner,
+    partnership,
+    unvalued,
+    matches,
   }
 }

@@ -1,4 +1,5 @@
 import unicode
+import ./matching { parse_match }
 import ./samples { equal }
 import ./sheet { parse }
 
@@ -27,8 +28,9 @@ test "other percentages are refused, and never rescaled" {
   expect parse_shares("60:50") == Shares { first: 6, second: 5 }
 }
 
-fn combined(maya: Str, noor: Str, indivisible: [Text] = []) -> Agreement {
-  combine(parse("item,Maya\n{maya}"), parse("item,Noor\n{noor}"), equal, indivisible)
+fn combined(maya: Str, noor: Str, indivisible: [Text] = [], same: [Text] = []) -> Agreement {
+  matches = same.map(text => parse_match(text) else panic("bad match"))
+  combine(parse("item,Maya\n{maya}"), parse("item,Noor\n{noor}"), equal, indivisible, matches)
 }
 
 test "items are matched by name, in any order and case" {
@@ -40,6 +42,18 @@ test "items are matched by name, in any order and case" {
   ]
   expect agreement.unvalued == ["Fern"]
   expect agreement.name(:first) == "Maya" and agreement.name(:second) == "Noor"
+}
+
+test "two rows that are matched are one item, under the first sheet's name" {
+  agreement = combined("Mats,70\nName,30", "Name,55\nYoga mats,45", same: ["mats=YOGA  MATS"])
+  expect agreement.partnership.items
+    == [Item { name: "Mats", first: 70, second: 45 }, Item { name: "Name", first: 30, second: 55 }]
+  expect agreement.matches == [Match { first: "Mats", second: "Yoga mats" }]
+}
+
+test "a match outranks the names" {
+  agreement = combined("a,70\nb,30", "a,55\nb,45", same: ["a=b", "b=a"])
+  expect agreement.partnership.items.map(item => item.second) == [45, 55]
 }
 
 test "an item that's on only one sheet is refused" {

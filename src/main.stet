@@ -3,6 +3,7 @@ import cli
 import io
 import system
 import ./agreement { Agreement, are_percentages, combine, parse_shares }
+import ./matching { Match, parse_match }
 import ./partnership { Shares }
 import ./payment { Worth, parse_worth }
 import ./report
@@ -10,6 +11,8 @@ import ./sheet { Mistake, Sheet }
 
 // Divides a partnership's belongings by the partners' own valuations. Each partner writes a CSV
 // sheet: a first row such as "item,Maya", then rows such as "Mats,15" that add up to 100 points.
+// If the sheets word an item differently, --same "Mats=Yoga mats" says that the first sheet's Mats
+// is the second's Yoga mats. FIRST can't contain an =. The report lists each such match.
 // If the proposal would split an indivisible item, the report adds the best workable division:
 // one that keeps every indivisible item whole, and is still exactly in proportion to the shares.
 // With --worth, the report ends with the payment that makes up for the alternative's imbalance.
@@ -17,6 +20,7 @@ data Options {
   first: cli.File,          // the first partner's sheet
   second: cli.File,         // the second partner's sheet
   shares: Text,             // the ownership shares, in the order of the sheets, such as 60:40
+  same: List<Text>,         // one item's names on the first sheet and on the second
   indivisible: List<Text>,  // an item that can't be split; repeat this for each one
   worth: Text?,             // the agreed value of everything together, such as 48000 or 1250.50
 }
@@ -25,6 +29,7 @@ Options is cli.Cli {
   first as "FIRST.csv",
   second as "SECOND.csv",
   shares as "--shares A:B",
+  same as "--same FIRST=SECOND",
   indivisible as "--indivisible ITEM",
   worth as "--worth AMOUNT"
 }
@@ -32,6 +37,7 @@ Options is cli.Cli {
 const shares_hint: LogLine = "--shares must be like 60:40, with each share above 0, at most a billion, and to at most 4 decimals"
 const percentages_hint: LogLine = "--shares must be like 60%:40%: percentages must add up to 100, with each share above 0, and to at most 4 decimals"
 const worth_hint: LogLine = "--worth must be like 48000 or 1250.50: digits with at most 2 decimals, above 0 and at most a billion"
+const same_hint: LogLine = "--same must be like \"Mats=Yoga mats\": an item's name on the first sheet, an =, and its name on the second"
 
 fn read_sheet(file: cli.File) -> Sheet {
   sheet.parse(io.read(file.path())) catch Mistake(mistake) {
@@ -39,8 +45,8 @@ fn read_sheet(file: cli.File) -> Sheet {
   }
 }
 
-fn read_agreement(options: Options, shares: Shares) -> Agreement {
-  combine(read_sheet(options.first), read_sheet(options.second), shares, options.indivisible)
+fn read_agreement(options: Options, shares: Shares, same: [Match]) -> Agreement {
+  combine(read_sheet(options.first), read_sheet(options.second), shares, options.indivisible, same)
 }
 
 fn main() -> u8 {
@@ -49,11 +55,11 @@ fn main() -> u8 {
   }
 
   claim if result == 0 {
-    after read_agreement(_, _) returned _ { io.write_stdout returned _ }
+    after read_agreement(_, _, _) returned _ { io.write_stdout returned _ }
   }
 
   // The shares that are divided by are ones that were accepted.
-  claim before read_agreement(_, used) { parse_shares returned some(used) }
+  claim before read_agreement(_, used, _) { parse_shares returned some(used) }
   claim after parse_shares returned none { result == 2 and io.write_stdout never called }
   claim after parse_worth returned none { result == 2 and io.write_stdout never called }
 
@@ -68,7 +74,13 @@ fn main() -> u8 {
     worth = parse_worth(amount) else return cli.report(cli.invalid("divide", worth_hint))
   }
 
-  agreement = read_agreement(options, shares) catch e {
+  var same = List<Match>()
+  for text in options.same {
+    pair = parse_match(text) else return cli.report(cli.invalid("divide", same_hint))
+    same.push(pair)
+  }
+
+  agreement = read_agreement(options, shares, same) catch e {
     return match e {
       Mistake(mistake) => io.report(1, "divide: {system.unquoted_line(mistake.message)}")
       io.Error(reason) => io.report(2, "divide: {reason}")

@@ -99,6 +99,32 @@ test "the help explains the workable division and the payment" with scenarios {
   })
 }
 
+test "the help explains --same" with scenarios {
+  with_tool(() => {
+    help = run_command("--help").stdout
+    expect help.contains("--same FIRST=SECOND") and help.contains("FIRST can't contain an =")
+  })
+}
+
+test "a match without two names exits with 2, and --same is named" with scenarios {
+  with_tool(() => {
+    for same in ["Mats", "'Mats= '", "' =Mats'", "=", "''", "", "Name=Sign --same Mats"] {
+      run = run_command("maya other --shares 50:50 --same {same}")
+      expect run.exit_code == 2 and run.stdout == "" and run.stderr.contains("--same")
+    }
+  })
+}
+
+test "matches that disagree exit with 1" with scenarios {
+  with_tool(() => {
+    expect run_command("maya other --shares 1:1 --same Name=Sign --same Name=Mats")
+      == CommandResult {
+        exit_code: 1,
+        stderr: "divide: --same matches \"Name\" on Maya's sheet with two different items\n",
+      }
+  })
+}
+
 test "lost output exits with 3" with scenarios {
   with_tool(() => {
     process = start_command("maya noor --shares 1:1")

@@ -5,6 +5,7 @@ import ./agreement { Agreement }
 import ./alternative { closest_whole, imbalance }
 import ./division { Division }
 import ./fraction { Fraction }
+import ./matching { Match }
 import ./partnership { Item, Partner, Shares, total_points }
 import ./payment { Worth, payment_for }
 import ./proposal { propose }
@@ -27,7 +28,7 @@ pub fn write(agreement: Agreement, worth: Worth? = none) -> Text {
   }
 
   opening: List<Text> = [
-    ownership(agreement),
+    ownership(agreement) + match_lines(agreement),
     proposal_heading(proposal, has_workable),
     item_table(agreement, proposal, proposal),
     views(agreement, proposal),
@@ -121,6 +122,14 @@ fn ownership(agreement: Agreement) -> Text {
   })
 
   line("Ownership: {owners.join(", ")} ({proportion(shares)})")
+}
+
+fn match_lines(agreement: Agreement) -> Text {
+  agreement.matches.map(pair => match_line(pair, agreement.second_name)).join("")
+}
+
+fn match_line(pair: Match, second_partner: Str) -> Text {
+  line("\"{pair.first}\" is \"{pair.second}\" on {second_partner}'s sheet.")
 }
 
 // Marks the items that `division` hands out differently from `proposal`.

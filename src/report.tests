@@ -112,6 +112,25 @@ test "a transfer that helps nobody is pointed out" {
     .contains("exactly 2:1.\nNote: Maya gave \"b\" 0 points, so gains nothing from it.\n")
 }
 
+test "each match has one line, even if it's repeated, needless or of no value" {
+  first = parse("item,Maya\nFern,0\nName,60\nMats,30\nSign,10")
+  second = parse("item,Noor\nSign,10\nYoga\u{1b}mats,50\nNAME,40\nPlant,0")
+  same = [
+    Match { first: "Mats", second: "Yoga\u{1b}mats" },
+    Match { first: "name", second: "name" },
+    Match { first: "Fern", second: "Plant" },
+    Match { first: "FERN", second: "plant" },
+  ]
+  expect write(combine(first, second, Shares { first: 1, second: 1 }, same: same)).starts_with("""
+    Ownership: Maya 50%, Noor 50% (1:1)
+    "Fern" is "Plant" on Noor's sheet.
+    "Name" is "NAME" on Noor's sheet.
+    "Mats" is "Yoga\u{fffd}mats" on Noor's sheet.
+
+    Proposal
+    """)
+}
+
 test "control characters in names aren't printed" {
   first = parse("item,Ma\u{1b}ya\na,100\nb\u{1b},0")
   second = parse("item,Noor\na,0\nb\u{1b},100")

@@ -1,0 +1,58 @@
+import ./sheet { parse }
+
+test "a match is cut at its first =, and its names are trimmed" {
+  expect parse_match(each("Mats=Yoga mats", " Mats =\u{a0}Yoga mats "))
+    == Match { first: "Mats", second: "Yoga mats" }
+  expect parse_match("Sign=Yoga = life") == Match { first: "Sign", second: "Yoga = life" }
+  expect parse_match("Sign==") == Match { first: "Sign", second: "=" }
+}
+
+test "a match needs a name that shows on each side of an =" {
+  expect parse_match(each("", "Mats", "=", "Mats=", "=Mats", "Mats= ", " =a=b")) is none
+  expect parse_match(each("Mats=\t\u{a0}", "\u{200b}=Mats")) is none
+}
+
+// Each letter of `maya` and `noor` is an item, and each word of `same` is a match.
+fn refusal(maya: Str, noor: Str, same: Str) -> Text? {
+  matches = same.words().map(word => parse_match(word) else panic("bad match"))
+  _ = pair_rows(sheet_of("Maya", maya), sheet_of("Noor", noor), matches) catch Mistake(mistake) {
+    return mistake.message
+  }
+
+  none
+}
+
+fn sheet_of(partner: Str, letters: Str) -> Sheet {
+  rows = letters.char_list().map(letter => "{letter},0\n")
+  parse("item,{partner}\nrest,100\n{rows.join("")}") catch _ { panic("bad sheet") }
+}
+
+test "each name has to be on its own sheet" {
+  expect refusal("a", "x", "b=x")
+    == "--same says that \"b\" is \"x\", but \"b\" isn't on Maya's sheet"
+  expect refusal("a", "x", "a=x a=y")
+    == "--same says that \"a\" is \"y\", but \"y\" isn't on Noor's sheet"
+  expect refusal("a", "x", "x=a")
+    == "--same says that \"x\" is \"a\", but \"x\" isn't on Maya's sheet"
+}
+
+test "a row can't be matched with two others" {
+  expect refusal("a", "xy", "a=x A=y")
+    == "--same matches \"A\" on Maya's sheet with two different items"
+  expect refusal("ab", "x", "a=x b=x")
+    == "--same matches \"x\" on Noor's sheet with two different items"
+  expect refusal("ab", "xy", "a=y a=x b=y") is not none
+}
+
+test "a matched row isn't also matched by its name" {
+  expect refusal("a", "ab", "a=b")
+    == "\"a\" on Noor's sheet has no match, since --same matches Maya's \"a\" with another item"
+  expect refusal("ab", "b", "a=b")
+    == "\"b\" on Maya's sheet has no match, since --same matches Noor's \"b\" with another item"
+  expect refusal("ab", "ab", "a=b") is not none
+}
+
+test "matches may be repeated, swap names, or only confirm them" {
+  expect refusal("ab", "ab", each("a=b b=a", "a=a", "a=b A=B b=a")) is none
+  expect refusal("ab", "bc", "a=b b=c") is none
+}
