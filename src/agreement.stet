@@ -1,5 +1,5 @@
 // Puts the two sheets together with what the partners have agreed on.
-import ./matching { Match, pair_rows }
+import ./matching { Links, Match, pair_rows }
 import ./names
 import ./partnership { Item, Partner, Partnership, Share, Shares }
 import ./sheet { Entry, Mistake, Sheet }
@@ -129,15 +129,8 @@ pub fn combine(
     }
   }
 
-  (to_second, _) = pair_rows(first, second, same)
-
-  for name in indivisible {
-    if not first.entries.has(names.key(name)) {
-      fail Mistake { message: "\"{name}\" is marked indivisible, but isn't on the sheets" }
-    }
-  }
-
-  marked = indivisible.map(name => names.key(name))
+  (to_second, to_first) = pair_rows(first, second, same)
+  marked = indivisible.map(name => marked_key(name, first, to_first))
   var items = List<Item>(), unvalued = List<Text>(), matches = List<Match>()
   for key, entry in first.entries {
     invariant is_sorted_out(rows[..rows.size - _rest.size()], second, items, unvalued)
@@ -167,4 +160,13 @@ pub fn combine(
     unvalued,
     matches,
   }
+}
+
+// Returns the first sheet's key for the item that has this name on either sheet.
+fn marked_key(name: Str, first: Sheet, to_first: Links) -> Text {
+  key = names.key(name)
+  if first.entries.has(key) { return key }
+
+  to_first.get(key)
+    else fail Mistake { message: "\"{name}\" is marked indivisible, but isn't on the sheets" }
 }

@@ -74,6 +74,18 @@ test "an item is marked indivisible by its name, which has to be on the sheets" 
   }
 }
 
+test "a matched item is marked indivisible by either name" {
+  mark = each("mats", "yoga  MATS")
+  agreement = combined("Mats,70\nName,30", "Name,55\nYoga mats,45", [mark], ["Mats=Yoga mats"])
+  expect agreement.partnership.items.map(item => item.is_indivisible) == [true, false]
+}
+
+test "a name that's on both sheets marks the first sheet's item" {
+  (mark, marks) = each(("a", [true, false]), ("b", [false, true]), ("c", [false, true]))
+  agreement = combined("a,70\nb,30", "b,55\nc,45", [mark], ["a=b", "b=c"])
+  expect agreement.partnership.items.map(item => item.is_indivisible) == marks
+}
+
 test "the same partner's sheet twice is refused" {
   expect combine(parse("item,Maya\na,100"), parse("item,maya\na,100"), equal) fails Mistake {
     message: "both sheets are headed \"Maya\", but each needs its own partner's name",

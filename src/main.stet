@@ -21,7 +21,7 @@ data Options {
   second: cli.File,         // the second partner's sheet
   shares: Text,             // the ownership shares, in the order of the sheets, such as 60:40
   same: List<Text>,         // one item's names on the first sheet and on the second
-  indivisible: List<Text>,  // an item that can't be split; repeat this for each one
+  indivisible: List<Text>,  // an item that can't be split, by either name; repeat this for each one
   worth: Text?,             // the agreed value of everything together, such as 48000 or 1250.50
 }
 
