@@ -913,3 +913,174 @@ test "0 points each isn't workable, and a payment may round to nothing" with sce
       """
   })
 }
+
+test "an item under two names is divided under the first" with scenarios {
+  with_tool(() => {
+    maya = "Mats,20\nClient list,50\nEvening slots,30"
+    noor = "Yoga mats,45\nClient list,30\nEvening slots,25"
+    arguments = "maya noor --shares 50:50 --same 'Mats=Yoga mats'"
+    expect report_on(maya, noor, arguments) == """
+      Ownership: Maya 50%, Noor 50% (1:1)
+      "Mats" is "Yoga mats" on Noor's sheet.
+
+      Proposal
+      --------
+
+      Item           Maya's points  Noor's points  Goes to
+      Client list               50             30  Maya
+      Evening slots             30             25  split: 4/11 to Maya, 7/11 to Noor
+      Mats                      20             45  Noor
+
+      In points         Maya's view             Noor's view
+      Maya receives     60 10/11 (about 60.91)  39 1/11 (about 39.09)
+      Noor receives     39 1/11 (about 39.09)   60 10/11 (about 60.91)
+      Own share of 100  50                      50
+
+      By their own points, Maya has 60 10/11 and Noor has 60 10/11: exactly 1:1.
+
+      Closest alternative that splits nothing
+      ---------------------------------------
+
+      Item           Maya's points  Noor's points  Goes to
+      Client list               50             30  Maya
+      Evening slots             30             25  Noor (changed)
+      Mats                      20             45  Noor
+
+      In points         Maya's view  Noor's view
+      Maya receives     50           30
+      Noor receives     50           70
+      Own share of 100  50           50
+
+      By their own points, Maya has 50 and Noor has 70.
+      Exact imbalance, in points: 10.
+      Against a 1:1 division of their total, Noor is that much over and Maya that much under.
+
+      """
+  })
+}
+
+test "matches are listed in the first sheet's order, and either name is indivisible"
+    with scenarios {
+  with_tool(() => {
+    maya = "Studio name,35\nMorning slots,25\nEvening slots,10\nClient list,15\nMats and props,5\nSound system,10"
+    noor =
+      "Speakers,4\nMats and props,11\nClient list,20\nEvening slots,30\nMorning slots,5\nBrand,30"
+    arguments = "maya noor --shares 50:50 --same 'sound  SYSTEM = speakers' --same 'Studio name=Brand' --indivisible Brand --worth 48000"
+    expect report_on(maya, noor, arguments) == """
+      Ownership: Maya 50%, Noor 50% (1:1)
+      "Studio name" is "Brand" on Noor's sheet.
+      "Sound system" is "Speakers" on Noor's sheet.
+
+      "Studio name" is marked indivisible, but the proposal would need to split it.
+      The workable division below keeps it whole, and is still exact.
+
+      Proposal (can't be carried out as it stands)
+      --------------------------------------------
+
+      Item                       Maya's points  Noor's points  Goes to
+      Morning slots                         25              5  Maya
+      Sound system                          10              4  Maya
+      Studio name (indivisible)             35             30  split: 56/65 to Maya, 9/65 to Noor
+      Client list                           15             20  Noor
+      Mats and props                         5             11  Noor
+      Evening slots                         10             30  Noor
+
+      In points         Maya's view             Noor's view
+      Maya receives     65 2/13 (about 65.15)   34 11/13 (about 34.85)
+      Noor receives     34 11/13 (about 34.85)  65 2/13 (about 65.15)
+      Own share of 100  50                      50
+
+      By their own points, Maya has 65 2/13 and Noor has 65 2/13: exactly 1:1.
+
+      Best workable division
+      ----------------------
+
+      Item                       Maya's points  Noor's points  Goes to
+      Morning slots                         25              5  Maya
+      Studio name (indivisible)             35             30  Maya (changed)
+      Sound system                          10              4  split: 5/14 to Maya, 9/14 to Noor (changed)
+      Client list                           15             20  Noor
+      Mats and props                         5             11  Noor
+      Evening slots                         10             30  Noor
+
+      In points         Maya's view           Noor's view
+      Maya receives     63 4/7 (about 63.57)  36 3/7 (about 36.43)
+      Noor receives     36 3/7 (about 36.43)  63 4/7 (about 63.57)
+      Own share of 100  50                    50
+
+      By their own points, Maya has 63 4/7 and Noor has 63 4/7: exactly 1:1.
+      Against the proposal, Maya gives up 1 53/91 (about 1.58) and Noor gives up 1 53/91 (about 1.58).
+
+      Closest alternative that splits nothing
+      ---------------------------------------
+
+      Item                       Maya's points  Noor's points  Goes to
+      Morning slots                         25              5  Maya
+      Studio name (indivisible)             35             30  Maya (changed)
+      Sound system                          10              4  Noor (changed)
+      Client list                           15             20  Noor
+      Mats and props                         5             11  Noor
+      Evening slots                         10             30  Noor
+
+      In points         Maya's view  Noor's view
+      Maya receives     60           35
+      Noor receives     40           65
+      Own share of 100  50           50
+
+      By their own points, Maya has 60 and Noor has 65.
+      Exact imbalance, in points: 2 1/2 (2.50).
+      Against a 1:1 division of their total, Noor is that much over and Maya that much under.
+      To make it exact, Noor pays Maya 1200.00.
+
+      """
+  })
+}
+
+test "the second name of a match may have an = in it" with scenarios {
+  with_tool(() => {
+    maya = "Neon sign,60\nMats,40"
+    noor = "Yoga = life sign,20\nMats,80"
+    arguments =
+      "maya noor --shares 3:4 --same 'Neon sign=Yoga = life sign' --indivisible 'Neon sign'"
+    expect report_on(maya, noor, arguments) == """
+      Ownership: Maya 42 6/7%, Noor 57 1/7% (3:4)
+      "Neon sign" is "Yoga = life sign" on Noor's sheet.
+
+      Proposal
+      --------
+
+      Item                     Maya's points  Noor's points  Goes to
+      Neon sign (indivisible)             60             20  Maya
+      Mats                                40             80  Noor
+
+      In points         Maya's view           Noor's view
+      Maya receives     60                    20
+      Noor receives     40                    80
+      Own share of 100  42 6/7 (about 42.86)  57 1/7 (about 57.14)
+
+      By their own points, Maya has 60 and Noor has 80: exactly 3:4.
+
+      Closest alternative that splits nothing
+      ---------------------------------------
+
+      The proposal splits nothing, so none is needed.
+
+      """
+  })
+}
+
+test "a match that can't be followed prints no report, and says what's wrong" with scenarios {
+  (clients, same, exit_code, named) = each(
+    ("Client list", "Mats=Yoga matts", 1, "\"Yoga matts\" isn't on Noor's sheet"),
+    ("Client list", "Rugs=Yoga mats", 1, "\"Rugs\" isn't on Maya's sheet"),
+    ("Customers", "Mats=Yoga mats", 1, "\"Customers\" is on Noor's sheet, but not on Maya's"),
+    ("Client list", "Mats", 2, "--same"),
+    ("Client list", "Mats= ", 2, "--same"),
+  )
+  with_tool(() => {
+    write_file("maya", "item,Maya\nMats,20\nClient list,50\nEvening slots,30\n")
+    write_file("noor", "item,Noor\nYoga mats,45\n{clients},30\nEvening slots,25\n")
+    run = run_command("maya noor --shares 50:50 --same '{same}'")
+    expect run.exit_code == exit_code and run.stdout == "" and run.stderr.contains(named)
+  })
+}
