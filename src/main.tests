@@ -180,6 +180,35 @@ fn check_command(rows: [Row], shares: Shares, worth: Worth) {
   check_payment(added, printed[printed.size - 1], rows, shares, worth)
 }
 
+test "matching renamed items only adds their lines to the report" (
+  sample: LongSample,
+  first: Stake,
+  second: Stake,
+  shift: u8,
+) with scenarios {
+  rows = sample.rows()
+  maya = rows.map(row => "{row.name},{row.first}").join("\n")
+  var noor = "", renamed = "", marks = "", options = "", lines = ""
+  for at, row in rows {
+    // Every other item takes a name further on, which is often that of another item of Maya's.
+    name = if at % 2 == 0 { "LOT {at + 2 * (shift % 4)}" } else { row.name }
+    noor = "{row.name},{row.second}\n{noor}"
+    renamed = "{name},{row.second}\n{renamed}"
+    if row.is_indivisible { marks += " --indivisible '{row.name}'" }
+    if at % 2 == 0 {
+      options = " --same '{row.name.lower_ascii()} = {name.lower_ascii()}'{options}"
+      lines += "\"{row.name}\" is \"{name}\" on Noor's sheet.\n"
+    }
+  }
+
+  arguments = "maya noor --shares {first}:{second} --worth 48000{marks}"
+  with_tool(() => {
+    plain = report_on(maya, noor, arguments)
+    (ownership, some(rest)) = plain.cut('\n') else panic("{plain}")
+    expect report_on(maya, renamed, arguments + options) == "{ownership}\n{lines}{rest}"
+  })
+}
+
 fn written_share(share: Int) -> Text { "{share / 10_000}.{(share % 10_000).zero_pad(4)}" }
 
 fn check_owners(printed: Printed, division: Division) {

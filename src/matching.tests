@@ -56,3 +56,25 @@ test "matches may be repeated, swap names, or only confirm them" {
   expect refusal("ab", "ab", each("a=b b=a", "a=a", "a=b A=B b=a")) is none
   expect refusal("ab", "bc", "a=b b=c") is none
 }
+
+// A slow model, as the partners would do it by hand: they cross out the two rows of each match, and
+// what's left of the sheets has to be alike.
+fn pairs_off(maya: Str, noor: Str, same: [Text]) -> Bool {
+  var first = maya.char_list(), second = noor.char_list()
+  for word in Set.of(same) {
+    letters = word.char_list()
+    _ = first.remove(first.find(letters[0]) else return false)
+    _ = second.remove(second.find(letters[2]) else return false)
+  }
+
+  first.sorted() == second.sorted()
+}
+
+test "up to three matches are accepted just when the rows then pair off" {
+  (maya, noor) = (each("a", "ab", "abc"), each("b", "ba", "bc", "cab"))
+  words: List<Text> = ["a=a", "a=b", "a=c", "b=a", "b=b", "b=c", "c=a", "c=b", "c=c"]
+  for digits in 0..1000 {
+    same = [digits % 10, digits / 10 % 10, digits / 100].filter_map(at => copy words.get(at))
+    expect (refusal(maya, noor, same.join(" ")) is none) == pairs_off(maya, noor, same)
+  }
+}

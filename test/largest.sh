@@ -24,6 +24,14 @@ expect_text 'Exact imbalance, in points: 40.'
 "$PROGRAM" A B --shares 1000000000:999999999.9999 > out
 expect_text 'A has 100 and B has 99 99999999999/100000000000: exactly'
 
+# About as many matches as fit on a command line.
+sed '2,20001s/^item /thing/' B > C
+matches=$(awk 'BEGIN { for (i = 0; i < 20000; i++) print "--same=item " i "=thing" i }')
+(IFS='
+'; timeout 20 "$PROGRAM" A C --shares 7:3 $matches > out)
+expect_text 'A has 100 and B has 42 6/7: exactly 7:3.'
+[ "$(grep -c "^\"item .* on B's sheet.$" out)" = 20000 ]
+
 # Divides A and B with their first $1 items marked indivisible, and with any other options. That
 # takes a tenth of a second, and the limit allows for a busy machine.
 divide_marked() {
