@@ -1,5 +1,5 @@
 // Puts the two sheets together with what the partners have agreed on.
-import ./matching { Links, Match, pair_rows }
+import ./matching { Links, Match, can_pair, counterpart, is_mentioned, pair_rows }
 import ./names
 import ./partnership { Item, Partner, Partnership, Share, Shares }
 import ./sheet { Entry, Mistake, Sheet }
@@ -69,23 +69,44 @@ fn parse_share(text: Str) -> Share? {
   Share.of((try WrittenShare.read(text.trim().trim_suffix("%"))).units)
 }
 
-spec fn has_items_of(sheet: Sheet, other: Sheet) -> Bool {
-  every key, _ in other.entries { sheet.entries.has(key) }
-}
-
-// The points that the sheet gives to the item of this name.
-spec fn points_for(sheet: Sheet, name: Text) -> Int {
-  entry = sheet.entries.get(names.key(name)) else return 0
+// The points that the sheet gives to the item that has this key.
+spec fn points_for(sheet: Sheet, key: Text) -> Int {
+  entry = sheet.entries.get(key) else return 0
   entry.points
 }
 
-spec fn is_valued(entry: Entry, second: Sheet) -> Bool {
-  entry.points > 0 or points_for(second, entry.name) > 0
+// The second sheet's key for the item that has this name on the first.
+spec fn second_key(name: Text, same: [Match]) -> Text { counterpart(same, :first, names.key(name)) }
+
+spec fn is_valued(entry: Entry, second: Sheet, same: [Match]) -> Bool {
+  entry.points > 0 or points_for(second, second_key(entry.name, same)) > 0
 }
 
-spec fn is_sorted_out(rows: [Entry], second: Sheet, items: [Item], unvalued: [Text]) -> Bool {
-  items.map(item => item.name) == rows.filter(row => is_valued(row, second)).map(row => row.name)
-    and unvalued == rows.filter(row => not is_valued(row, second)).map(row => row.name)
+spec fn is_sorted_out(
+  rows: [Entry],
+  second: Sheet,
+  same: [Match],
+  items: [Item],
+  unvalued: [Text],
+) -> Bool {
+  items.map(item => item.name)
+      == rows.filter(row => is_valued(row, second, same)).map(row => row.name)
+    and unvalued == rows.filter(row => not is_valued(row, second, same)).map(row => row.name)
+}
+
+// The matches are the rows that were mentioned, in order, and as each sheet spells them.
+spec fn lists_matches(rows: [Entry], second: Sheet, same: [Match], matches: [Match]) -> Bool {
+  matches.map(pair => pair.first)
+      == rows.filter(row => is_mentioned(same, :first, names.key(row.name))).map(row => row.name)
+    and every pair in matches {
+      second.entries.get(second_key(pair.first, same)) is some(entry) and entry.name == pair.second
+    }
+}
+
+// The first sheet's key for the item that an --indivisible name means.
+spec fn meant_by(name: Str, first: Sheet, same: [Match]) -> Text {
+  key = names.key(name)
+  if first.entries.has(key) { key } else { counterpart(same, :second, key) }
 }
 
 // The items keep the order and the spelling of the first sheet.
@@ -98,22 +119,34 @@ pub fn combine(
 ) -> Agreement {
   claim succeeds
     == (names.key(first.partner) != names.key(second.partner)
-      and has_items_of(first, second)
-      and has_items_of(second, first)
-      and every name in indivisible { first.entries.has(names.key(name)) })
+      and can_pair(first, second, same)
+      and every name in indivisible {
+        first.entries.has(names.key(name)) or second.entries.has(names.key(name))
+      })
 
   // Each row is in one of the two lists, once.
   spec rows = first.entries.values()
   claim if succeeds {
-    is_sorted_out(rows, second, result.partnership.items, result.unvalued)
+    is_sorted_out(rows, second, same, result.partnership.items, result.unvalued)
   }
 
   claim if succeeds {
     every item in result.partnership.items {
-      item.first == points_for(first, item.name)
-        and item.second == points_for(second, item.name)
+      item.first == points_for(first, names.key(item.name))
+        and item.second == points_for(second, second_key(item.name, same))
         and item.is_indivisible
-          == any name in indivisible { names.key(name) == names.key(item.name) }
+          == any name in indivisible { meant_by(name, first, same) == names.key(item.name) }
+    }
+  }
+
+  claim if succeeds { lists_matches(rows, second, same, result.matches) }
+
+  // No match that was asked for is dropped.
+  claim if succeeds {
+    every asked in same {
+      any listed in result.matches {
+        listed.key(:first) == asked.key(:first) and listed.key(:second) == asked.key(:second)
+      }
     }
   }
 
@@ -130,10 +163,21 @@ pub fn combine(
   }
 
   (to_second, to_first) = pair_rows(first, second, same)
-  marked = indivisible.map(name => marked_key(name, first, to_first))
+  marked = marked_keys(indivisible, first, to_first)
   var items = List<Item>(), unvalued = List<Text>(), matches = List<Match>()
   for key, entry in first.entries {
-    invariant is_sorted_out(rows[..rows.size - _rest.size()], second, items, unvalued)
+    invariant is_sorted_out(rows[..rows.size - _rest.size()], second, same, items, unvalued)
+    invariant every item in items {
+      item.second == points_for(second, second_key(item.name, same))
+    }
+
+    invariant every done, _ in first.entries {
+      _rest.has(done)
+        or not to_second.has(done)
+        or any listed in matches { listed.key(:first) == done }
+    }
+
+    invariant lists_matches(rows[..rows.size - _rest.size()], second, same, matches)
 
     other = second.entries.get(to_second.get(key) else key) else panic("every row is paired")
     if to_second.has(key) {
@@ -162,11 +206,33 @@ pub fn combine(
   }
 }
 
-// Returns the first sheet's key for the item that has this name on either sheet.
-fn marked_key(name: Str, first: Sheet, to_first: Links) -> Text {
-  key = names.key(name)
-  if first.entries.has(key) { return key }
+// Returns the first sheet's keys for the items that have these names on either sheet.
+fn marked_keys(indivisible: [Text], first: Sheet, to_first: Links) -> List<Text> {
+  claim succeeds == every name in indivisible {
+    first.entries.has(names.key(name)) or to_first.has(names.key(name))
+  }
 
-  to_first.get(key)
-    else fail Mistake { message: "\"{name}\" is marked indivisible, but isn't on the sheets" }
+  claim if succeeds {
+    result.size == indivisible.size and every at, name in indivisible {
+      if first.entries.has(names.key(name)) {
+        result[at] == names.key(name)
+      } else {
+        to_first.get(names.key(name)) == some(result[at])
+      }
+    }
+  }
+
+  var marked = List<Text>()
+  for name in indivisible {
+    key = names.key(name)
+    if first.entries.has(key) {
+      marked.push(key)
+    } else if to_first.get(key) is some(linked) {
+      marked.push(linked)
+    } else {
+      fail Mistake { message: "\"{name}\" is marked indivisible, but isn't on the sheets" }
+    }
+  }
+
+  marked
 }

@@ -62,6 +62,7 @@ fn main() -> u8 {
   claim before read_agreement(_, used, _) { parse_shares returned some(used) }
   claim after parse_shares returned none { result == 2 and io.write_stdout never called }
   claim after parse_worth returned none { result == 2 and io.write_stdout never called }
+  claim after parse_match returned none { result == 2 and io.write_stdout never called }
 
   options = cli.read<Options>("divide") catch e { return cli.report(e) }
   shares = parse_shares(options.shares) else {

@@ -24,9 +24,83 @@ pub fn parse_match(text: Str) -> Match? {
   Match { first: unicode.trim(first), second: unicode.trim(second) }
 }
 
+// Whether a match names the row that has this key, on the sheet of `side`.
+pub spec fn is_mentioned(same: [Match], side: Partner, key: Text) -> Bool {
+  any pair in same { pair.key(side) == key }
+}
+
+// The key of the other sheet's row for this row of `side`. Unless a match names one, it's the same.
+pub spec fn counterpart(same: [Match], side: Partner, key: Text) -> Text {
+  pair = same.first_where(each => each.key(side) == key) else return key
+  pair.key(side.other())
+}
+
+spec fn has_names(sheet: Sheet, side: Partner, same: [Match]) -> Bool {
+  every pair in same { sheet.entries.has(pair.key(side)) }
+}
+
+// No row of `side` is matched with two different rows.
+spec fn is_unambiguous(same: [Match], side: Partner) -> Bool {
+  every one in same {
+    every another in same {
+      one.key(side) != another.key(side) or one.key(side.other()) == another.key(side.other())
+    }
+  }
+}
+
+// Each row of `other` that no match mentions has such a row of the same name on `sheet`.
+spec fn has_items_of(sheet: Sheet, side: Partner, other: Sheet, same: [Match]) -> Bool {
+  every key, _ in other.entries {
+    is_mentioned(same, side.other(), key)
+      or (sheet.entries.has(key) and not is_mentioned(same, side, key))
+  }
+}
+
+pub spec fn can_pair(first: Sheet, second: Sheet, same: [Match]) -> Bool {
+  has_names(first, :first, same)
+    and has_names(second, :second, same)
+    and is_unambiguous(same, :first)
+    and is_unambiguous(same, :second)
+    and has_items_of(first, :first, second, same)
+    and has_items_of(second, :second, first, same)
+}
+
+// No row is lost or counted twice: each has one on the other sheet, which leads back to it.
+pub spec fn is_paired(sheet: Sheet, side: Partner, other: Sheet, same: [Match]) -> Bool {
+  every key, _ in sheet.entries {
+    other.entries.has(counterpart(same, side, key))
+      and counterpart(same, side.other(), counterpart(same, side, key)) == key
+  }
+}
+
+// The links have every match, and nothing else.
+spec fn are_links_of(links: Links, side: Partner, same: [Match]) -> Bool {
+  (every pair in same { links.get(pair.key(side)) == some(pair.key(side.other())) })
+    and every key, other in links {
+      any pair in same { pair.key(side) == key and pair.key(side.other()) == other }
+    }
+}
+
+// Following the links finds each row's counterpart.
+pub spec fn follows(links: Links, side: Partner, same: [Match]) -> Bool {
+  every key: Text {
+    links.has(key) == is_mentioned(same, side, key)
+      and (links.get(key) else key) == counterpart(same, side, key)
+  }
+}
+
 // Returns the links from the first sheet's rows, and those from the second's. It refuses the
 // matches unless each row of either sheet then has exactly one on the other.
 pub fn pair_rows(first: Sheet, second: Sheet, same: [Match]) -> (Links, Links) {
+  claim succeeds == can_pair(first, second, same)
+  claim if succeeds {
+    follows(result.0, :first, same) and follows(result.1, :second, same)
+  }
+
+  claim if succeeds {
+    is_paired(first, :first, second, same) and is_paired(second, :second, first, same)
+  }
+
   check_names(first, :first, same)
   check_names(second, :second, same)
   to_second = links_from(first, :first, same)
@@ -37,6 +111,8 @@ pub fn pair_rows(first: Sheet, second: Sheet, same: [Match]) -> (Links, Links) {
 }
 
 fn check_names(sheet: Sheet, side: Partner, same: [Match]) {
+  claim succeeds == has_names(sheet, side, same)
+
   for pair in same {
     if not sheet.entries.has(pair.key(side)) {
       fail Mistake {
@@ -47,8 +123,13 @@ fn check_names(sheet: Sheet, side: Partner, same: [Match]) {
 }
 
 fn links_from(sheet: Sheet, side: Partner, same: [Match]) -> Links {
+  claim succeeds == is_unambiguous(same, side)
+  claim if succeeds { follows(result, side, same) }
+
   var links = Map<Text, Text>()
-  for pair in same {
+  for at, pair in same {
+    invariant are_links_of(links, side, same[..at])
+
     key = pair.key(side)
     other = pair.key(side.other())
     if links.get(key) is some(earlier) and earlier != other {
@@ -65,6 +146,10 @@ fn links_from(sheet: Sheet, side: Partner, same: [Match]) -> Links {
 
 // A missing item isn't taken as 0 points, since it may have been misspelled or overlooked.
 fn check_has_items_of(sheet: Sheet, links: Links, other: Sheet, other_links: Links) {
+  claim succeeds == every key, _ in other.entries {
+    other_links.has(key) or (sheet.entries.has(key) and not links.has(key))
+  }
+
   for key, entry in other.entries {
     if other_links.has(key) { continue }
     if not sheet.entries.has(key) {

@@ -16,6 +16,9 @@ pub fn write(agreement: Agreement, worth: Worth? = none) -> Text {
     result.contains(warning(split.item))
   }
 
+  claim result.starts_with(ownership(agreement) + match_lines(agreement))
+  claim every pair in agreement.matches { result.contains(match_line(pair, agreement.second_name)) }
+
   shares = agreement.partnership.shares
   proposal = propose(agreement.partnership)
   closest: Division? = if proposal.split is none { none } else { closest_whole(proposal, shares) }
