@@ -74,7 +74,7 @@ proof fn numbers_read_back(units: Int, top: Int, bottom: Int) {
     == some((units * bottom + top, bottom))
 
   decimal_back(units)
-  decimal_back(top)
+  decimal_back(top)  // Each of the three numbers reads back on its own.
   decimal_back(bottom)
 }
 

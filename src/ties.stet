@@ -62,6 +62,8 @@ pub proof fn first_side_is_selection(whole: Division, items: [Item]) {
   permutation_sum(handed_out(whole), items, item => if early.has(item) { item.first } else { 0 })
   permutation_sum(handed_out(whole), items, item => if early.has(item) { 0 } else { item.second })
   prove points_in(early, early) == first_total(whole) and points_in(early, whole.to_second) == 0
+
+  // Likewise, the second partner's points all come from the other side.
   prove points_outside(early, early) == 0
     and points_outside(early, whole.to_second) == second_total(whole)
 }
