@@ -20,7 +20,8 @@ Build the command, and give it the two sheets:
     out/divide examples/maya.csv examples/noor.csv --shares 50:50 --indivisible "Studio name" --worth 48000
 
 - `--shares A:B` is the ownership, in the order of the sheets, such as `60:40`, `2:1` or `62.5:37.5`. Each share is above 0 and at most a billion, with up to four decimals. If either has a % sign, as in `60%:40%`, both are percentages, and they must add up to exactly 100.
-- `--indivisible ITEM` marks an item that can't be split. Repeat it for each one.
+- `--same FIRST=SECOND` says that the first sheet's FIRST is the second sheet's SECOND. Repeat it for each item that the partners worded differently. The value is cut at its first `=`, so FIRST can't contain one, though SECOND can.
+- `--indivisible ITEM` marks an item that can't be split. Repeat it for each one. It takes either sheet's name for the item, and looks on the first sheet first.
 - `--worth AMOUNT` is the agreed value of everything together, and may be left out. It's digits with up to two decimals, such as `48000` or `1250.50`, above 0 and at most a billion.
 
 That example prints:
@@ -94,7 +95,14 @@ A division is **workable** if it's exactly in the proportion of the shares, spli
 
 With `--worth`, a point is worth a hundredth of the amount. If the alternative has an imbalance, the report ends with the **payment** that makes it exact: the partner who is over pays the imbalance times the worth of a point. Here that's 2 1/2 times 480. It's rounded once, half up, and says "about" if that changed it. The option never changes a division.
 
-The exit code is 0 if a report was printed, even one that says an indivisible item would need splitting. It's 1 for a mistake in the sheets or an unknown `--indivisible` item, 2 for a wrong command line or an unreadable file, and 3 if the output was lost.
+Items are matched by name, whatever their case and spacing. If Maya wrote `Mats` where Noor wrote `Yoga mats`, add `--same "Mats=Yoga mats"`, and leave both sheets as they are. The two rows then count as one item, with the points that each partner wrote there, under the first sheet's name. The report lists every **match**, in the first sheet's order and with each sheet's own spelling, so that both can check it:
+
+    Ownership: Maya 50%, Noor 50% (1:1)
+    "Mats" is "Yoga mats" on Noor's sheet.
+
+A row that `--same` mentions is no longer matched by its name, and it can't be matched with two different rows.
+
+The exit code is 0 if a report was printed, even one that says an indivisible item would need splitting. It's 1 for a mistake in the sheets, an unknown `--indivisible` or `--same` item, or matches that disagree, 2 for a wrong command line (such as a `--same` without two names) or an unreadable file, and 3 if the output was lost.
 
 ## What's proved, and what's tested
 
@@ -103,10 +111,12 @@ Proved of the shares, from the two numbers that are read from `--shares`:
 - If there's none, they're accepted, in the proportion that was written.
 - If the shares are refused, the command exits with 2 and prints no report.
 
-Proved of the sheets, from the rows that the CSV reader gives:
+Proved of the sheets, from the rows that the CSV reader gives and the names that are read from `--same`:
 - If a sheet is accepted, each row after its header is one entry, with the name and the points that were written, and they add up to exactly 100.
-- Two such sheets are refused exactly when their items differ, their partners' names count as the same, or an `--indivisible` item isn't on them.
-- Otherwise each item is listed once, either among those that nobody values, or among those to divide, with each partner's own points and its indivisible mark.
+- Two such sheets are refused exactly when their partners' names count as the same, a `--same` name isn't on its sheet, a row is matched with two different rows, the rows that no match mentions differ, or an `--indivisible` item is on neither sheet.
+- Otherwise each row is paired with exactly one on the other sheet: the one that `--same` names, or else the one of the same name.
+- Each item is listed once, either among those that nobody values, or among those to divide, with each partner's own points and its indivisible mark, by either name.
+- The list of matches has every one that was asked for and no other, once each, in the first sheet's order and with each sheet's own spelling.
 
 Proved, for any points and shares, of the items that at least one partner values:
 - Working out the proposal, the alternative and the workable division always ends, and never crashes or overflows.
@@ -126,13 +136,15 @@ Proved, for any points and shares, of the items that at least one partner values
 
 Proved of the text:
 - A written fraction, such as `7 2/3`, reads back as exactly the amount. The decimal beside it, or in a payment, is the nearest hundredth, and says "about" just when it isn't exact.
+- The report begins with the ownership, and has a line for each match in that list.
 - If the proposal splits an indivisible item, the report has a warning that says so.
 - Once the sheets are accepted, the command exits with 0 only if it has written out the whole report.
 
 Only tested:
 - That the report puts each of those results in the right place. Reports on generated sheets of up to 40 rows are read back, and the items, points, owners, portions, views, imbalance, warning, notes and payment are checked against the sheets. That also covers who gets the items that nobody values, that fractions are in lowest terms, and the lines after the workable division: what each partner gives up, and whether it's below their shares or beaten.
+- The wording of a match's line, and that `--same` changes nothing else in the report. Generated sheets are divided with and without some items renamed.
 - Finding the separator, splitting a file into rows and trimmed cells, reading its header, and that a good sheet is accepted. Generated sheets are written out and read back.
-- Reading the command line, reading each share and the worth as a number within its limits, and which names count as the same, for items as well as partners.
+- Reading the command line, cutting each `--same` into its two names, reading each share and the worth as a number within its limits, and which names count as the same, for items as well as partners.
 - The order of tied items when no order avoids the split, the order of the workable division's rows, the speed, the wording of the messages, and the other exit codes.
 
 Checked at run time: overflow in the rest of the program, that what a partner gives up is never negative, and that the items to divide have different names and 100 points from each partner.
