@@ -106,23 +106,29 @@ The exit code is 0 if a report was printed, even one that says an indivisible it
 
 ## What's proved, and what's tested
 
+The proofs cover the steps below one at a time. That each step is handed the right things is only tested: the two sheets in the order of the shares, and every `--same` and `--indivisible` that you gave.
+
 Proved of the shares, from the two numbers that are read from `--shares`:
 - If there's a % sign, they're accepted exactly when they add up to 100, and each partner then owns just the percentage that was written.
 - If there's none, they're accepted, in the proportion that was written.
 - If the shares are refused, the command exits with 2 and prints no report.
 
-Proved of the sheets, from the rows that the CSV reader gives and the names that are read from `--same`:
+Proved of the sheets, once their rows and the names in `--same` have been read:
 - If a sheet is accepted, each row after its header is one entry, with the name and the points that were written, and they add up to exactly 100.
-- Two such sheets are refused exactly when their partners' names count as the same, a `--same` name isn't on its sheet, a row is matched with two different rows, the rows that no match mentions differ, or an `--indivisible` item is on neither sheet.
+- Two such sheets are refused exactly when one of these is true:
+  - The partners' names count as the same.
+  - A `--same` name isn't on its sheet, or a row is matched with two different rows.
+  - Apart from the rows that `--same` mentions, one sheet has an item that the other lacks.
+  - An `--indivisible` item is on neither sheet.
 - Otherwise each row is paired with exactly one on the other sheet: the one that `--same` names, or else the one of the same name.
-- Each item is listed once, either among those that nobody values, or among those to divide, with each partner's own points and its indivisible mark, by either name.
-- The list of matches has every one that was asked for and no other, once each, in the first sheet's order and with each sheet's own spelling.
+- Each item is either set aside because nobody values it, or divided with each partner's own points. One that's divided is indivisible just when it was marked so, by either name.
+- The list of matches that's worked out has every one that was asked for and no other, once each, in the first sheet's order and with each sheet's own spelling.
 
 Proved, for any points and shares, of the items that at least one partner values:
 - Working out the proposal, the alternative and the workable division always ends, and never crashes or overflows.
 - The proposal hands out every item exactly once, and splits at most one.
 - In it, the partners' points stand exactly in the proportion of their shares.
-- It gives each partner at least their ownership share of 100 points, and no trade would leave both better off, however many items it split.
+- It gives each partner at least their ownership share of 100 points, and no trade would leave both better off, however many items it split. A trade may still help one at no cost to the other, if the exact proportion gives someone an item that they gave 0 points.
 - It splits an indivisible item only if every division that gives them the same points splits one too, though perhaps a different one. If one such division splits nothing, neither does the proposal.
 - The alternative hands out every item exactly once, and splits none. No other whole division gives one partner more without giving the other less, and of the whole divisions for which that's true, none has less imbalance.
 - The alternative never gives a partner an item that they gave 0 points.
@@ -130,20 +136,20 @@ Proved, for any points and shares, of the items that at least one partner values
 - The imbalance that's worked out is exact, and names the right partner.
 - The workable division hands out every item exactly once, splits at most one and never an indivisible one, is exactly in the proportion of the shares, and gives more than 0 points.
 - No workable division gives either partner more, and the search finds none only if there's none.
-- If the alternative gives the same points, it's the one that's chosen. If any division that splits nothing does, the chosen one splits nothing.
-- A payment is worked out just when the alternative is out of proportion. Counting it as points, before it's rounded, the partners are exactly in proportion. It's above 0, and no more than everything is worth.
+- Of equally good workable divisions, the alternative is chosen if it's one of them, and otherwise one that splits nothing, if there is one.
+- A payment is worked out just when the alternative is out of proportion. Before it's rounded, it's above 0 and no more than everything is worth, and counting it as points leaves the partners exactly in proportion.
 - All four figures that are worked out for the views are exact: each partner's own side, and their view of the other's.
 
 Proved of the text:
 - A written fraction, such as `7 2/3`, reads back as exactly the amount. The decimal beside it, or in a payment, is the nearest hundredth, and says "about" just when it isn't exact.
-- The report begins with the ownership, and has a line for each match in that list.
-- If the proposal splits an indivisible item, the report has a warning that says so.
+- The report begins with the ownership line, and then a line for each match. What those lines say is only tested, including the percentages and the two names of each match.
+- If the proposal splits an indivisible item, the report has a warning that says so. That it names the right item is only tested.
 - Once the sheets are accepted, the command exits with 0 only if it has written out the whole report.
 
 Only tested:
-- That the report puts each of those results in the right place. Reports on generated sheets of up to 40 rows are read back, and the items, points, owners, portions, views, imbalance, warning, notes and payment are checked against the sheets. That also covers who gets the items that nobody values, that fractions are in lowest terms, and the lines after the workable division: what each partner gives up, and whether it's below their shares or beaten.
-- The wording of a match's line, and that `--same` changes nothing else in the report. Generated sheets are divided with and without some items renamed.
-- Finding the separator, splitting a file into rows and trimmed cells, reading its header, and that a good sheet is accepted. Generated sheets are written out and read back.
+- That the report prints each of those results, and in the right place. Reports on generated sheets of up to 40 rows are read back, and the ownership, items, points, owners, portions, views, imbalance, warning, notes and payment are checked against the sheets. That also covers who gets the items that nobody values, that fractions are in lowest terms, and the lines after the workable division: what each partner gives up, and whether it's below their shares or beaten.
+- That `--same` adds its lines to the report, and changes nothing else there. Generated sheets are divided with and without some items renamed.
+- Finding the separator, splitting a file into rows and trimmed cells, skipping only the empty rows, reading the header, and that a good sheet is accepted. Generated sheets are written out and read back.
 - Reading the command line, cutting each `--same` into its two names, reading each share and the worth as a number within its limits, and which names count as the same, for items as well as partners.
 - The order of tied items when no order avoids the split, the order of the workable division's rows, the speed, the wording of the messages, and the other exit codes.
 
