@@ -92,6 +92,29 @@ test "a worth that isn't a plain amount exits with 2, and is named" with scenari
   })
 }
 
+test "a second --worth or --shares exits with 2, and is named" with scenarios {
+  (options, named) = each(
+    ("--shares 65:35 --worth 48000 --worth 4800", "--worth"),
+    ("--worth=48000 --shares 65:35 --worth 48000", "--worth"),
+    ("--shares 1:1 --shares 1:1", "--shares"),
+    ("--shares 0:0 --worth 48000 --shares=65:35", "--shares"),
+  )
+  with_tool(() => {
+    run = run_command("maya noor {options}")
+    expect run.exit_code == 2 and run.stdout == ""
+    expect run.stderr.contains("{named} was given twice")
+  })
+}
+
+test "--same and --indivisible may be repeated, even with the same value" with scenarios {
+  with_tool(() => {
+    options = "--same Name=Sign --indivisible Name"
+    once = run_command("maya other --shares 1:1 {options}")
+    expect once.exit_code == 0
+    expect run_command("maya other --shares 1:1 {options} {options}") == once
+  })
+}
+
 test "the help explains the workable division and the payment" with scenarios {
   with_tool(() => {
     help = run_command("--help").stdout
