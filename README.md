@@ -24,6 +24,8 @@ Build the command, and give it the two sheets:
 - `--indivisible ITEM` marks an item that can't be split. Repeat it for each one. It takes either sheet's name for the item, and looks on the first sheet first.
 - `--worth AMOUNT` is the agreed value of everything together, and may be left out. It's digits with up to two decimals, such as `48000` or `1250.50`, above 0 and at most a billion.
 
+Giving `--shares` or `--worth` more than once is refused, even with the same value.
+
 That example prints:
 
     Ownership: Maya 50%, Noor 50% (1:1)
@@ -102,7 +104,7 @@ Items are matched by name, whatever their case and spacing. If Maya wrote `Mats`
 
 A row that `--same` mentions is no longer matched by its name, and it can't be matched with two different rows.
 
-The exit code is 0 if a report was printed, even one that says an indivisible item would need splitting. It's 1 for a mistake in the sheets, an unknown `--indivisible` or `--same` item, or matches that disagree, 2 for a wrong command line (such as a `--same` without two names) or an unreadable file, and 3 if the output was lost.
+The exit code is 0 if a report was printed, even one that says an indivisible item would need splitting. It's 1 for a mistake in the sheets, an unknown `--indivisible` or `--same` item, or matches that disagree, 2 for a wrong command line (such as a second `--worth`, or a `--same` without two names) or an unreadable file, and 3 if the output was lost.
 
 ## What's proved, and what's tested
 

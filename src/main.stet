@@ -64,7 +64,7 @@ fn main() -> u8 {
   claim after parse_worth returned none { result == 2 and io.write_stdout never called }
   claim after parse_match returned none { result == 2 and io.write_stdout never called }
 
-  options = cli.read<Options>("divide") catch e { return cli.report(e) }
+  options = cli.read<Options>("divide", reject_repeats: true) catch e { return cli.report(e) }
   shares = parse_shares(options.shares) else {
     hint = if are_percentages(options.shares) { percentages_hint } else { shares_hint }
     return cli.report(cli.invalid("divide", hint))
