@@ -609,6 +609,7 @@ test "the report settles it in kind, and in money" with scenarios {
       By their own points, Maya has 60 and Noor has 65.
       Exact imbalance, in points: 2 1/2 (2.50).
       Against a 1:1 division of their total, Noor is that much over and Maya that much under.
+      Everything together is worth 48000.00.
       To make it exact, Noor pays Maya 1200.00.
 
       """
@@ -734,6 +735,7 @@ test "money is the only way if no division is workable" with scenarios {
       By their own points, Maya has 80 and Noor has 30.
       Exact imbalance, in points: 25.
       Against a 1:1 division of their total, Maya is that much over and Noor that much under.
+      Everything together is worth 12345.67.
       To make it exact, Maya pays Noor about 3086.42.
 
       """
@@ -907,6 +909,7 @@ test "a payment is shown even if the proposal can be carried out" with scenarios
       By their own points, Maya has 50 and Noor has 70.
       Exact imbalance, in points: 10 1/25000 (about 10.00).
       Against a 333333:666667 division of their total, Maya is that much over and Noor that much under.
+      Everything together is worth 999999999.99.
       To make it exact, Maya pays Noor about 100000400.00.
 
       """
@@ -960,6 +963,7 @@ test "0 points each isn't workable, and a payment may round to nothing" with sce
       By their own points, Maya has 100 and Noor has 100.
       Exact imbalance, in points: 33 1/3 (about 33.33).
       Against a 2:1 division of their total, Noor is that much over and Maya that much under.
+      Everything together is worth 0.01.
       To make it exact, Noor pays Maya about 0.00.
 
       """
@@ -1082,6 +1086,7 @@ test "matches are listed in the first sheet's order, and either name is indivisi
       By their own points, Maya has 60 and Noor has 65.
       Exact imbalance, in points: 2 1/2 (2.50).
       Against a 1:1 division of their total, Noor is that much over and Maya that much under.
+      Everything together is worth 48000.00.
       To make it exact, Noor pays Maya 1200.00.
 
       """
@@ -1134,5 +1139,51 @@ test "a match that can't be followed prints no report, and says what's wrong" wi
     write_file("noor", "item,Noor\nYoga mats,45\n{clients},30\nEvening slots,25\n")
     run = run_command("maya noor --shares 50:50 --same '{same}'")
     expect run.exit_code == exit_code and run.stdout == "" and run.stderr.contains(named)
+  })
+}
+
+test "the worth comes directly before the payment, with two decimals" with scenarios {
+  with_tool(() => {
+    maya = "Name,10\nMats,20\nIndivisible rug,70"
+    noor = "Name,20\nMats,10\nIndivisible rug,70"
+    arguments = "maya noor --shares 2:1 --worth 1250.5"
+    expect report_on(maya, noor, arguments) == """
+      Ownership: Maya 66 2/3%, Noor 33 1/3% (2:1)
+
+      Proposal
+      --------
+
+      Item             Maya's points  Noor's points  Goes to
+      Mats                        20             10  Maya
+      Indivisible rug             70             70  split: 16/21 to Maya, 5/21 to Noor
+      Name                        10             20  Noor
+
+      In points         Maya's view           Noor's view
+      Maya receives     73 1/3 (about 73.33)  63 1/3 (about 63.33)
+      Noor receives     26 2/3 (about 26.67)  36 2/3 (about 36.67)
+      Own share of 100  66 2/3 (about 66.67)  33 1/3 (about 33.33)
+
+      By their own points, Maya has 73 1/3 and Noor has 36 2/3: exactly 2:1.
+
+      Closest alternative that splits nothing
+      ---------------------------------------
+
+      Item             Maya's points  Noor's points  Goes to
+      Indivisible rug             70             70  Maya (changed)
+      Mats                        20             10  Noor (changed)
+      Name                        10             20  Noor
+
+      In points         Maya's view           Noor's view
+      Maya receives     70                    70
+      Noor receives     30                    30
+      Own share of 100  66 2/3 (about 66.67)  33 1/3 (about 33.33)
+
+      By their own points, Maya has 70 and Noor has 30.
+      Exact imbalance, in points: 3 1/3 (about 3.33).
+      Against a 2:1 division of their total, Maya is that much over and Noor that much under.
+      Everything together is worth 1250.50.
+      To make it exact, Maya pays Noor about 41.68.
+
+      """
   })
 }
