@@ -113,8 +113,13 @@ pub fn check_payment(added: Str, printed: Printed, rows: [Row], shares: Shares, 
     return
   }
 
+  (basis, some(payment)) = added.cut('\n') else panic("{added}")
+  some([worth_units, worth_cents]) =
+    blanks(basis, "Everything together is worth _._.") else panic("{added}")
+  check_rounded(worth_units, worth_cents, worth.units, 100)
+
   some([payer, payee, units, cents]) =
-    blanks(added, "To make it exact, _ pays _ _._.\n") else panic("{added}")
+    blanks(payment, "To make it exact, _ pays _ _._.\n") else panic("{added}")
   expect [payer, payee] == if surplus > 0 { ["Maya", "Noor"] } else { ["Noor", "Maya"] }
   check_rounded(
     units,
