@@ -17,6 +17,7 @@
 11. Counting the payment as points, before it's rounded, the alternative leaves us exactly in the proportion of our shares.
 12. The report shows every match that we asked for, so that both of us can check it.
 13. Without `--same`, no answer depends on that option: items are matched by name alone.
+14. Every payment shows the worth that it came from.
 
 ## Other rules
 - If either share has a % sign, both are percentages. Any refusal of them exits with 2, prints no report, and says that percentages must add up to 100, along with the limits on each share. Shares with no % sign are a proportion.
@@ -40,7 +41,7 @@
 - Of equally good workable divisions, the alternative is chosen if it's one of them, else one that splits nothing, else any, the same on every run.
 - In the workable division's table, each partner's items keep the proposal's order, and every row that differs from the proposal is marked as changed, the split row too.
 - After the workable division, the report says what each partner gives up against the proposal. Then, where they apply, it says that each gets less than their own share of 100, that the alternative beats this division, and which items a partner receives and gave 0 points.
-- `--worth` never changes a division. It adds a last line with the payment, just when an alternative is printed and has an imbalance. The payment is rounded once, half up, always shows two decimals, and says "about" if rounding changed it, even to 0.00.
+- `--worth` never changes a division. It adds the worth and the payment at the end, just when an alternative is printed and has an imbalance. Both always show two decimals. The payment is rounded once, half up, and says "about" if rounding changed it, even to 0.00.
 - The amount after `--worth` is digits, with one or two more after a point if it has one, above 0 and at most a billion. So `5.`, `.5`, `1.500`, `+5` and `1e3` are refused, as `48,000` is: the command exits with 2, prints no report, and names `--worth`.
 - The report shows both partners' points.
 - A decimal beside a fraction is rounded half up to two places, and says "about" if it isn't exact.

@@ -89,13 +89,14 @@ That example prints:
     By their own points, Maya has 60 and Noor has 65.
     Exact imbalance, in points: 2 1/2 (2.50).
     Against a 1:1 division of their total, Noor is that much over and Maya that much under.
+    Everything together is worth 48000.00.
     To make it exact, Noor pays Maya 1200.00.
 
 The **imbalance** is how many points one partner has above their share of the two partners' combined points. Here 60 and 65 would be 62 1/2 each. The **closest alternative** is the whole division with the least imbalance, leaving out any that another whole division **beats**, by giving one partner more and the other at least as much. So it wastes no points, even where that would come closer to the proportion. Unlike the proposal, it may give a partner less than their own share of 100.
 
 A division is **workable** if it's exactly in the proportion of the shares, splits at most one item, and splits none that's marked indivisible. One that gives both partners 0 points doesn't count. When the proposal would split an indivisible item, the report has the **best workable division**, which gives them the most points, or else it says that there's none. It may move any items, and it costs both partners something, so the report says how much. It also says so if each gets less than their own share of 100, or if the alternative beats it.
 
-With `--worth`, a point is worth a hundredth of the amount. If the alternative has an imbalance, the report ends with the **payment** that makes it exact: the partner who is over pays the imbalance times the worth of a point. Here that's 2 1/2 times 480. It's rounded once, half up, and says "about" if that changed it. The option never changes a division.
+With `--worth`, a point is worth a hundredth of the amount. If the alternative has an imbalance, the report gives the worth, and then the **payment** that makes it exact: the partner who is over pays the imbalance times the worth of a point. Here that's 2 1/2 times 480. It's rounded once, half up, and says "about" if that changed it. The option never changes a division.
 
 Items are matched by name, whatever their case and spacing. If Maya wrote `Mats` where Noor wrote `Yoga mats`, add `--same "Mats=Yoga mats"`, and leave both sheets as they are. The two rows then count as one item, with the points that each partner wrote there, under the first sheet's name. The report lists every **match**, in the first sheet's order and with each sheet's own spelling, so that both can check it:
 
@@ -149,7 +150,7 @@ Proved of the text:
 - Once the sheets are accepted, the command exits with 0 only if it has written out the whole report.
 
 Only tested:
-- That the report prints each of those results, and in the right place. Reports on generated sheets of up to 40 rows are read back, and the ownership, items, points, owners, portions, views, imbalance, warning, notes and payment are checked against the sheets. That also covers who gets the items that nobody values, that fractions are in lowest terms, and the lines after the workable division: what each partner gives up, and whether it's below their shares or beaten.
+- That the report prints each of those results, and in the right place. Reports on generated sheets of up to 40 rows are read back, and the ownership, items, points, owners, portions, views, imbalance, warning, notes, worth and payment are checked against the sheets. That also covers who gets the items that nobody values, that fractions are in lowest terms, and the lines after the workable division: what each partner gives up, and whether it's below their shares or beaten.
 - That `--same` adds its lines to the report, and changes nothing else there. Generated sheets are divided with and without some items renamed.
 - Finding the separator, splitting a file into rows and trimmed cells, skipping only the empty rows, reading the header, and that a good sheet is accepted. Generated sheets are written out and read back.
 - Reading the command line, cutting each `--same` into its two names, reading each share and the worth as a number within its limits, and which names count as the same, for items as well as partners.

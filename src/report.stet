@@ -113,7 +113,7 @@ fn alternative(
   sections = [
     item_table(agreement, whole, proposal),
     views(agreement, whole),
-    balance_of_whole(agreement, whole) + payment_line(agreement, whole, worth),
+    balance_of_whole(agreement, whole) + payment_lines(agreement, whole, worth),
   ]
   sections.join("\n")
 }
@@ -204,12 +204,13 @@ fn balance_of_whole(agreement: Agreement, whole: Division) -> Text {
     )
 }
 
-fn payment_line(agreement: Agreement, whole: Division, worth: Worth?) -> Text {
+fn payment_lines(agreement: Agreement, whole: Division, worth: Worth?) -> Text {
   agreed = worth else return ""
   payment = payment_for(whole, agreement.partnership.shares, agreed) else return ""
   payer = agreement.name(payment.payer)
   payee = agreement.name(payment.payer.other())
-  line("To make it exact, {payer} pays {payee} {payment.amount.rounded()}.")
+  line("Everything together is worth {agreed}.")
+    + line("To make it exact, {payer} pays {payee} {payment.amount.rounded()}.")
 }
 
 fn standing(agreement: Agreement, division: Division) -> Text {
