@@ -1142,7 +1142,7 @@ test "a match that can't be followed prints no report, and says what's wrong" wi
   })
 }
 
-test "the worth comes directly before the payment, with two decimals" with scenarios {
+test "the worth has two decimals, and getting just the shares isn't below them" with scenarios {
   with_tool(() => {
     maya = "Name,10\nMats,20\nIndivisible rug,70"
     noor = "Name,20\nMats,10\nIndivisible rug,70"
@@ -1185,5 +1185,69 @@ test "the worth comes directly before the payment, with two decimals" with scena
       To make it exact, Maya pays Noor about 41.68.
 
       """
+  })
+}
+
+test "a payment that leaves both partners below their shares says so" with scenarios {
+  with_tool(() => {
+    maya = "Name,60\nMats,40"
+    noor = "Name,70\nMats,30"
+    arguments = "maya noor --shares 65:35 --worth 48000"
+    expect report_on(maya, noor, arguments) == """
+      Ownership: Maya 65%, Noor 35% (13:7)
+
+      Proposal
+      --------
+
+      Item  Maya's points  Noor's points  Goes to
+      Mats             40             30  Maya
+      Name             60             70  split: 9/19 to Maya, 10/19 to Noor
+
+      In points         Maya's view             Noor's view
+      Maya receives     68 8/19 (about 68.42)   63 3/19 (about 63.16)
+      Noor receives     31 11/19 (about 31.58)  36 16/19 (about 36.84)
+      Own share of 100  65                      35
+
+      By their own points, Maya has 68 8/19 and Noor has 36 16/19: exactly 13:7.
+
+      Closest alternative that splits nothing
+      ---------------------------------------
+
+      Item  Maya's points  Noor's points  Goes to
+      Name             60             70  Maya (changed)
+      Mats             40             30  Noor (changed)
+
+      In points         Maya's view  Noor's view
+      Maya receives     60           70
+      Noor receives     40           30
+      Own share of 100  65           35
+
+      By their own points, Maya has 60 and Noor has 30.
+      Exact imbalance, in points: 1 1/2 (1.50).
+      Against a 13:7 division of their total, Maya is that much over and Noor that much under.
+      Everything together is worth 48000.00.
+      To make it exact, Maya pays Noor 720.00.
+      Counting the payment, each gets less than their own share of 100.
+
+      """
+  })
+}
+
+test "one point short is below the shares, however the payment is rounded" with scenarios {
+  worth = each("48000", "0.01")
+  with_tool(() => {
+    // The alternative gives Maya the name and Noor the mats, which is 99 points in all.
+    expect report_on(
+      "Name,60\nMats,40",
+      "Name,61\nMats,39",
+      "maya noor --shares 65:35 --worth {worth}",
+    ).ends_with(".\nCounting the payment, each gets less than their own share of 100.\n")
+  })
+}
+
+test "an alternative that's exact gets no lines on payment, even below the shares" with scenarios {
+  with_tool(() => {
+    expect report_on("Name,60\nMats,40", "Name,70\nMats,30", "maya noor --shares 2:1 --worth 48000")
+      .ends_with("Maya has 60 and Noor has 30: exactly 2:1.\n")
   })
 }
