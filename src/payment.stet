@@ -28,15 +28,33 @@ fn is_digits(text: Str) -> Bool {
   not text.is_empty() and text.bytes.all(byte => byte.is_digit())
 }
 
-// Whether the partners are exactly in proportion once the payment has changed hands,
-// with a point worth a hundredth of everything.
-spec fn evens_up(payment: Payment, whole: Division, shares: Shares, worth: Worth) -> Bool {
-  // These count each point as this many parts, so that they're whole numbers.
-  parts = payment.amount.denominator * worth.units
+// Counting each point as this many parts makes the amounts below whole numbers.
+spec fn parts(payment: Payment, worth: Worth) -> Int { payment.amount.denominator * worth.units }
+
+// What a partner has once the payment has changed hands, with a point worth a hundredth of
+// everything.
+spec fn left_with(payment: Payment, whole: Division, worth: Worth, partner: Partner) -> Int {
+  own = if partner == :first { first_total(whole) } else { second_total(whole) }
   paid = payment.amount.numerator * 100 * 100
-  to_first = if payment.payer == :first { -paid } else { paid }
-  (first_total(whole) * parts + to_first) * shares.second
-    == (second_total(whole) * parts - to_first) * shares.first
+  own * parts(payment, worth) + if payment.payer == partner { -paid } else { paid }
+}
+
+// Whether the payment leaves the partners exactly in proportion.
+spec fn evens_up(payment: Payment, whole: Division, shares: Shares, worth: Worth) -> Bool {
+  left_with(payment, whole, worth, :first) * shares.second
+    == left_with(payment, whole, worth, :second) * shares.first
+}
+
+// Whether the payment leaves this partner below their own share of 100 points.
+pub spec fn leaves_short(
+  payment: Payment,
+  whole: Division,
+  shares: Shares,
+  worth: Worth,
+  partner: Partner,
+) -> Bool {
+  left_with(payment, whole, worth, partner) * (shares.first + shares.second)
+    < 100 * parts(payment, worth) * shares.held_by(partner)
 }
 
 // Returns none if the division is exactly in proportion.

@@ -113,13 +113,14 @@ pub fn check_payment(added: Str, printed: Printed, rows: [Row], shares: Shares, 
     return
   }
 
-  (basis, some(payment)) = added.cut('\n') else panic("{added}")
+  (basis, some(rest)) = added.cut('\n') else panic("{added}")
   some([worth_units, worth_cents]) =
     blanks(basis, "Everything together is worth _._.") else panic("{added}")
   check_rounded(worth_units, worth_cents, worth.units, 100)
 
+  (payment, some(remark)) = rest.cut('\n') else panic("{added}")
   some([payer, payee, units, cents]) =
-    blanks(payment, "To make it exact, _ pays _ _._.\n") else panic("{added}")
+    blanks(payment, "To make it exact, _ pays _ _._.") else panic("{added}")
   expect [payer, payee] == if surplus > 0 { ["Maya", "Noor"] } else { ["Noor", "Maya"] }
   check_rounded(
     units,
@@ -127,6 +128,16 @@ pub fn check_payment(added: Str, printed: Printed, rows: [Row], shares: Shares, 
     surplus.abs() * worth.units,
     i128(shares.first + shares.second) * 10_000,
   )
+
+  // Like the surplus, these are points times all the shares.
+  maya = i128(printed.maya_points(rows)) * (shares.first + shares.second) - surplus
+  noor = i128(printed.noor_points(rows)) * (shares.first + shares.second) + surplus
+  expect remark
+    == if maya < 100 * shares.first or noor < 100 * shares.second {
+      "Counting the payment, each gets less than their own share of 100.\n"
+    } else {
+      ""
+    }
 }
 
 fn check_ownership(line: Str, shares: Shares) {

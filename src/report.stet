@@ -7,7 +7,7 @@ import ./division { Division }
 import ./fraction { Fraction }
 import ./matching { Match }
 import ./partnership { Item, Partner, Shares, total_points }
-import ./payment { Worth, payment_for }
+import ./payment { Payment, Worth, leaves_short, payment_for }
 import ./proposal { propose }
 import ./workable { best_workable }
 
@@ -18,6 +18,14 @@ pub fn write(agreement: Agreement, worth: Worth? = none) -> Text {
 
   claim result.starts_with(ownership(agreement) + match_lines(agreement))
   claim every pair in agreement.matches { result.contains(match_line(pair, agreement.second_name)) }
+
+  // If there's an alternative, the report ends with what there is to say about paying for it.
+  spec proposed = propose(agreement.partnership)
+  claim if proposed.split is not none {
+    result.ends_with(
+      payment_lines(agreement, closest_whole(proposed, agreement.partnership.shares), worth)
+    )
+  }
 
   shares = agreement.partnership.shares
   proposal = propose(agreement.partnership)
@@ -41,7 +49,12 @@ pub fn write(agreement: Agreement, worth: Worth? = none) -> Text {
     heading("Closest alternative that splits nothing"),
     alternative(agreement, closest, proposal, worth),
   ]
-  (opening + in_kind + closing).join("\n")
+  sections = opening + in_kind + closing
+  report = sections.join("\n")
+  prove report.starts_with(sections[0])
+  prove report.contains(sections[1])
+  prove report.ends_with(sections[sections.size - 1])
+  report
 }
 
 fn proposal_heading(proposal: Division, has_workable: Bool) -> Text {
@@ -109,6 +122,8 @@ fn alternative(
   proposal: Division,
   worth: Worth?,
 ) -> Text {
+  claim if closest is some(whole) { result.ends_with(payment_lines(agreement, whole, worth)) }
+
   whole = closest else return line("The proposal splits nothing, so none is needed.")
   sections = [
     item_table(agreement, whole, proposal),
@@ -205,13 +220,33 @@ fn balance_of_whole(agreement: Agreement, whole: Division) -> Text {
 }
 
 fn payment_lines(agreement: Agreement, whole: Division, worth: Worth?) -> Text {
+  // A payment comes with its worth, and each partner is told just when it leaves them short.
+  spec shares = agreement.partnership.shares
+  claim if worth is some(agreed) and payment_for(whole, shares, agreed) is some(payment) {
+    every partner: Partner {
+      result
+        == worth_line(agreed)
+          + payment_line(agreement, payment)
+          + if leaves_short(payment, whole, shares, agreed, partner) { shortfall_line } else { "" }
+    }
+  } else {
+    result == ""
+  }
+
   agreed = worth else return ""
   payment = payment_for(whole, agreement.partnership.shares, agreed) else return ""
+  worth_line(agreed) + payment_line(agreement, payment)
+}
+
+fn worth_line(worth: Worth) -> Text { line("Everything together is worth {worth}.") }
+
+fn payment_line(agreement: Agreement, payment: Payment) -> Text {
   payer = agreement.name(payment.payer)
   payee = agreement.name(payment.payer.other())
-  line("Everything together is worth {agreed}.")
-    + line("To make it exact, {payer} pays {payee} {payment.amount.rounded()}.")
+  line("To make it exact, {payer} pays {payee} {payment.amount.rounded()}.")
 }
+
+const shortfall_line = "Counting the payment, each gets less than their own share of 100.\n"
 
 fn standing(agreement: Agreement, division: Division) -> Text {
   scores = Partner.all.map(partner => {
