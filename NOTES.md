@@ -17,7 +17,7 @@
 11. Counting the payment as points, before it's rounded, the alternative leaves us exactly in the proportion of our shares.
 12. The report shows every match that we asked for, so that both of us can check it.
 13. Without `--same`, no answer depends on that option: items are matched by name alone.
-14. Every payment shows the worth that it came from.
+14. Every payment shows the worth that it came from, and we're told just when it leaves us below our shares. That counts it as points before it's rounded, and getting exactly our shares isn't below them.
 
 ## Other rules
 - If either share has a % sign, both are percentages. Any refusal of them exits with 2, prints no report, and says that percentages must add up to 100, along with the limits on each share. Shares with no % sign are a proportion.

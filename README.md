@@ -96,7 +96,7 @@ The **imbalance** is how many points one partner has above their share of the tw
 
 A division is **workable** if it's exactly in the proportion of the shares, splits at most one item, and splits none that's marked indivisible. One that gives both partners 0 points doesn't count. When the proposal would split an indivisible item, the report has the **best workable division**, which gives them the most points, or else it says that there's none. It may move any items, and it costs both partners something, so the report says how much. It also says so if each gets less than their own share of 100, or if the alternative beats it.
 
-With `--worth`, a point is worth a hundredth of the amount. If the alternative has an imbalance, the report gives the worth, and then the **payment** that makes it exact: the partner who is over pays the imbalance times the worth of a point. Here that's 2 1/2 times 480. It's rounded once, half up, and says "about" if that changed it. The option never changes a division.
+With `--worth`, a point is worth a hundredth of the amount. If the alternative has an imbalance, the report gives the worth, and then the **payment** that makes it exact: the partner who is over pays the imbalance times the worth of a point. Here that's 2 1/2 times 480. It's rounded once, half up, and says "about" if that changed it. Being in proportion can still leave both partners short. If the payment, counted as points before it's rounded, leaves them below their shares, a last line says so: "Counting the payment, each gets less than their own share of 100." The option never changes a division.
 
 Items are matched by name, whatever their case and spacing. If Maya wrote `Mats` where Noor wrote `Yoga mats`, add `--same "Mats=Yoga mats"`, and leave both sheets as they are. The two rows then count as one item, with the points that each partner wrote there, under the first sheet's name. The report lists every **match**, in the first sheet's order and with each sheet's own spelling, so that both can check it:
 
@@ -147,6 +147,7 @@ Proved of the text:
 - A written fraction, such as `7 2/3`, reads back as exactly the amount. The decimal beside it, or in a payment, is the nearest hundredth, and says "about" just when it isn't exact.
 - The report begins with the ownership line, and then a line for each match. What those lines say is only tested, including the percentages and the two names of each match.
 - If the proposal splits an indivisible item, the report has a warning that says so. That it names the right item is only tested.
+- If there's a payment, the report ends with a line for the worth that it was worked out from, and one for the payment. A third line follows just when the payment, before it's rounded, leaves each partner below their own share of 100. What those lines say is only tested, including the amounts and who pays.
 - Once the sheets are accepted, the command exits with 0 only if it has written out the whole report.
 
 Only tested:

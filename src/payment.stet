@@ -11,7 +11,7 @@ type Money = Decimal(2)
 pub type Worth = Money where 0 < it <= 1_000_000_000
 
 // The amount is exact, and is only rounded when it's written.
-pub data Payment { payer: Partner, amount: Fraction }
+pub data Payment { payer: Partner, amount: Fraction, leaves_both_short: Bool }
 
 const cents_per_unit = 100
 
@@ -62,6 +62,11 @@ pub fn payment_for(whole: Division, shares: Shares, worth: Worth) -> Payment? {
   require whole.split is none
   claim (result is none) == is_in_proportion(whole, shares)
   claim if result is some(payment) { evens_up(payment, whole, shares, worth) }
+  claim if result is some(payment) {
+    every partner: Partner {
+      payment.leaves_both_short == leaves_short(payment, whole, shares, worth, partner)
+    }
+  }
 
   // Nobody pays nothing, or more than everything is worth.
   claim if result is some(payment) and first_total(whole) <= 100 and second_total(whole) <= 100 {
@@ -74,5 +79,13 @@ pub fn payment_for(whole: Division, shares: Shares, worth: Worth) -> Payment? {
     denominator: off.excess.denominator * total_points * cents_per_unit,
   }
 
-  Payment { payer: off.ahead, amount }
+  // Paying shares out their combined points in proportion, and adds none.
+  combined = whole.points(:first).numerator + whole.points(:second).numerator
+  payment = Payment { payer: off.ahead, amount, leaves_both_short: combined < total_points }
+  prove every partner: Partner {
+    left_with(payment, whole, worth, partner) * (shares.first + shares.second)
+      == combined * parts(payment, worth) * shares.held_by(partner)
+  }
+
+  payment
 }

@@ -235,7 +235,8 @@ fn payment_lines(agreement: Agreement, whole: Division, worth: Worth?) -> Text {
 
   agreed = worth else return ""
   payment = payment_for(whole, agreement.partnership.shares, agreed) else return ""
-  worth_line(agreed) + payment_line(agreement, payment)
+  shortfall = if payment.leaves_both_short { shortfall_line } else { "" }
+  worth_line(agreed) + payment_line(agreement, payment) + shortfall
 }
 
 fn worth_line(worth: Worth) -> Text { line("Everything together is worth {worth}.") }
