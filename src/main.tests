@@ -1251,3 +1251,56 @@ test "an alternative that's exact gets no lines on payment, even below the share
       .ends_with("Maya has 60 and Noor has 30: exactly 2:1.\n")
   })
 }
+
+test "a line break or a tab in a cell is a space" with scenarios {
+  with_tool(() => {
+    maya = "Studio name,60\n\"Yoga\r\nmats\",40"
+    noor = "\"Studio\tname\",70\nYoga mats,30"
+    arguments = "maya noor --shares 1:1 --indivisible 'Yoga mats'"
+    expect report_on(maya, noor, arguments) == """
+      Ownership: Maya 50%, Noor 50% (1:1)
+
+      Proposal
+      --------
+
+      Item                     Maya's points  Noor's points  Goes to
+      Yoga mats (indivisible)             40             30  Maya
+      Studio name                         60             70  split: 3/13 to Maya, 10/13 to Noor
+
+      In points         Maya's view             Noor's view
+      Maya receives     53 11/13 (about 53.85)  46 2/13 (about 46.15)
+      Noor receives     46 2/13 (about 46.15)   53 11/13 (about 53.85)
+      Own share of 100  50                      50
+
+      By their own points, Maya has 53 11/13 and Noor has 53 11/13: exactly 1:1.
+
+      Closest alternative that splits nothing
+      ---------------------------------------
+
+      Item                     Maya's points  Noor's points  Goes to
+      Yoga mats (indivisible)             40             30  Maya
+      Studio name                         60             70  Noor (changed)
+
+      In points         Maya's view  Noor's view
+      Maya receives     40           30
+      Noor receives     60           70
+      Own share of 100  50           50
+
+      By their own points, Maya has 40 and Noor has 70.
+      Exact imbalance, in points: 15.
+      Against a 1:1 division of their total, Noor is that much over and Maya that much under.
+
+      """
+  })
+}
+
+test "rows that differ by a line break are one item listed twice" with scenarios {
+  with_tool(() => {
+    write_file("maya", "item,Maya\nName,60\nYoga mats,25\n\"Yoga\nmats\",15\n")
+    write_file("noor", "item,Noor\nName,70\nYoga mats,20\n\"Yoga\nmats\",10\n")
+    expect run_command("maya noor --shares 1:1") == CommandResult {
+      exit_code: 1,
+      stderr: "divide: maya: line 4: \"Yoga mats\" is listed twice\n",
+    }
+  })
+}
