@@ -232,6 +232,56 @@ test "matching renamed items only adds their lines to the report" (
   })
 }
 
+// Another way to write a name, which mustn't show in the report.
+data Spelling { gap: List<Break> }
+
+table Break | text: Str {
+  tab       | "\t"
+  cr        | "\r"
+  lf        | "\n"
+}
+
+fn Spelling.apply(self, name: Str) -> Text {
+  if @gap.is_empty() { name } else { name.replace(" ", @gap.map(each => each.text).join("")) }
+}
+
+// This report has every kind of line that names a partner or an item.
+fn report_spelled(spell: fn(Int, Str) -> Text) -> Text {
+  write_file(
+    "maya",
+    """
+      item,"{spell(0, "Maya Rao")}"
+      "{spell(1, "The studio name")}",60
+      "{spell(2, "Yoga mats")}",5
+      "{spell(3, "Evening slots")}",35
+      "{spell(4, "Potted fern")}",0
+      """,
+  )
+  write_file(
+    "noor",
+    """
+      item,"{spell(5, "Noor Ali")}"
+      "{spell(6, "The studio name")}",70
+      "{spell(7, "Mats and props")}",30
+      "{spell(8, "Evening slots")}",0
+      "{spell(9, "Potted fern")}",0
+      """,
+  )
+  same = "{spell(10, "Yoga mats")}={spell(11, "Mats and props")}"
+  marked = spell(12, "The studio name")
+  run = run_command("maya noor --shares 2:1 --worth 48000 --same '{same}' --indivisible '{marked}'")
+  expect run.exit_code == 0 and run.stderr == ""
+  run.stdout
+}
+
+test "the report is the same, however each name is spelled" (spellings: [Spelling; 13])
+    with scenarios {
+  with_tool(() => {
+    expect report_spelled((at, name) => spellings[at].apply(name))
+      == report_spelled((_, name) => copy name)
+  })
+}
+
 fn written_share(share: Int) -> Text { "{share / 10_000}.{(share % 10_000).zero_pad(4)}" }
 
 fn check_owners(printed: Printed, division: Division) {
