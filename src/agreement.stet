@@ -230,7 +230,9 @@ fn marked_keys(indivisible: [Text], first: Sheet, to_first: Links) -> List<Text>
     } else if to_first.get(key) is some(linked) {
       marked.push(linked)
     } else {
-      fail Mistake { message: "\"{name}\" is marked indivisible, but isn't on the sheets" }
+      fail Mistake {
+        message: "\"{names.tidy(name)}\" is marked indivisible, but isn't on the sheets",
+      }
     }
   }
 

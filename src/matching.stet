@@ -1,5 +1,4 @@
 // Which row on one sheet is which on the other, when the partners have worded an item differently.
-import unicode
 import ./names
 import ./partnership { Partner }
 import ./sheet { Mistake, Sheet }
@@ -21,7 +20,7 @@ pub fn parse_match(text: Str) -> Match? {
   (first, some(second)) = text.cut('=') else return none
   if names.key(first).is_empty() or names.key(second).is_empty() { return none }
 
-  Match { first: unicode.trim(first), second: unicode.trim(second) }
+  Match { first: names.tidy(first), second: names.tidy(second) }
 }
 
 // Whether a match names the row that has this key, on the sheet of `side`.

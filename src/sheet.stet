@@ -42,9 +42,11 @@ fn has_header(text: Str, separator: csv.Separator) -> Bool {
   first_row is some(row) and partner_in(row) is not none
 }
 
-// Whether the entry has just the name and the number that the row does.
+// Whether the entry has just the row's name, once that's tidied, and its number.
 spec fn is_written_as(entry: Entry, row: [Text]) -> Bool {
-  row.size == 2 and row[0] == entry.name and row[1].parse_digits(10) == some(Int(entry.points))
+  row.size == 2
+    and names.tidy(row[0]) == entry.name
+    and row[1].parse_digits(10) == some(Int(entry.points))
 }
 
 fn read_rows(text: Str, separator: csv.Separator) -> Sheet {
@@ -92,7 +94,8 @@ fn next_row(edit reader: csv.Reader) -> List<Text>? {
 
 fn partner_in(header: [Text]) -> Text? {
   [label, name] = header else return none
-  if label.equals_no_case_ascii("item") and not names.key(name).is_empty() { name } else { none }
+  if not label.equals_no_case_ascii("item") or names.key(name).is_empty() { return none }
+  names.tidy(name)
 }
 
 fn parse_entry(row: [Text], line: Int) -> Entry {
@@ -103,7 +106,7 @@ fn parse_entry(row: [Text], line: Int) -> Entry {
     "points must be a whole number from 0 to {total_points}, not \"{digits}\"",
   )
 
-  Entry { name, points }
+  Entry { name: names.tidy(name), points }
 }
 
 fn parse_points(digits: Str) -> Points? { Points.of(try digits.parse_digits(10)) }
