@@ -132,11 +132,7 @@ fn Disguise.apply(self, name: Str) -> Text {
   var chars = name.char_list().map(char => if char == ' ' { space } else { char })
   for hidden in @hidden {
     char = char_with("Default_Ignorable_Code_Point", hidden.range, hidden.offset)
-
-    // A table shows the characters that override the direction of text, as U+FFFD.
-    if char is not '\u{202a}'..='\u{202e}' | '\u{2066}'..='\u{2069}' {
-      chars.insert(Int(hidden.position) % (chars.size + 1), char)
-    }
+    chars.insert(Int(hidden.position) % (chars.size + 1), char)
   }
 
   chars.map(char => "{char}").join("")

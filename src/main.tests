@@ -233,7 +233,7 @@ test "matching renamed items only adds their lines to the report" (
 }
 
 // Another way to write a name, which mustn't show in the report.
-data Spelling { gap: List<Break> }
+data Spelling { gap: List<Break>, is_padded: Bool, marks: List<Mark> }
 
 table Break | text: Str {
   tab       | "\t"
@@ -241,8 +241,21 @@ table Break | text: Str {
   lf        | "\n"
 }
 
+data Mark { kind: MarkKind, position: u8 }
+type MarkKind = Int where 0 <= it < 12
+
+const direction_marks =
+  "\u{61c}\u{200e}\u{200f}\u{202a}\u{202b}\u{202c}\u{202d}\u{202e}\u{2066}\u{2067}\u{2068}\u{2069}"
+
 fn Spelling.apply(self, name: Str) -> Text {
-  if @gap.is_empty() { name } else { name.replace(" ", @gap.map(each => each.text).join("")) }
+  breaks = @gap.map(each => each.text).join("")
+  spaced = if breaks.is_empty() { copy name } else { name.replace(" ", breaks) }
+  var chars = (if @is_padded { " {spaced}{breaks}" } else { spaced }).char_list()
+  for mark in @marks {
+    chars.insert(Int(mark.position) % (chars.size + 1), direction_marks.char_list()[mark.kind])
+  }
+
+  chars.map(char => "{char}").join("")
 }
 
 // This report has every kind of line that names a partner or an item.
