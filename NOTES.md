@@ -18,7 +18,7 @@
 12. The report shows every match that we asked for, so that both of us can check it.
 13. Without `--same`, no answer depends on that option: items are matched by name alone.
 14. Every payment shows the worth that it came from, and we're told just when it leaves us below our shares. That counts it as points before it's rounded, and getting exactly our shares isn't below them.
-15. Two names that differ only by tabs or line breaks in place of spaces are the same name.
+15. Two names that differ only by direction marks, or by tabs or line breaks in place of spaces, are the same name.
 
 ## Other rules
 - If either share has a % sign, both are percentages. Any refusal of them exits with 2, prints no report, and says that percentages must add up to 100, along with the limits on each share. Shares with no % sign are a proportion.
@@ -46,5 +46,5 @@
 - The amount after `--worth` is digits, with one or two more after a point if it has one, above 0 and at most a billion. So `5.`, `.5`, `1.500`, `+5` and `1e3` are refused, as `48,000` is: the command exits with 2, prints no report, and names `--worth`.
 - The report shows both partners' points.
 - A decimal beside a fraction is rounded half up to two places, and says "about" if it isn't exact.
-- Each run of tabs, CRs and LFs inside a name is printed as one space, in the report and in messages. Spaces beside it are kept.
-- The report prints other control characters in names as U+FFFD. So it does direction marks, except that the tables leave out the invisible ones.
+- In the report and in messages, a name is printed as if its direction marks (U+061C, U+200E, U+200F, U+202A to U+202E, and U+2066 to U+2069) had never been there. It's then trimmed, and each run of tabs, CRs and LFs inside it is one space. Spaces beside such a run are kept.
+- The report prints other control characters in names as U+FFFD.

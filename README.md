@@ -98,7 +98,9 @@ A division is **workable** if it's exactly in the proportion of the shares, spli
 
 With `--worth`, a point is worth a hundredth of the amount. If the alternative has an imbalance, the report gives the worth, and then the **payment** that makes it exact: the partner who is over pays the imbalance times the worth of a point. Here that's 2 1/2 times 480. It's rounded once, half up, and says "about" if that changed it. Being in proportion can still leave both partners short. If the payment, counted as points before it's rounded, leaves them below their shares, a last line says so: "Counting the payment, each gets less than their own share of 100." The option never changes a division.
 
-Items are matched by name, whatever their case and spacing. If Maya wrote `Mats` where Noor wrote `Yoga mats`, add `--same "Mats=Yoga mats"`, and leave both sheets as they are. The two rows then count as one item, with the points that each partner wrote there, under the first sheet's name. The report lists every **match**, in the first sheet's order and with each sheet's own spelling, so that both can check it:
+Items are matched by name, whatever their case and spacing. Each run of tabs and line breaks in a name counts as one space, and is printed as one. Invisible direction marks, which pasted text can have, don't count and aren't printed. The same goes for the partners' names, and for those in `--same` and `--indivisible`.
+
+If Maya wrote `Mats` where Noor wrote `Yoga mats`, add `--same "Mats=Yoga mats"`, and leave both sheets as they are. The two rows then count as one item, with the points that each partner wrote there, under the first sheet's name. The report lists every **match**, in the first sheet's order and with each sheet's own spelling, so that both can check it:
 
     Ownership: Maya 50%, Noor 50% (1:1)
     "Mats" is "Yoga mats" on Noor's sheet.
@@ -117,7 +119,7 @@ Proved of the shares, from the two numbers that are read from `--shares`:
 - If the shares are refused, the command exits with 2 and prints no report.
 
 Proved of the sheets, once their rows and the names in `--same` have been read:
-- If a sheet is accepted, each row after its header is one entry, with the name and the points that were written, and they add up to exactly 100.
+- If a sheet is accepted, each row after its header is one entry, with the points that were written, and they add up to exactly 100. It has the row's name, after its spacing and direction marks have been tidied. That tidying is only tested.
 - Two such sheets are refused exactly when one of these is true:
   - The partners' names count as the same.
   - A `--same` name isn't on its sheet, or a row is matched with two different rows.
@@ -153,6 +155,7 @@ Proved of the text:
 Only tested:
 - That the report prints each of those results, and in the right place. Reports on generated sheets of up to 40 rows are read back, and the ownership, items, points, owners, portions, views, imbalance, warning, notes, worth and payment are checked against the sheets. That also covers who gets the items that nobody values, that fractions are in lowest terms, and the lines after the workable division: what each partner gives up, and whether it's below their shares or beaten.
 - That `--same` adds its lines to the report, and changes nothing else there. Generated sheets are divided with and without some items renamed.
+- That tabs, line breaks and direction marks in names change nothing in the report. A report that has every kind of line with a name is compared under generated spellings.
 - Finding the separator, splitting a file into rows and trimmed cells, skipping only the empty rows, reading the header, and that a good sheet is accepted. Generated sheets are written out and read back.
 - Reading the command line, cutting each `--same` into its two names, reading each share and the worth as a number within its limits, and which names count as the same, for items as well as partners.
 - The order of tied items when no order avoids the split, the order of the workable division's rows, the speed, the wording of the messages, and the other exit codes.

@@ -111,14 +111,14 @@ test "a zero-width space doesn't make a second partner" {
 
 test "a direction mark doesn't make a second item" {
   expect combined("Mats,70\nMats\u{200e},30", "Mats,30\nMats\u{200e},70") fails Mistake {
-    message: "line 3: \"Mats\u{200e}\" is listed twice",
+    message: "line 3: \"Mats\" is listed twice",
   }
 }
 
 test "a name that was pasted matches one that was typed" {
   agreement = combined("Studio\u{a0}name\u{200e},100", "Studio name,100", ["Studio name"])
   expect agreement.partnership.items
-    == [Item { name: "Studio\u{a0}name\u{200e}", first: 100, second: 100, is_indivisible: true }]
+    == [Item { name: "Studio\u{a0}name", first: 100, second: 100, is_indivisible: true }]
 }
 
 test "a partner's name has to show" { expect parse("item,\u{200e}\na,100") fails Mistake { .. } }
@@ -156,7 +156,7 @@ test "names that look the same are the same, wherever they're compared" (disguis
 
   agreement = combined("{spellings[0]},70\nZoë,30", "Zoë,60\n{spellings[1]},40", [spellings[2]])
   expect agreement.partnership.items == [
-    Item { name: unicode.trim(spellings[0]), first: 70, second: 40, is_indivisible: true },
+    Item { name: names.tidy(spellings[0]), first: 70, second: 40, is_indivisible: true },
     Item { name: "Zoë", first: 30, second: 60 },
   ]
 }
