@@ -1420,3 +1420,21 @@ test "direction marks aren't compared or printed" with scenarios {
       """
   })
 }
+
+test "an item that only looks marked indivisible is refused" with scenarios {
+  with_tool(() => {
+    write_file("maya", "item,Maya\nName (indivisible),60\nMats,40\n")
+    write_file("noor", "item,Noor\nName (indivisible),70\nMats,30\n")
+    expect run_command("maya noor --shares 1:1") == CommandResult {
+      exit_code: 1,
+      stderr: "divide: maya: line 2: an item's name can't end in \"(indivisible)\"; to mark the item, use --indivisible instead\n",
+    }
+  })
+}
+
+test "a partner's name may end in (indivisible)" with scenarios {
+  with_tool(() => {
+    write_file("maya", "item,Maya (indivisible)\nName,60\nMats,40\n")
+    expect run_command("maya noor --shares 1:1").exit_code == 0
+  })
+}
