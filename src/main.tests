@@ -1,4 +1,5 @@
 // These tests run the real main on a simulated machine.
+import unicode
 import server/scenarios { CommandResult, run_command, start_command, write_file }
 import ./alternative { closest_whole }
 import ./division { Division }
@@ -292,6 +293,53 @@ test "the report is the same, however each name is spelled" (spellings: [Spellin
   with_tool(() => {
     expect report_spelled((at, name) => spellings[at].apply(name))
       == report_spelled((_, name) => copy name)
+  })
+}
+
+// A piece of a name, and what a reader takes it for.
+table Scrap  | text: Str                       | seen: Str {
+  label      | "(indivisible)"                 | "(indivisible)"
+  capitals   | "(INDIVISIBLE)"                 | "(indivisible)"
+  hidden     | "(indi\u{200b}visible\u{2069})" | "(indivisible)"
+  broken     | "(indi\nvisible)"               | "(indi visible)"
+  word       | "Indivisible"                   | "indivisible"
+  open       | "("                             | "("
+  close      | ")"                             | ")"
+  space      | " "                             | " "
+  wide_space | "\u{3000}"                      | " "
+  tab        | "\t"                            | " "
+  invisible  | "\u{200b}"                      | ""
+  mark       | "\u{202c}"                      | ""
+}
+
+test "an item's name ends in (indivisible) just when it was marked so" (
+  scraps: [Scrap; 3],
+  is_marked: Bool,
+  is_first: Bool,
+) with scenarios {
+  name = "Rug{scraps.map(scrap => scrap.text).join("")}"
+  looks_marked = scraps.map(scrap => scrap.seen).join("").trim().ends_with("(indivisible)")
+  (sheets, same) = if is_first {
+    ("maya noor", "{name}=Name")
+  } else {
+    ("noor maya", "Name={name}")
+  }
+
+  mark = if is_marked { " --indivisible '{name}'" } else { "" }
+  with_tool(() => {
+    write_file("maya", "item,Maya\nMats,40\n\"{name}\",60\n")
+    run = run_command("{sheets} --shares 1:1 --same '{same}'{mark}")
+    if looks_marked {
+      expect run.exit_code == 1 and run.stdout == ""
+      expect run.stderr.contains("maya: line 3: ") and run.stderr.contains("use --indivisible")
+    } else {
+      expect run.exit_code == 0
+      row = run.stdout.lines()
+          .first_where(line => line.starts_with(if is_first { "Rug" } else { "Name" }))
+        else panic("{run.stdout}")
+      cell = unicode.split_prefix_where(row, char => not char.is_digit()).0
+      expect cell.trim().ends_with("(indivisible)") == is_marked
+    }
   })
 }
 

@@ -15,6 +15,9 @@ pub type Sheet { pub readonly partner: Text, pub readonly entries: Map<Text, Ent
   claim @entries.values().sum(entry => entry.points) == 100
   claim every key, entry in @entries { key == names.key(entry.name) }
 
+  // No item can pass for one that the report has labeled.
+  claim every key, _ in @entries { not key.ends_with("(indivisible)") }
+
 // A mistake in what the partners wrote, in words for them.
 pub data Mistake { message: Text }
 
