@@ -19,6 +19,7 @@
 13. Without `--same`, no answer depends on that option: items are matched by name alone.
 14. Every payment shows the worth that it came from, and we're told just when it leaves us below our shares. That counts it as points before it's rounded, and getting exactly our shares isn't below them.
 15. Two names that differ only by direction marks, or by tabs or line breaks in place of spaces, are the same name.
+16. An item whose name in the report ends in `(indivisible)` is one that we marked with `--indivisible`.
 
 ## Other rules
 - If either share has a % sign, both are percentages. Any refusal of them exits with 2, prints no report, and says that percentages must add up to 100, along with the limits on each share. Shares with no % sign are a proportion.

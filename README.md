@@ -21,7 +21,7 @@ Build the command, and give it the two sheets:
 
 - `--shares A:B` is the ownership, in the order of the sheets, such as `60:40`, `2:1` or `62.5:37.5`. Each share is above 0 and at most a billion, with up to four decimals. If either has a % sign, as in `60%:40%`, both are percentages, and they must add up to exactly 100.
 - `--same FIRST=SECOND` says that the first sheet's FIRST is the second sheet's SECOND. Repeat it for each item that the partners worded differently. The value is cut at its first `=`, so FIRST can't contain one, though SECOND can.
-- `--indivisible ITEM` marks an item that can't be split. Repeat it for each one. It takes either sheet's name for the item, and looks on the first sheet first.
+- `--indivisible ITEM` marks an item that can't be split. Repeat it for each one. It takes either sheet's name for the item, and looks on the first sheet first. It's the only way to mark one: a sheet is refused if an item's name ends in `(indivisible)`, which is the report's label.
 - `--worth AMOUNT` is the agreed value of everything together, and may be left out. It's digits with up to two decimals, such as `48000` or `1250.50`, above 0 and at most a billion.
 
 Giving `--shares` or `--worth` more than once is refused, even with the same value.
@@ -120,6 +120,7 @@ Proved of the shares, from the two numbers that are read from `--shares`:
 
 Proved of the sheets, once their rows and the names in `--same` have been read:
 - If a sheet is accepted, each row after its header is one entry, with the points that were written, and they add up to exactly 100. It has the row's name, after its spacing and direction marks have been tidied. That tidying is only tested.
+- No item on an accepted sheet has a name that, as names are compared, ends in `(indivisible)`. That the report labels only the marked items is only tested.
 - Two such sheets are refused exactly when one of these is true:
   - The partners' names count as the same.
   - A `--same` name isn't on its sheet, or a row is matched with two different rows.

@@ -9,6 +9,7 @@ import ./matching { Match }
 import ./partnership { Item, Partner, Shares, total_points }
 import ./payment { Payment, Worth, leaves_short, payment_for }
 import ./proposal { propose }
+import ./sheet { indivisible_label }
 import ./workable { best_workable }
 
 pub fn write(agreement: Agreement, worth: Worth? = none) -> Text {
@@ -182,7 +183,7 @@ fn change_mark(is_changed: Bool) -> Str {
 }
 
 fn item_row(item: Item, owner: Str) -> List<Text> {
-  mark = if item.is_indivisible { " (indivisible)" } else { "" }
+  mark = if item.is_indivisible { " {indivisible_label}" } else { "" }
   ["{item.name}{mark}", "{item.first}", "{item.second}", owner]
 }
 

@@ -21,6 +21,9 @@ pub type Sheet { pub readonly partner: Text, pub readonly entries: Map<Text, Ent
 // A mistake in what the partners wrote, in words for them.
 pub data Mistake { message: Text }
 
+// What the report puts after the name of an item that's marked indivisible.
+pub const indivisible_label = "(indivisible)"
+
 const header_hint = "the first row must be \"item\" and the partner's name, as in: item,Maya"
 
 pub fn parse(bytes: [u8]) -> Sheet {
@@ -102,14 +105,23 @@ fn partner_in(header: [Text]) -> Text? {
 }
 
 fn parse_entry(row: [Text], line: Int) -> Entry {
-  [name, digits] = row else fail on_line(line, "expected an item and its points, as in: Mats,15")
-  if names.key(name).is_empty() { fail on_line(line, "the item has no name") }
+  [written, digits] = row else fail on_line(line, "expected an item and its points, as in: Mats,15")
+  name = names.tidy(written)
+  key = names.key(name)
+  if key.is_empty() { fail on_line(line, "the item has no name") }
+  if key.ends_with(indivisible_label) {
+    fail on_line(
+      line,
+      "an item's name can't end in \"{indivisible_label}\"; to mark the item, use --indivisible instead",
+    )
+  }
+
   points = parse_points(digits) else fail on_line(
     line,
     "points must be a whole number from 0 to {total_points}, not \"{digits}\"",
   )
 
-  Entry { name: names.tidy(name), points }
+  Entry { name, points }
 }
 
 fn parse_points(digits: Str) -> Points? { Points.of(try digits.parse_digits(10)) }

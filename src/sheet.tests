@@ -43,6 +43,13 @@ test "a mistake in a row gives its line" {
   expect listing("item,Maya\n\"Mats,100") == "line 2: a quote isn't closed"
 }
 
+test "a name can't end in (indivisible), even with no points" {
+  expect listing("item,Maya\nMats,100\n{each("(indivisible)", "Fern(Indivisible) ")},0")
+    .starts_with("line 3: an item's name can't end in \"(indivisible)\"")
+  name = each("Indivisible rug", "Rug, indivisible", "(indivisible) rug", "Rug (not indivisible)")
+  expect listing("item;Maya\n{name};100") == "Maya: {name}=100"
+}
+
 test "a sheet has to be UTF-8" {
   expect parse([0xff]) fails Mistake { message: "the file isn't UTF-8 text" }
 }
