@@ -1,7 +1,7 @@
 # Notes
 
 ## Open questions
-- The ticket for `--same` doesn't say what happens when two matches disagree, as `A=X` and `A=Y` do, or `A=X` and `B=X`. They're refused with exit code 1, since following both would count a row twice (rule 1), and following one would drop a match (rule 12). Should that be 2, as for a wrong command line?
+None.
 
 ## Rules that must always hold
 1. Everything we own is handed out, and nothing is handed out twice.

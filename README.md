@@ -109,6 +109,11 @@ A row that `--same` mentions is no longer matched by its name, and it can't be m
 
 The exit code is 0 if a report was printed, even one that says an indivisible item would need splitting. It's 1 for a mistake in the sheets, an unknown `--indivisible` or `--same` item, or matches that disagree, 2 for a wrong command line (such as a second `--worth`, or a `--same` without two names) or an unreadable file, and 3 if the output was lost.
 
+## Limits
+
+- Straight and curly apostrophes differ, as in `Kids' class` and `Kids’ class`, and so do Turkish `İ` and `i`. Items whose names differ in those ways need `--same`.
+- Some viewers reverse the columns of a row that has a right-to-left name, such as one in Hebrew or Arabic. The partners' points then appear under the wrong headings.
+
 ## What's proved, and what's tested
 
 The proofs cover the steps below one at a time. That each step is handed the right things is only tested: the two sheets in the order of the shares, and every `--same` and `--indivisible` that you gave.

@@ -27,3 +27,7 @@ test "the direction marks are left out, and every other character but a break is
 test "a direction mark doesn't divide a run of breaks, or keep a name from being trimmed" {
   expect tidy("\u{2068} Yoga\r\u{200f}\nmats\u{b}\n\u{2069}") == "Yoga mats"
 }
+
+test "straight and curly apostrophes differ, and so do Turkish İ and i" {
+  expect key("Kids' class") != key("Kids’ class") and key("İsim") != key("isim")
+}
