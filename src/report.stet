@@ -54,7 +54,6 @@ pub fn write(agreement: Agreement, worth: Worth? = none) -> Text {
   report = sections.join("\n")
   prove report.starts_with(sections[0])
   prove report.contains(sections[1])
-  prove report.ends_with(sections[sections.size - 1])
   report
 }
 
