@@ -20,6 +20,11 @@ expect_text 'A has 100 and B has 100.'
 expect_text 'Exact imbalance, in points: 40.'
 [ "$(grep -c '^item ' out)" = 200000 ]
 
+# Every name has a line break, a tab and direction marks, and the report is the same.
+awk -F '[ ,]' 'NR == 1 { print; next }
+  { print "\"\342\201\250item\r\n\t" $2 "\342\201\251\"," $3 }' A > pasted
+timeout 20 "$PROGRAM" pasted B --shares 7:3 | cmp - out
+
 # The largest shares, which have no common factor.
 "$PROGRAM" A B --shares 1000000000:999999999.9999 > out
 expect_text 'A has 100 and B has 99 99999999999/100000000000: exactly'
@@ -50,6 +55,7 @@ expect_text 'Against the proposal, A gives up 2 and B gives up 6/7 (about 0.86).
 
 divide_marked 200 --shares 1000000000:999999999.9999 --worth 1000000000
 expect_text 'No division in exactly 10000000000000:9999999999999 keeps'
+expect_text 'Everything together is worth 1000000000.00.'
 expect_text 'To make it exact, B pays A about 0.00.'
 
 # With divisible items to even it up. B values none of those, so B's points have to be whole.
