@@ -161,7 +161,7 @@ Proved of the text:
 Only tested:
 - That the report prints each of those results, and in the right place. Reports on generated sheets of up to 40 rows are read back, and the ownership, items, points, owners, portions, views, imbalance, warning, notes, worth and payment are checked against the sheets. That also covers who gets the items that nobody values, that fractions are in lowest terms, and the lines after the workable division: what each partner gives up, and whether it's below their shares or beaten.
 - That `--same` adds its lines to the report, and changes nothing else there. Generated sheets are divided with and without some items renamed.
-- That tabs, line breaks and direction marks in names change nothing in the report. A report that has every kind of line with a name is compared under generated spellings.
+- That the report stays the same if names have direction marks, or tabs and line breaks in place of spaces. A report that has every kind of line with a name is compared under generated spellings.
 - Finding the separator, splitting a file into rows and trimmed cells, skipping only the empty rows, reading the header, and that a good sheet is accepted. Generated sheets are written out and read back.
 - Reading the command line, cutting each `--same` into its two names, reading each share and the worth as a number within its limits, and which names count as the same, for items as well as partners.
 - The order of tied items when no order avoids the split, the order of the workable division's rows, the speed, the wording of the messages, and the other exit codes.
