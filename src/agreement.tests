@@ -1,6 +1,6 @@
 import unicode
 import ./matching { parse_match }
-import ./samples { equal }
+import ./testing/samples { equal }
 import ./sheet { parse }
 
 test "shares are a proportion of two positive numbers" {

@@ -1,6 +1,6 @@
 import ./partnership { Partnership, Points }
 import ./proposal { propose }
-import ./samples {
+import ./testing/samples {
   Sample, Stake, equal, hands_out_everything, moves_between, outline, small_partnerships,
   whole_divisions, whole_points, with_points,
 }

@@ -5,8 +5,8 @@ import ./alternative { closest_whole }
 import ./division { Division }
 import ./payment { Worth }
 import ./proposal { propose }
-import ./readback { Printed, check_payment, check_report }
-import ./samples { LongSample, Row, Stake, partnership_of }
+import ./testing/readback { Printed, check_payment, check_report }
+import ./testing/samples { LongSample, Row, Stake, partnership_of }
 import ./workable { best_workable }
 
 fn with_tool(scene: fn()) {

@@ -1,6 +1,6 @@
 import ./division { assign }
 import ./proposal { propose }
-import ./samples { Sample, moves_between, whole_divisions, whole_points }
+import ./testing/samples { Sample, moves_between, whole_divisions, whole_points }
 
 test "it finds the same scores as trying every assignment, by the fewest moves" (sample: Sample) {
   partnership = sample.partnership()

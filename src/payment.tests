@@ -1,7 +1,7 @@
 import ./alternative { closest_whole }
 import ./partnership { Partnership }
 import ./proposal { propose }
-import ./samples { equal, with_points }
+import ./testing/samples { equal, with_points }
 
 test "a worth is digits, with up to two decimals" {
   (text, cents) = each(

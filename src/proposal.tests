@@ -1,6 +1,6 @@
 import random
 import ./partnership { Partner, Points, Share }
-import ./samples {
+import ./testing/samples {
   Sample, Stake, balanced_divisions, compare, hands_out_everything, outline, with_points,
 }
 

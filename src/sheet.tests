@@ -1,4 +1,4 @@
-import ./samples { LongSample }
+import ./testing/samples { LongSample }
 
 fn listing(text: Str) -> Text {
   sheet = parse(text) catch mistake { return mistake.message }

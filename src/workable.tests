@@ -1,7 +1,7 @@
 import ./alternative { closest_whole }
 import ./partnership { Partnership, Points }
 import ./proposal { propose }
-import ./samples {
+import ./testing/samples {
   Sample, Stake, balanced_divisions, compare, equal, hands_out_everything, outline,
   small_partnerships, with_points,
 }

@@ -1,7 +1,7 @@
 // Reads a printed report as Maya and Noor would, and checks each line against their sheets. It does
 // its own arithmetic, and uses none of the code that wrote the report.
-import ./partnership { Shares }
-import ./payment { Worth }
+import ../partnership { Shares }
+import ../payment { Worth }
 import ./samples { Row }
 
 // What an item table says: Maya gets `maya_parts[name]` out of `parts` of each item.

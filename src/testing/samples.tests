@@ -1,7 +1,7 @@
 // Partnerships for the tests to divide.
-import ./division { Division, Split }
-import ./fraction { Fraction }
-import ./partnership { Item, Partnership, Points, Shares }
+import ../division { Division, Split }
+import ../fraction { Fraction }
+import ../partnership { Item, Partnership, Points, Shares }
 
 // Names the items a, b, c and so on. `indivisible` has the names of those that are.
 pub fn with_points(
