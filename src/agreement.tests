@@ -1,7 +1,6 @@
 import unicode
-import ./matching { parse_match }
-import ./testing/samples { equal }
 import ./sheet { parse }
+import ./testing/sheets { Sheets }
 
 test "shares are a proportion of two positive numbers" {
   expect parse_shares(each("60:40", "3:2", "60% : 40%", "0.6:0.4", "150000:100000"))
@@ -28,13 +27,9 @@ test "other percentages are refused, and never rescaled" {
   expect parse_shares("60:50") == Shares { first: 6, second: 5 }
 }
 
-fn combined(maya: Str, noor: Str, indivisible: [Text] = [], same: [Text] = []) -> Agreement {
-  matches = same.map(text => parse_match(text) else panic("bad match"))
-  combine(parse("item,Maya\n{maya}"), parse("item,Noor\n{noor}"), equal, indivisible, matches)
-}
-
 test "items are matched by name, in any order and case" {
-  agreement = combined("Name,70\nFern,0\nCafé,30\nMats,0", "mats,5\nCAFÉ,55\nname,40\nfern,0")
+  agreement =
+    Sheets("Name,70\nFern,0\nCafé,30\nMats,0", "mats,5\nCAFÉ,55\nname,40\nfern,0").combined()
   expect agreement.partnership.items == [
     Item { name: "Name", first: 70, second: 40 },
     Item { name: "Café", first: 30, second: 55 },
@@ -45,78 +40,77 @@ test "items are matched by name, in any order and case" {
 }
 
 test "two rows that are matched are one item, under the first sheet's name" {
-  agreement = combined("Mats,70\nName,30", "Name,55\nYoga mats,45", same: ["mats=YOGA  MATS"])
+  agreement =
+    Sheets("Mats,70\nName,30", "Name,55\nYoga mats,45").combined(same: ["mats=YOGA  MATS"])
   expect agreement.partnership.items
     == [Item { name: "Mats", first: 70, second: 45 }, Item { name: "Name", first: 30, second: 55 }]
   expect agreement.matches == [Match { first: "Mats", second: "Yoga mats" }]
 }
 
 test "a match outranks the names" {
-  agreement = combined("a,70\nb,30", "a,55\nb,45", same: ["a=b", "b=a"])
+  agreement = Sheets("a,70\nb,30", "a,55\nb,45").combined(same: ["a=b", "b=a"])
   expect agreement.partnership.items.map(item => item.second) == [45, 55]
 }
 
 test "an item that's on only one sheet is refused" {
-  expect combined("a,100\nb,0", "a,100") fails Mistake {
+  expect Sheets("a,100\nb,0", "a,100").combined() fails Mistake {
     message: "\"b\" is on Maya's sheet, but not on Noor's",
   }
 
-  expect combined("a,100", "a,100\nb,0") fails Mistake {
+  expect Sheets("a,100", "a,100\nb,0").combined() fails Mistake {
     message: "\"b\" is on Noor's sheet, but not on Maya's",
   }
 }
 
 test "an item is marked indivisible by its name, which has to be on the sheets" {
-  agreement = combined("Name,70\nMats,30", "Name,50\nMats,50", [" NAME"])
+  agreement = Sheets("Name,70\nMats,30", "Name,50\nMats,50").combined(indivisible: [" NAME"])
   expect agreement.partnership.items.map(item => item.is_indivisible) == [true, false]
-  expect combined("Name,100", "Name,100", ["Nmae"]) fails Mistake {
+  expect Sheets("Name,100", "Name,100").combined(indivisible: ["Nmae"]) fails Mistake {
     message: "\"Nmae\" is marked indivisible, but isn't on the sheets",
   }
 }
 
 test "a matched item is marked indivisible by either name" {
   mark = each("mats", "yoga  MATS")
-  agreement = combined("Mats,70\nName,30", "Name,55\nYoga mats,45", [mark], ["Mats=Yoga mats"])
+  agreement = Sheets("Mats,70\nName,30", "Name,55\nYoga mats,45")
+    .combined(indivisible: [mark], same: ["Mats=Yoga mats"])
   expect agreement.partnership.items.map(item => item.is_indivisible) == [true, false]
 }
 
 test "a name that's on both sheets marks the first sheet's item" {
   (mark, marks) = each(("a", [true, false]), ("b", [false, true]), ("c", [false, true]))
-  agreement = combined("a,70\nb,30", "b,55\nc,45", [mark], ["a=b", "b=c"])
+  agreement = Sheets("a,70\nb,30", "b,55\nc,45").combined(indivisible: [mark], same: ["a=b", "b=c"])
   expect agreement.partnership.items.map(item => item.is_indivisible) == marks
 }
 
 test "the same partner's sheet twice is refused" {
-  expect combine(parse("item,Maya\na,100"), parse("item,maya\na,100"), equal) fails Mistake {
+  expect Sheets.headed("Maya", "maya").combined() fails Mistake {
     message: "both sheets are headed \"Maya\", but each needs its own partner's name",
   }
 }
 
 test "partners whose names would be printed alike are refused" {
   (first, second) = each(("Maya", "Maya\u{200e}"), ("M\u{1}", "M\u{2}"), ("Zoë", "ZOE\u{308}"))
-  expect combine(parse("item,{first}\na,100"), parse("item,{second}\na,100"), equal) fails Mistake {
+  expect Sheets.headed(first, second).combined() fails Mistake {
     message: "both sheets are headed \"{first}\", but each needs its own partner's name",
   }
 }
 
 test "a zero-width space doesn't make a second partner" {
-  expect combine(
-    parse("item,Maya\na,100"),
-    parse("item,Maya\u{200b}\na,100"),
-    equal,
-  ) fails Mistake {
+  expect Sheets.headed("Maya", "Maya\u{200b}").combined() fails Mistake {
     message: "both sheets are headed \"Maya\", but each needs its own partner's name",
   }
 }
 
 test "a direction mark doesn't make a second item" {
-  expect combined("Mats,70\nMats\u{200e},30", "Mats,30\nMats\u{200e},70") fails Mistake {
+  expect Sheets("Mats,70\nMats\u{200e},30", "Mats,30\nMats\u{200e},70").combined() fails Mistake {
     message: "line 3: \"Mats\" is listed twice",
   }
 }
 
 test "a name that was pasted matches one that was typed" {
-  agreement = combined("Studio\u{a0}name\u{200e},100", "Studio name,100", ["Studio name"])
+  agreement =
+    Sheets("Studio\u{a0}name\u{200e},100", "Studio name,100").combined(indivisible: ["Studio name"])
   expect agreement.partnership.items
     == [Item { name: "Studio\u{a0}name", first: 100, second: 100, is_indivisible: true }]
 }
@@ -147,14 +141,11 @@ fn char_with(property: Str, range: Int, offset: Int) -> Char {
 
 test "names that look the same are the same, wherever they're compared" (disguises: [Disguise; 3]) {
   spellings = disguises.map(disguise => disguise.apply("Zoë Li"))
-  expect combine(
-    parse("item,{spellings[0]}\na,100"),
-    parse("item,{spellings[1]}\na,100"),
-    equal,
-  ) fails Mistake { .. }
+  expect Sheets.headed(spellings[0], spellings[1]).combined() fails Mistake { .. }
   expect parse("item,Maya\n{spellings[0]},70\n{spellings[1]},30") fails Mistake { .. }
 
-  agreement = combined("{spellings[0]},70\nZoë,30", "Zoë,60\n{spellings[1]},40", [spellings[2]])
+  agreement = Sheets("{spellings[0]},70\nZoë,30", "Zoë,60\n{spellings[1]},40")
+    .combined(indivisible: [spellings[2]])
   expect agreement.partnership.items == [
     Item { name: names.tidy(spellings[0]), first: 70, second: 40, is_indivisible: true },
     Item { name: "Zoë", first: 30, second: 60 },
@@ -171,6 +162,7 @@ test "names that look different stay different" (disguises: [Disguise; 2]) {
   one = disguises[0].apply("Zoë Li")
   other = disguises[1].apply(each("Zoe Li", "ZoëLi", "Zoë-Li", "Zoë Li 2"))
   rows = "{one},70\n{other},30"
-  agreement = combine(parse("item,{one}\n{rows}"), parse("item,{other}\n{rows}"), equal, [other])
+  sheets = Sheets { maya: rows, noor: rows, maya_name: one, noor_name: other }
+  agreement = sheets.combined(indivisible: [other])
   expect agreement.partnership.items.map(item => item.is_indivisible) == [false, true]
 }

@@ -1,96 +1,80 @@
 // These tests run the real main on a simulated machine.
 import unicode
-import server/scenarios { CommandResult, run_command, start_command, write_file }
+import server/scenarios { CommandResult, start_command }
 import ./alternative { closest_whole }
 import ./division { Division }
 import ./payment { Worth }
 import ./proposal { propose }
 import ./testing/readback { Printed, check_payment, check_report }
 import ./testing/samples { LongSample, Row, Stake, partnership_of }
+import ./testing/sheets { Sheets }
 import ./workable { best_workable }
 
-fn with_tool(scene: fn()) {
-  scenarios.run(
-    main,
-    autostart: false,
-    files: [
-      ("maya", "item,Maya\nName,70\nMats,30\n"),
-      ("noor", "item,Noor\nMats,50\nName,50\n"),
-      ("short", "item,Noor\nMats,50\nName,49\n"),
-      ("other", "item,Noor\nMats,50\nSign,50\n"),
-    ],
-    scene,
-  )
+// Only this file can name main, so the other files' scenes start here too.
+pub fn with_tool(files: [(Str, [u8])], scene: fn()) {
+  scenarios.run(main, autostart: false, files: files, scene)
 }
 
+const alike = Sheets("Name,70\nMats,30", "Mats,50\nName,50")
+const reworded = Sheets("Name,70\nMats,30", "Mats,50\nSign,50")
+
 test "the shares are in the order of the sheets" with scenarios {
-  with_tool(() => {
-    // 70 + 30x is to 50(1 - x) as 3 is to 2 when x is 1/21.
-    run = run_command("maya noor --shares 60:40")
-    expect run.exit_code == 0 and run.stderr == ""
-    expect run.stdout.contains("Maya has 71 3/7 and Noor has 47 13/21: exactly 3:2.")
-    expect run_command("noor maya --shares 40:60").stdout
-      .contains("Noor has 47 13/21 and Maya has 71 3/7: exactly 2:3.")
-  })
+  // 70 + 30x is to 50(1 - x) as 3 is to 2 when x is 1/21.
+  run = alike.run("maya noor --shares 60:40")
+  expect run.exit_code == 0 and run.stderr == ""
+  expect run.stdout.contains("Maya has 71 3/7 and Noor has 47 13/21: exactly 3:2.")
+  expect alike.run("noor maya --shares 40:60").stdout
+    .contains("Noor has 47 13/21 and Maya has 71 3/7: exactly 2:3.")
 }
 
 test "splitting an indivisible item is reported, with the alternative's imbalance" with scenarios {
-  with_tool(() => {
-    run = run_command("maya noor --shares 60:40 --indivisible name --indivisible mats")
-    expect run.exit_code == 0
-    expect run.stdout.contains("\"Mats\" is marked indivisible")
+  run = alike.run("maya noor --shares 60:40 --indivisible name --indivisible mats")
+  expect run.exit_code == 0
+  expect run.stdout.contains("\"Mats\" is marked indivisible")
 
-    // In the proportion 3:2, their 70 + 50 points would be 72 and 48.
-    expect run.stdout.contains("Exact imbalance, in points: 2.\n")
-    expect run.stdout.contains("Noor is that much over")
-  })
+  // In the proportion 3:2, their 70 + 50 points would be 72 and 48.
+  expect run.stdout.contains("Exact imbalance, in points: 2.\n")
+  expect run.stdout.contains("Noor is that much over")
 }
 
 test "a mistake in the sheets exits with 1" with scenarios {
-  with_tool(() => {
-    expect run_command("maya short --shares 1:1") == CommandResult {
+  expect Sheets("Name,70\nMats,30", "Mats,50\nName,49").run("maya noor --shares 1:1")
+    == CommandResult {
       exit_code: 1,
-      stderr: "divide: short: the points add up to 99, but must add up to 100\n",
+      stderr: "divide: noor: the points add up to 99, but must add up to 100\n",
     }
 
-    expect run_command("maya other --shares 1:1") == CommandResult {
-      exit_code: 1,
-      stderr: "divide: \"Sign\" is on Noor's sheet, but not on Maya's\n",
-    }
-  })
+  expect reworded.run("maya noor --shares 1:1") == CommandResult {
+    exit_code: 1,
+    stderr: "divide: \"Sign\" is on Noor's sheet, but not on Maya's\n",
+  }
 }
 
 test "a wrong command line or a missing file exits with 2" with scenarios {
-  with_tool(() => {
-    expect run_command("maya x --shares 1:1")
-      == CommandResult { exit_code: 2, stderr: "divide: \"x\": no such file or folder\n" }
-    for arguments in ["maya noor", "maya noor --shares 100:0"] {
-      run = run_command(arguments)
-      expect run.exit_code == 2 and run.stdout == "" and run.stderr.contains("--shares")
-    }
-  })
+  expect alike.run("maya x --shares 1:1")
+    == CommandResult { exit_code: 2, stderr: "divide: \"x\": no such file or folder\n" }
+  for arguments in ["maya noor", "maya noor --shares 100:0"] {
+    run = alike.run(arguments)
+    expect run.exit_code == 2 and run.stdout == "" and run.stderr.contains("--shares")
+  }
 }
 
 test "percentages that don't add up to 100 exit with 2, and say so" with scenarios {
-  with_tool(() => {
-    for shares in ["60%:50%", "0.6:40%", "33%:66%", "0%:50%", "33.33333%:33.33333%"] {
-      run = run_command("maya noor --shares {shares}")
-      expect run.exit_code == 2 and run.stdout == ""
-      expect run.stderr.contains("percentages must add up to 100")
-    }
+  for shares in ["60%:50%", "0.6:40%", "33%:66%", "0%:50%", "33.33333%:33.33333%"] {
+    run = alike.run("maya noor --shares {shares}")
+    expect run.exit_code == 2 and run.stdout == ""
+    expect run.stderr.contains("percentages must add up to 100")
+  }
 
-    expect not run_command("maya noor --shares 100:0").stderr.contains("percentages")
-    expect run_command("maya noor --shares 60%:40") == run_command("maya noor --shares 3:2")
-  })
+  expect not alike.run("maya noor --shares 100:0").stderr.contains("percentages")
+  expect alike.run("maya noor --shares 60%:40") == alike.run("maya noor --shares 3:2")
 }
 
 test "a worth that isn't a plain amount exits with 2, and is named" with scenarios {
-  with_tool(() => {
-    for worth in ["48,000", "'$500'", "0", "-5", "1.234", "1000000000.01", "''", "-x", ""] {
-      run = run_command("maya noor --shares 50:50 --indivisible Name --worth {worth}")
-      expect run.exit_code == 2 and run.stdout == "" and run.stderr.contains("--worth")
-    }
-  })
+  for worth in ["48,000", "'$500'", "0", "-5", "1.234", "1000000000.01", "''", "-x", ""] {
+    run = alike.run("maya noor --shares 50:50 --indivisible Name --worth {worth}")
+    expect run.exit_code == 2 and run.stdout == "" and run.stderr.contains("--worth")
+  }
 }
 
 test "a second --worth or --shares exits with 2, and is named" with scenarios {
@@ -100,57 +84,44 @@ test "a second --worth or --shares exits with 2, and is named" with scenarios {
     ("--shares 1:1 --shares 1:1", "--shares"),
     ("--shares 0:0 --worth 48000 --shares=65:35", "--shares"),
   )
-  with_tool(() => {
-    run = run_command("maya noor {options}")
-    expect run.exit_code == 2 and run.stdout == ""
-    expect run.stderr.contains("{named} was given twice")
-  })
+  run = alike.run("maya noor {options}")
+  expect run.exit_code == 2 and run.stdout == ""
+  expect run.stderr.contains("{named} was given twice")
 }
 
 test "--same and --indivisible may be repeated, even with the same value" with scenarios {
-  with_tool(() => {
-    options = "--same Name=Sign --indivisible Name"
-    once = run_command("maya other --shares 1:1 {options}")
-    expect once.exit_code == 0
-    expect run_command("maya other --shares 1:1 {options} {options}") == once
-  })
+  options = "--same Name=Sign --indivisible Name"
+  once = reworded.run("maya noor --shares 1:1 {options}")
+  expect once.exit_code == 0
+  expect reworded.run("maya noor --shares 1:1 {options} {options}") == once
 }
 
 test "the help explains the workable division and the payment" with scenarios {
-  with_tool(() => {
-    help = run_command("--help").stdout
-    expect help.contains("best workable division") and help.contains("--worth AMOUNT")
-  })
+  help = alike.run("--help").stdout
+  expect help.contains("best workable division") and help.contains("--worth AMOUNT")
 }
 
 test "the help explains --same" with scenarios {
-  with_tool(() => {
-    help = run_command("--help").stdout
-    expect help.contains("--same FIRST=SECOND") and help.contains("FIRST can't contain an =")
-  })
+  help = alike.run("--help").stdout
+  expect help.contains("--same FIRST=SECOND") and help.contains("FIRST can't contain an =")
 }
 
 test "a match without two names exits with 2, and --same is named" with scenarios {
-  with_tool(() => {
-    for same in ["Mats", "'Mats= '", "' =Mats'", "=", "''", "", "Name=Sign --same Mats"] {
-      run = run_command("maya other --shares 50:50 --same {same}")
-      expect run.exit_code == 2 and run.stdout == "" and run.stderr.contains("--same")
-    }
-  })
+  for same in ["Mats", "'Mats= '", "' =Mats'", "=", "''", "", "Name=Sign --same Mats"] {
+    run = reworded.run("maya noor --shares 50:50 --same {same}")
+    expect run.exit_code == 2 and run.stdout == "" and run.stderr.contains("--same")
+  }
 }
 
 test "matches that disagree exit with 1" with scenarios {
-  with_tool(() => {
-    expect run_command("maya other --shares 1:1 --same Name=Sign --same Name=Mats")
-      == CommandResult {
-        exit_code: 1,
-        stderr: "divide: --same matches \"Name\" on Maya's sheet with two different items\n",
-      }
-  })
+  expect reworded.run("maya noor --shares 1:1 --same Name=Sign --same Name=Mats") == CommandResult {
+    exit_code: 1,
+    stderr: "divide: --same matches \"Name\" on Maya's sheet with two different items\n",
+  }
 }
 
 test "lost output exits with 3" with scenarios {
-  with_tool(() => {
+  alike.on_disk(() => {
     process = start_command("maya noor --shares 1:1")
     process.close_output()
     expect process.wait_for_exit(1m) == 3
@@ -159,7 +130,7 @@ test "lost output exits with 3" with scenarios {
 
 test "the report agrees with the sheets" (sample: LongSample, shares: Shares, worth: Worth)
     with scenarios {
-  with_tool(() => check_command(sample.rows(), shares, worth))
+  check_command(sample.rows(), shares, worth)
 }
 
 test "the same holds for small shares, which often balance exactly" (
@@ -168,23 +139,18 @@ test "the same holds for small shares, which often balance exactly" (
   second: Stake,
   worth: Worth,
 ) with scenarios {
-  with_tool(() => check_command(sample.rows(), Shares { first, second }, worth))
+  check_command(sample.rows(), Shares { first, second }, worth)
 }
 
-// Noor lists the items in the opposite order, and in capitals.
 fn check_command(rows: [Row], shares: Shares, worth: Worth) {
-  maya = rows.map(row => "{row.name},{row.first}\n")
-  noor = rows.reversed().map(row => "{row.name.upper_ascii()},{row.second}\n")
-  write_file("maya", "item,Maya\n{maya.join("")}")
-  write_file("noor", "item,Noor\n{noor.join("")}")
+  sheets = Sheets.of(rows, (_, name) => name.upper_ascii())
   marks = rows.filter(row => row.is_indivisible).map(row => " --indivisible '{row.name}'")
   proportion = "{written_share(shares.first)}:{written_share(shares.second)}"
   arguments = "maya noor --shares {proportion}{marks.join("")}"
-  run = run_command(arguments)
-  expect run.exit_code == 0 and run.stderr == ""
+  plain = sheets.report(arguments)
 
   // The report's divisions have to be the ones that the claims are about.
-  printed = check_report(run.stdout, rows, shares)
+  printed = check_report(plain, rows, shares)
   proposal = propose(partnership_of(rows, shares))
   check_owners(printed[0], proposal)
   if printed.size > 1 {
@@ -198,9 +164,8 @@ fn check_command(rows: [Row], shares: Shares, worth: Worth) {
   }
 
   // A worth changes nothing but the end.
-  priced = run_command("{arguments} --worth {worth}")
-  expect priced.exit_code == 0 and priced.stderr == ""
-  added = priced.stdout.strip_prefix(run.stdout) else panic("--worth changed the report")
+  priced = sheets.report("{arguments} --worth {worth}")
+  added = priced.strip_prefix(plain) else panic("--worth changed the report")
   check_payment(added, printed[printed.size - 1], rows, shares, worth)
 }
 
@@ -211,13 +176,12 @@ test "matching renamed items only adds their lines to the report" (
   shift: u8,
 ) with scenarios {
   rows = sample.rows()
-  maya = rows.map(row => "{row.name},{row.first}").join("\n")
-  var noor = "", renamed = "", marks = "", options = "", lines = ""
+
+  // Every other item takes a name further on, which is often that of another item of Maya's.
+  var renamed = List<Text>(), marks = "", options = "", lines = ""
   for at, row in rows {
-    // Every other item takes a name further on, which is often that of another item of Maya's.
     name = if at % 2 == 0 { "LOT {at + 2 * (shift % 4)}" } else { row.name }
-    noor = "{row.name},{row.second}\n{noor}"
-    renamed = "{name},{row.second}\n{renamed}"
+    renamed.push(name)
     if row.is_indivisible { marks += " --indivisible '{row.name}'" }
     if at % 2 == 0 {
       options = " --same '{row.name.lower_ascii()} = {name.lower_ascii()}'{options}"
@@ -226,11 +190,10 @@ test "matching renamed items only adds their lines to the report" (
   }
 
   arguments = "maya noor --shares {first}:{second} --worth 48000{marks}"
-  with_tool(() => {
-    plain = report_on(maya, noor, arguments)
-    (ownership, some(rest)) = plain.cut('\n') else panic("{plain}")
-    expect report_on(maya, renamed, arguments + options) == "{ownership}\n{lines}{rest}"
-  })
+  plain = Sheets.of(rows, (_, name) => copy name).report(arguments)
+  (ownership, some(rest)) = plain.cut('\n') else panic("{plain}")
+  expect Sheets.of(rows, (at, _) => renamed[at]).report(arguments + options)
+    == "{ownership}\n{lines}{rest}"
 }
 
 // Another way to write a name, which mustn't show in the report.
@@ -261,39 +224,32 @@ fn Spelling.apply(self, name: Str) -> Text {
 
 // This report has every kind of line that names a partner or an item.
 fn report_spelled(spell: fn(Int, Str) -> Text) -> Text {
-  write_file(
-    "maya",
-    """
-      item,"{spell(0, "Maya Rao")}"
+  sheets = Sheets {
+    maya_name: "\"{spell(0, "Maya Rao")}\"",
+    maya: """
       "{spell(1, "The studio name")}",60
       "{spell(2, "Yoga mats")}",5
       "{spell(3, "Evening slots")}",35
       "{spell(4, "Potted fern")}",0
       """,
-  )
-  write_file(
-    "noor",
-    """
-      item,"{spell(5, "Noor Ali")}"
+    noor_name: "\"{spell(5, "Noor Ali")}\"",
+    noor: """
       "{spell(6, "The studio name")}",70
       "{spell(7, "Mats and props")}",30
       "{spell(8, "Evening slots")}",0
       "{spell(9, "Potted fern")}",0
       """,
-  )
+  }
+
   same = "{spell(10, "Yoga mats")}={spell(11, "Mats and props")}"
   marked = spell(12, "The studio name")
-  run = run_command("maya noor --shares 2:1 --worth 48000 --same '{same}' --indivisible '{marked}'")
-  expect run.exit_code == 0 and run.stderr == ""
-  run.stdout
+  sheets.report("maya noor --shares 2:1 --worth 48000 --same '{same}' --indivisible '{marked}'")
 }
 
 test "the report is the same, however each name is spelled" (spellings: [Spelling; 13])
     with scenarios {
-  with_tool(() => {
-    expect report_spelled((at, name) => spellings[at].apply(name))
-      == report_spelled((_, name) => copy name)
-  })
+  expect report_spelled((at, name) => spellings[at].apply(name))
+    == report_spelled((_, name) => copy name)
 }
 
 // A piece of a name, and what a reader takes it for.
@@ -319,28 +275,22 @@ test "an item's name ends in (indivisible) just when it was marked so" (
 ) with scenarios {
   name = "Rug{scraps.map(scrap => scrap.text).join("")}"
   looks_marked = scraps.map(scrap => scrap.seen).join("").trim().ends_with("(indivisible)")
-  (sheets, same) = if is_first {
-    ("maya noor", "{name}=Name")
-  } else {
-    ("noor maya", "Name={name}")
-  }
+  (files, same) = if is_first { ("maya noor", "{name}=Name") } else { ("noor maya", "Name={name}") }
 
   mark = if is_marked { " --indivisible '{name}'" } else { "" }
-  with_tool(() => {
-    write_file("maya", "item,Maya\nMats,40\n\"{name}\",60\n")
-    run = run_command("{sheets} --shares 1:1 --same '{same}'{mark}")
-    if looks_marked {
-      expect run.exit_code == 1 and run.stdout == ""
-      expect run.stderr.contains("maya: line 3: ") and run.stderr.contains("use --indivisible")
-    } else {
-      expect run.exit_code == 0
-      row = run.stdout.lines()
-          .first_where(line => line.starts_with(if is_first { "Rug" } else { "Name" }))
-        else panic("{run.stdout}")
-      cell = unicode.split_prefix_where(row, char => not char.is_digit()).0
-      expect cell.trim().ends_with("(indivisible)") == is_marked
-    }
-  })
+  sheets = Sheets("Mats,40\n\"{name}\",60", "Mats,50\nName,50")
+  run = sheets.run("{files} --shares 1:1 --same '{same}'{mark}")
+  if looks_marked {
+    expect run.exit_code == 1 and run.stdout == ""
+    expect run.stderr.contains("maya: line 3: ") and run.stderr.contains("use --indivisible")
+  } else {
+    expect run.exit_code == 0
+    row = run.stdout.lines()
+        .first_where(line => line.starts_with(if is_first { "Rug" } else { "Name" }))
+      else panic("{run.stdout}")
+    cell = unicode.split_prefix_where(row, char => not char.is_digit()).0
+    expect cell.trim().ends_with("(indivisible)") == is_marked
+  }
 }
 
 fn written_share(share: Int) -> Text { "{share / 10_000}.{(share % 10_000).zero_pad(4)}" }
@@ -351,890 +301,853 @@ fn check_owners(printed: Printed, division: Division) {
   expect (division.split is none) == (printed.parts == 1)
 }
 
-// Runs the command on these sheets, which are in files named for their partners.
-fn report_on(maya: Str, noor: Str, arguments: Str) -> Text {
-  write_file("maya", "item,Maya\n{maya}\n")
-  write_file("noor", "item,Noor\n{noor}\n")
-  run = run_command(arguments)
-  expect run.exit_code == 0 and run.stderr == ""
-  run.stdout
-}
-
 test "the alternative doesn't cost Noor 40 points that help no one" with scenarios {
-  with_tool(() => {
-    maya = "Mats,50\nClient list,50"
-    noor = "Mats,30\nClient list,70"
-    expect report_on(maya, noor, "maya noor --shares 60:40") == """
-      Ownership: Maya 60%, Noor 40% (3:2)
+  sheets = Sheets("Mats,50\nClient list,50", "Mats,30\nClient list,70")
+  expect sheets.report("maya noor --shares 60:40") == """
+    Ownership: Maya 60%, Noor 40% (3:2)
 
-      Proposal
-      --------
+    Proposal
+    --------
 
-      Item         Maya's points  Noor's points  Goes to
-      Mats                    50             30  Maya
-      Client list             50             70  split: 11/31 to Maya, 20/31 to Noor
+    Item         Maya's points  Noor's points  Goes to
+    Mats                    50             30  Maya
+    Client list             50             70  split: 11/31 to Maya, 20/31 to Noor
 
-      In points         Maya's view             Noor's view
-      Maya receives     67 23/31 (about 67.74)  54 26/31 (about 54.84)
-      Noor receives     32 8/31 (about 32.26)   45 5/31 (about 45.16)
-      Own share of 100  60                      40
+    In points         Maya's view             Noor's view
+    Maya receives     67 23/31 (about 67.74)  54 26/31 (about 54.84)
+    Noor receives     32 8/31 (about 32.26)   45 5/31 (about 45.16)
+    Own share of 100  60                      40
 
-      By their own points, Maya has 67 23/31 and Noor has 45 5/31: exactly 3:2.
+    By their own points, Maya has 67 23/31 and Noor has 45 5/31: exactly 3:2.
 
-      Closest alternative that splits nothing
-      ---------------------------------------
+    Closest alternative that splits nothing
+    ---------------------------------------
 
-      Item         Maya's points  Noor's points  Goes to
-      Mats                    50             30  Maya
-      Client list             50             70  Noor (changed)
+    Item         Maya's points  Noor's points  Goes to
+    Mats                    50             30  Maya
+    Client list             50             70  Noor (changed)
 
-      In points         Maya's view  Noor's view
-      Maya receives     50           30
-      Noor receives     50           70
-      Own share of 100  60           40
+    In points         Maya's view  Noor's view
+    Maya receives     50           30
+    Noor receives     50           70
+    Own share of 100  60           40
 
-      By their own points, Maya has 50 and Noor has 70.
-      Exact imbalance, in points: 22.
-      Against a 3:2 division of their total, Noor is that much over and Maya that much under.
+    By their own points, Maya has 50 and Noor has 70.
+    Exact imbalance, in points: 22.
+    Against a 3:2 division of their total, Noor is that much over and Maya that much under.
 
-      """
-  })
+    """
 }
 
 test "the alternative hands back an item that the proposal shares for 0 points" with scenarios {
-  with_tool(() => {
-    maya = "Studio name,100\nMats,0"
-    noor = "Studio name,60\nMats,40"
-    expect report_on(maya, noor, "noor maya --shares 10%:90") == """
-      Ownership: Noor 10%, Maya 90% (1:9)
+  sheets = Sheets("Studio name,100\nMats,0", "Studio name,60\nMats,40")
+  expect sheets.report("noor maya --shares 10%:90") == """
+    Ownership: Noor 10%, Maya 90% (1:9)
 
-      Proposal
-      --------
+    Proposal
+    --------
 
-      Item         Noor's points  Maya's points  Goes to
-      Mats                    40              0  split: 5/18 to Noor, 13/18 to Maya
-      Studio name             60            100  Maya
+    Item         Noor's points  Maya's points  Goes to
+    Mats                    40              0  split: 5/18 to Noor, 13/18 to Maya
+    Studio name             60            100  Maya
 
-      In points         Noor's view           Maya's view
-      Noor receives     11 1/9 (about 11.11)  0
-      Maya receives     88 8/9 (about 88.89)  100
-      Own share of 100  10                    90
+    In points         Noor's view           Maya's view
+    Noor receives     11 1/9 (about 11.11)  0
+    Maya receives     88 8/9 (about 88.89)  100
+    Own share of 100  10                    90
 
-      By their own points, Noor has 11 1/9 and Maya has 100: exactly 1:9.
-      Note: Maya gave "Mats" 0 points, so gains nothing from it.
+    By their own points, Noor has 11 1/9 and Maya has 100: exactly 1:9.
+    Note: Maya gave "Mats" 0 points, so gains nothing from it.
 
-      Closest alternative that splits nothing
-      ---------------------------------------
+    Closest alternative that splits nothing
+    ---------------------------------------
 
-      Item         Noor's points  Maya's points  Goes to
-      Mats                    40              0  Noor (changed)
-      Studio name             60            100  Maya
+    Item         Noor's points  Maya's points  Goes to
+    Mats                    40              0  Noor (changed)
+    Studio name             60            100  Maya
 
-      In points         Noor's view  Maya's view
-      Noor receives     40           0
-      Maya receives     60           100
-      Own share of 100  10           90
+    In points         Noor's view  Maya's view
+    Noor receives     40           0
+    Maya receives     60           100
+    Own share of 100  10           90
 
-      By their own points, Noor has 40 and Maya has 100.
-      Exact imbalance, in points: 26.
-      Against a 1:9 division of their total, Noor is that much over and Maya that much under.
+    By their own points, Noor has 40 and Maya has 100.
+    Exact imbalance, in points: 26.
+    Against a 1:9 division of their total, Noor is that much over and Maya that much under.
 
-      """
-  })
+    """
 }
 
 test "the alternative passes over a beaten division that's exactly in proportion" with scenarios {
-  with_tool(() => {
-    maya = "Studio name,30\nMorning slots,40\nEvening slots,15\nClient list,10\nSound system,5"
-    noor = "Studio name,20\nMorning slots,25\nEvening slots,35\nClient list,5\nSound system,15"
-    expect report_on(maya, noor, "maya noor --shares 50%:50% --indivisible 'Studio name'") == """
-      Ownership: Maya 50%, Noor 50% (1:1)
+  sheets = Sheets(
+    "Studio name,30\nMorning slots,40\nEvening slots,15\nClient list,10\nSound system,5",
+    "Studio name,20\nMorning slots,25\nEvening slots,35\nClient list,5\nSound system,15",
+  )
+  expect sheets.report("maya noor --shares 50%:50% --indivisible 'Studio name'") == """
+    Ownership: Maya 50%, Noor 50% (1:1)
 
-      "Studio name" is marked indivisible, but the proposal would need to split it.
-      The workable division below keeps it whole, and is still exact.
+    "Studio name" is marked indivisible, but the proposal would need to split it.
+    The workable division below keeps it whole, and is still exact.
 
-      Proposal (can't be carried out as it stands)
-      --------------------------------------------
+    Proposal (can't be carried out as it stands)
+    --------------------------------------------
 
-      Item                       Maya's points  Noor's points  Goes to
-      Client list                           10              5  Maya
-      Morning slots                         40             25  Maya
-      Studio name (indivisible)             30             20  split: 2/5 to Maya, 3/5 to Noor
-      Evening slots                         15             35  Noor
-      Sound system                           5             15  Noor
+    Item                       Maya's points  Noor's points  Goes to
+    Client list                           10              5  Maya
+    Morning slots                         40             25  Maya
+    Studio name (indivisible)             30             20  split: 2/5 to Maya, 3/5 to Noor
+    Evening slots                         15             35  Noor
+    Sound system                           5             15  Noor
 
-      In points         Maya's view  Noor's view
-      Maya receives     62           38
-      Noor receives     38           62
-      Own share of 100  50           50
+    In points         Maya's view  Noor's view
+    Maya receives     62           38
+    Noor receives     38           62
+    Own share of 100  50           50
 
-      By their own points, Maya has 62 and Noor has 62: exactly 1:1.
+    By their own points, Maya has 62 and Noor has 62: exactly 1:1.
 
-      Best workable division
-      ----------------------
+    Best workable division
+    ----------------------
 
-      Item                       Maya's points  Noor's points  Goes to
-      Client list                           10              5  Maya
-      Studio name (indivisible)             30             20  Maya (changed)
-      Morning slots                         40             25  split: 7/13 to Maya, 6/13 to Noor (changed)
-      Evening slots                         15             35  Noor
-      Sound system                           5             15  Noor
+    Item                       Maya's points  Noor's points  Goes to
+    Client list                           10              5  Maya
+    Studio name (indivisible)             30             20  Maya (changed)
+    Morning slots                         40             25  split: 7/13 to Maya, 6/13 to Noor (changed)
+    Evening slots                         15             35  Noor
+    Sound system                           5             15  Noor
 
-      In points         Maya's view            Noor's view
-      Maya receives     61 7/13 (about 61.54)  38 6/13 (about 38.46)
-      Noor receives     38 6/13 (about 38.46)  61 7/13 (about 61.54)
-      Own share of 100  50                     50
+    In points         Maya's view            Noor's view
+    Maya receives     61 7/13 (about 61.54)  38 6/13 (about 38.46)
+    Noor receives     38 6/13 (about 38.46)  61 7/13 (about 61.54)
+    Own share of 100  50                     50
 
-      By their own points, Maya has 61 7/13 and Noor has 61 7/13: exactly 1:1.
-      Against the proposal, Maya gives up 6/13 (about 0.46) and Noor gives up 6/13 (about 0.46).
+    By their own points, Maya has 61 7/13 and Noor has 61 7/13: exactly 1:1.
+    Against the proposal, Maya gives up 6/13 (about 0.46) and Noor gives up 6/13 (about 0.46).
 
-      Closest alternative that splits nothing
-      ---------------------------------------
+    Closest alternative that splits nothing
+    ---------------------------------------
 
-      Item                       Maya's points  Noor's points  Goes to
-      Morning slots                         40             25  Maya
-      Studio name (indivisible)             30             20  Maya (changed)
-      Client list                           10              5  Noor (changed)
-      Evening slots                         15             35  Noor
-      Sound system                           5             15  Noor
+    Item                       Maya's points  Noor's points  Goes to
+    Morning slots                         40             25  Maya
+    Studio name (indivisible)             30             20  Maya (changed)
+    Client list                           10              5  Noor (changed)
+    Evening slots                         15             35  Noor
+    Sound system                           5             15  Noor
 
-      In points         Maya's view  Noor's view
-      Maya receives     70           45
-      Noor receives     30           55
-      Own share of 100  50           50
+    In points         Maya's view  Noor's view
+    Maya receives     70           45
+    Noor receives     30           55
+    Own share of 100  50           50
 
-      By their own points, Maya has 70 and Noor has 55.
-      Exact imbalance, in points: 7 1/2 (7.50).
-      Against a 1:1 division of their total, Maya is that much over and Noor that much under.
+    By their own points, Maya has 70 and Noor has 55.
+    Exact imbalance, in points: 7 1/2 (7.50).
+    Against a 1:1 division of their total, Maya is that much over and Noor that much under.
 
-      """
-  })
+    """
 }
 
 test "of two equally close divisions, the alternative is the one that isn't beaten" with scenarios {
-  with_tool(() => {
-    maya = "Studio name,35\nMorning slots,20\nEvening slots,5\nClient list,15\nSound system,25"
-    noor = "Studio name,35\nMorning slots,5\nEvening slots,20\nClient list,5\nSound system,35"
-    expect report_on(maya, noor, "maya noor --shares 1:1 --indivisible 'Studio name'") == """
-      Ownership: Maya 50%, Noor 50% (1:1)
+  sheets = Sheets(
+    "Studio name,35\nMorning slots,20\nEvening slots,5\nClient list,15\nSound system,25",
+    "Studio name,35\nMorning slots,5\nEvening slots,20\nClient list,5\nSound system,35",
+  )
+  expect sheets.report("maya noor --shares 1:1 --indivisible 'Studio name'") == """
+    Ownership: Maya 50%, Noor 50% (1:1)
 
-      "Studio name" is marked indivisible, but the proposal would need to split it.
-      The workable division below keeps it whole, and is still exact.
+    "Studio name" is marked indivisible, but the proposal would need to split it.
+    The workable division below keeps it whole, and is still exact.
 
-      Proposal (can't be carried out as it stands)
-      --------------------------------------------
+    Proposal (can't be carried out as it stands)
+    --------------------------------------------
 
-      Item                       Maya's points  Noor's points  Goes to
-      Morning slots                         20              5  Maya
-      Client list                           15              5  Maya
-      Studio name (indivisible)             35             35  split: 11/14 to Maya, 3/14 to Noor
-      Sound system                          25             35  Noor
-      Evening slots                          5             20  Noor
+    Item                       Maya's points  Noor's points  Goes to
+    Morning slots                         20              5  Maya
+    Client list                           15              5  Maya
+    Studio name (indivisible)             35             35  split: 11/14 to Maya, 3/14 to Noor
+    Sound system                          25             35  Noor
+    Evening slots                          5             20  Noor
 
-      In points         Maya's view     Noor's view
-      Maya receives     62 1/2 (62.50)  37 1/2 (37.50)
-      Noor receives     37 1/2 (37.50)  62 1/2 (62.50)
-      Own share of 100  50              50
+    In points         Maya's view     Noor's view
+    Maya receives     62 1/2 (62.50)  37 1/2 (37.50)
+    Noor receives     37 1/2 (37.50)  62 1/2 (62.50)
+    Own share of 100  50              50
 
-      By their own points, Maya has 62 1/2 and Noor has 62 1/2: exactly 1:1.
+    By their own points, Maya has 62 1/2 and Noor has 62 1/2: exactly 1:1.
 
-      Best workable division
-      ----------------------
+    Best workable division
+    ----------------------
 
-      Item                       Maya's points  Noor's points  Goes to
-      Morning slots                         20              5  Maya
-      Studio name (indivisible)             35             35  Maya (changed)
-      Client list                           15              5  split: 1/4 to Maya, 3/4 to Noor (changed)
-      Sound system                          25             35  Noor
-      Evening slots                          5             20  Noor
+    Item                       Maya's points  Noor's points  Goes to
+    Morning slots                         20              5  Maya
+    Studio name (indivisible)             35             35  Maya (changed)
+    Client list                           15              5  split: 1/4 to Maya, 3/4 to Noor (changed)
+    Sound system                          25             35  Noor
+    Evening slots                          5             20  Noor
 
-      In points         Maya's view     Noor's view
-      Maya receives     58 3/4 (58.75)  41 1/4 (41.25)
-      Noor receives     41 1/4 (41.25)  58 3/4 (58.75)
-      Own share of 100  50              50
+    In points         Maya's view     Noor's view
+    Maya receives     58 3/4 (58.75)  41 1/4 (41.25)
+    Noor receives     41 1/4 (41.25)  58 3/4 (58.75)
+    Own share of 100  50              50
 
-      By their own points, Maya has 58 3/4 and Noor has 58 3/4: exactly 1:1.
-      Against the proposal, Maya gives up 3 3/4 (3.75) and Noor gives up 3 3/4 (3.75).
+    By their own points, Maya has 58 3/4 and Noor has 58 3/4: exactly 1:1.
+    Against the proposal, Maya gives up 3 3/4 (3.75) and Noor gives up 3 3/4 (3.75).
 
-      Closest alternative that splits nothing
-      ---------------------------------------
+    Closest alternative that splits nothing
+    ---------------------------------------
 
-      Item                       Maya's points  Noor's points  Goes to
-      Morning slots                         20              5  Maya
-      Studio name (indivisible)             35             35  Maya (changed)
-      Client list                           15              5  Noor (changed)
-      Sound system                          25             35  Noor
-      Evening slots                          5             20  Noor
+    Item                       Maya's points  Noor's points  Goes to
+    Morning slots                         20              5  Maya
+    Studio name (indivisible)             35             35  Maya (changed)
+    Client list                           15              5  Noor (changed)
+    Sound system                          25             35  Noor
+    Evening slots                          5             20  Noor
 
-      In points         Maya's view  Noor's view
-      Maya receives     55           40
-      Noor receives     45           60
-      Own share of 100  50           50
+    In points         Maya's view  Noor's view
+    Maya receives     55           40
+    Noor receives     45           60
+    Own share of 100  50           50
 
-      By their own points, Maya has 55 and Noor has 60.
-      Exact imbalance, in points: 2 1/2 (2.50).
-      Against a 1:1 division of their total, Noor is that much over and Maya that much under.
+    By their own points, Maya has 55 and Noor has 60.
+    Exact imbalance, in points: 2 1/2 (2.50).
+    Against a 1:1 division of their total, Noor is that much over and Maya that much under.
 
-      """
-  })
+    """
 }
 
 test "a proposal that splits nothing stands alone, even if it wastes points" with scenarios {
-  with_tool(() => {
-    maya = "Studio name,100\nMats,0\nBlocks,0"
-    noor = "Studio name,50\nMats,30\nBlocks,20"
-    expect report_on(maya, noor, "maya noor --shares 100:20") == """
-      Ownership: Maya 83 1/3%, Noor 16 2/3% (5:1)
+  sheets = Sheets("Studio name,100\nMats,0\nBlocks,0", "Studio name,50\nMats,30\nBlocks,20")
+  expect sheets.report("maya noor --shares 100:20") == """
+    Ownership: Maya 83 1/3%, Noor 16 2/3% (5:1)
 
-      Proposal
-      --------
+    Proposal
+    --------
 
-      Item         Maya's points  Noor's points  Goes to
-      Studio name            100             50  Maya
-      Mats                     0             30  Maya
-      Blocks                   0             20  Noor
+    Item         Maya's points  Noor's points  Goes to
+    Studio name            100             50  Maya
+    Mats                     0             30  Maya
+    Blocks                   0             20  Noor
 
-      In points         Maya's view           Noor's view
-      Maya receives     100                   80
-      Noor receives     0                     20
-      Own share of 100  83 1/3 (about 83.33)  16 2/3 (about 16.67)
+    In points         Maya's view           Noor's view
+    Maya receives     100                   80
+    Noor receives     0                     20
+    Own share of 100  83 1/3 (about 83.33)  16 2/3 (about 16.67)
 
-      By their own points, Maya has 100 and Noor has 20: exactly 5:1.
-      Note: Maya gave "Mats" 0 points, so gains nothing from it.
+    By their own points, Maya has 100 and Noor has 20: exactly 5:1.
+    Note: Maya gave "Mats" 0 points, so gains nothing from it.
 
-      Closest alternative that splits nothing
-      ---------------------------------------
+    Closest alternative that splits nothing
+    ---------------------------------------
 
-      The proposal splits nothing, so none is needed.
+    The proposal splits nothing, so none is needed.
 
-      """
-  })
+    """
 }
 
 test "the alternative keeps no item from the only partner who values it" with scenarios {
-  with_tool(() => {
-    maya = "Studio name,100\nMats,0"
-    noor = "Studio name,50\nMats,50"
-    expect report_on(maya, noor, "maya noor --shares 80:20 --indivisible 'Studio name'") == """
-      Ownership: Maya 80%, Noor 20% (4:1)
+  sheets = Sheets("Studio name,100\nMats,0", "Studio name,50\nMats,50")
+  expect sheets.report("maya noor --shares 80:20 --indivisible 'Studio name'") == """
+    Ownership: Maya 80%, Noor 20% (4:1)
 
-      Proposal
-      --------
+    Proposal
+    --------
 
-      Item                       Maya's points  Noor's points  Goes to
-      Studio name (indivisible)            100             50  Maya
-      Mats                                   0             50  split: 1/2 to Maya, 1/2 to Noor
+    Item                       Maya's points  Noor's points  Goes to
+    Studio name (indivisible)            100             50  Maya
+    Mats                                   0             50  split: 1/2 to Maya, 1/2 to Noor
 
-      In points         Maya's view  Noor's view
-      Maya receives     100          75
-      Noor receives     0            25
-      Own share of 100  80           20
+    In points         Maya's view  Noor's view
+    Maya receives     100          75
+    Noor receives     0            25
+    Own share of 100  80           20
 
-      By their own points, Maya has 100 and Noor has 25: exactly 4:1.
-      Note: Maya gave "Mats" 0 points, so gains nothing from it.
+    By their own points, Maya has 100 and Noor has 25: exactly 4:1.
+    Note: Maya gave "Mats" 0 points, so gains nothing from it.
 
-      Closest alternative that splits nothing
-      ---------------------------------------
+    Closest alternative that splits nothing
+    ---------------------------------------
 
-      Item                       Maya's points  Noor's points  Goes to
-      Studio name (indivisible)            100             50  Maya
-      Mats                                   0             50  Noor (changed)
+    Item                       Maya's points  Noor's points  Goes to
+    Studio name (indivisible)            100             50  Maya
+    Mats                                   0             50  Noor (changed)
 
-      In points         Maya's view  Noor's view
-      Maya receives     100          50
-      Noor receives     0            50
-      Own share of 100  80           20
+    In points         Maya's view  Noor's view
+    Maya receives     100          50
+    Noor receives     0            50
+    Own share of 100  80           20
 
-      By their own points, Maya has 100 and Noor has 50.
-      Exact imbalance, in points: 20.
-      Against a 4:1 division of their total, Noor is that much over and Maya that much under.
+    By their own points, Maya has 100 and Noor has 50.
+    Exact imbalance, in points: 20.
+    Against a 4:1 division of their total, Noor is that much over and Maya that much under.
 
-      """
-  })
+    """
 }
 
 test "the report settles it in kind, and in money" with scenarios {
-  with_tool(() => {
-    maya = "Studio name,35\nMorning slots,25\nEvening slots,10\nClient list,15\nMats and props,5\nSound system,10"
-    noor = "Studio name,30\nMorning slots,5\nEvening slots,30\nClient list,20\nMats and props,11\nSound system,4"
-    arguments = "maya noor --shares 50:50 --indivisible 'Studio name' --worth 48000"
-    expect report_on(maya, noor, arguments) == """
-      Ownership: Maya 50%, Noor 50% (1:1)
+  sheets = Sheets(
+    "Studio name,35\nMorning slots,25\nEvening slots,10\nClient list,15\nMats and props,5\nSound system,10",
+    "Studio name,30\nMorning slots,5\nEvening slots,30\nClient list,20\nMats and props,11\nSound system,4",
+  )
+  arguments = "maya noor --shares 50:50 --indivisible 'Studio name' --worth 48000"
+  expect sheets.report(arguments) == """
+    Ownership: Maya 50%, Noor 50% (1:1)
 
-      "Studio name" is marked indivisible, but the proposal would need to split it.
-      The workable division below keeps it whole, and is still exact.
+    "Studio name" is marked indivisible, but the proposal would need to split it.
+    The workable division below keeps it whole, and is still exact.
 
-      Proposal (can't be carried out as it stands)
-      --------------------------------------------
+    Proposal (can't be carried out as it stands)
+    --------------------------------------------
 
-      Item                       Maya's points  Noor's points  Goes to
-      Morning slots                         25              5  Maya
-      Sound system                          10              4  Maya
-      Studio name (indivisible)             35             30  split: 56/65 to Maya, 9/65 to Noor
-      Client list                           15             20  Noor
-      Mats and props                         5             11  Noor
-      Evening slots                         10             30  Noor
+    Item                       Maya's points  Noor's points  Goes to
+    Morning slots                         25              5  Maya
+    Sound system                          10              4  Maya
+    Studio name (indivisible)             35             30  split: 56/65 to Maya, 9/65 to Noor
+    Client list                           15             20  Noor
+    Mats and props                         5             11  Noor
+    Evening slots                         10             30  Noor
 
-      In points         Maya's view             Noor's view
-      Maya receives     65 2/13 (about 65.15)   34 11/13 (about 34.85)
-      Noor receives     34 11/13 (about 34.85)  65 2/13 (about 65.15)
-      Own share of 100  50                      50
+    In points         Maya's view             Noor's view
+    Maya receives     65 2/13 (about 65.15)   34 11/13 (about 34.85)
+    Noor receives     34 11/13 (about 34.85)  65 2/13 (about 65.15)
+    Own share of 100  50                      50
 
-      By their own points, Maya has 65 2/13 and Noor has 65 2/13: exactly 1:1.
+    By their own points, Maya has 65 2/13 and Noor has 65 2/13: exactly 1:1.
 
-      Best workable division
-      ----------------------
+    Best workable division
+    ----------------------
 
-      Item                       Maya's points  Noor's points  Goes to
-      Morning slots                         25              5  Maya
-      Studio name (indivisible)             35             30  Maya (changed)
-      Sound system                          10              4  split: 5/14 to Maya, 9/14 to Noor (changed)
-      Client list                           15             20  Noor
-      Mats and props                         5             11  Noor
-      Evening slots                         10             30  Noor
+    Item                       Maya's points  Noor's points  Goes to
+    Morning slots                         25              5  Maya
+    Studio name (indivisible)             35             30  Maya (changed)
+    Sound system                          10              4  split: 5/14 to Maya, 9/14 to Noor (changed)
+    Client list                           15             20  Noor
+    Mats and props                         5             11  Noor
+    Evening slots                         10             30  Noor
 
-      In points         Maya's view           Noor's view
-      Maya receives     63 4/7 (about 63.57)  36 3/7 (about 36.43)
-      Noor receives     36 3/7 (about 36.43)  63 4/7 (about 63.57)
-      Own share of 100  50                    50
+    In points         Maya's view           Noor's view
+    Maya receives     63 4/7 (about 63.57)  36 3/7 (about 36.43)
+    Noor receives     36 3/7 (about 36.43)  63 4/7 (about 63.57)
+    Own share of 100  50                    50
 
-      By their own points, Maya has 63 4/7 and Noor has 63 4/7: exactly 1:1.
-      Against the proposal, Maya gives up 1 53/91 (about 1.58) and Noor gives up 1 53/91 (about 1.58).
+    By their own points, Maya has 63 4/7 and Noor has 63 4/7: exactly 1:1.
+    Against the proposal, Maya gives up 1 53/91 (about 1.58) and Noor gives up 1 53/91 (about 1.58).
 
-      Closest alternative that splits nothing
-      ---------------------------------------
+    Closest alternative that splits nothing
+    ---------------------------------------
 
-      Item                       Maya's points  Noor's points  Goes to
-      Morning slots                         25              5  Maya
-      Studio name (indivisible)             35             30  Maya (changed)
-      Sound system                          10              4  Noor (changed)
-      Client list                           15             20  Noor
-      Mats and props                         5             11  Noor
-      Evening slots                         10             30  Noor
+    Item                       Maya's points  Noor's points  Goes to
+    Morning slots                         25              5  Maya
+    Studio name (indivisible)             35             30  Maya (changed)
+    Sound system                          10              4  Noor (changed)
+    Client list                           15             20  Noor
+    Mats and props                         5             11  Noor
+    Evening slots                         10             30  Noor
 
-      In points         Maya's view  Noor's view
-      Maya receives     60           35
-      Noor receives     40           65
-      Own share of 100  50           50
+    In points         Maya's view  Noor's view
+    Maya receives     60           35
+    Noor receives     40           65
+    Own share of 100  50           50
 
-      By their own points, Maya has 60 and Noor has 65.
-      Exact imbalance, in points: 2 1/2 (2.50).
-      Against a 1:1 division of their total, Noor is that much over and Maya that much under.
-      Everything together is worth 48000.00.
-      To make it exact, Noor pays Maya 1200.00.
+    By their own points, Maya has 60 and Noor has 65.
+    Exact imbalance, in points: 2 1/2 (2.50).
+    Against a 1:1 division of their total, Noor is that much over and Maya that much under.
+    Everything together is worth 48000.00.
+    To make it exact, Noor pays Maya 1200.00.
 
-      """
-  })
+    """
 }
 
 test "the workable division may move items far from the split" with scenarios {
-  with_tool(() => {
-    maya = "Studio name,44\nLease,23\nWebsite,14\nSound system,6\nMats,5\nEvening slots,8"
-    noor = "Studio name,43\nLease,18\nWebsite,18\nSound system,7\nMats,10\nEvening slots,4"
-    arguments = "maya noor --shares 60:40 --indivisible 'Studio name' --indivisible Lease --indivisible Website --indivisible 'Sound system'"
-    expect report_on(maya, noor, arguments) == """
-      Ownership: Maya 60%, Noor 40% (3:2)
+  sheets = Sheets(
+    "Studio name,44\nLease,23\nWebsite,14\nSound system,6\nMats,5\nEvening slots,8",
+    "Studio name,43\nLease,18\nWebsite,18\nSound system,7\nMats,10\nEvening slots,4",
+  )
+  arguments = "maya noor --shares 60:40 --indivisible 'Studio name' --indivisible Lease --indivisible Website --indivisible 'Sound system'"
+  expect sheets.report(arguments) == """
+    Ownership: Maya 60%, Noor 40% (3:2)
 
-      "Studio name" is marked indivisible, but the proposal would need to split it.
-      The workable division below keeps it whole, and is still exact.
+    "Studio name" is marked indivisible, but the proposal would need to split it.
+    The workable division below keeps it whole, and is still exact.
 
-      Proposal (can't be carried out as it stands)
-      --------------------------------------------
+    Proposal (can't be carried out as it stands)
+    --------------------------------------------
 
-      Item                        Maya's points  Noor's points  Goes to
-      Evening slots                           8              4  Maya
-      Lease (indivisible)                    23             18  Maya
-      Studio name (indivisible)              44             43  split: 172/217 to Maya, 45/217 to Noor
-      Sound system (indivisible)              6              7  Noor
-      Website (indivisible)                  14             18  Noor
-      Mats                                    5             10  Noor
+    Item                        Maya's points  Noor's points  Goes to
+    Evening slots                           8              4  Maya
+    Lease (indivisible)                    23             18  Maya
+    Studio name (indivisible)              44             43  split: 172/217 to Maya, 45/217 to Noor
+    Sound system (indivisible)              6              7  Noor
+    Website (indivisible)                  14             18  Noor
+    Mats                                    5             10  Noor
 
-      In points         Maya's view               Noor's view
-      Maya receives     65 190/217 (about 65.88)  56 18/217 (about 56.08)
-      Noor receives     34 27/217 (about 34.12)   43 199/217 (about 43.92)
-      Own share of 100  60                        40
+    In points         Maya's view               Noor's view
+    Maya receives     65 190/217 (about 65.88)  56 18/217 (about 56.08)
+    Noor receives     34 27/217 (about 34.12)   43 199/217 (about 43.92)
+    Own share of 100  60                        40
 
-      By their own points, Maya has 65 190/217 and Noor has 43 199/217: exactly 3:2.
+    By their own points, Maya has 65 190/217 and Noor has 43 199/217: exactly 3:2.
 
-      Best workable division
-      ----------------------
+    Best workable division
+    ----------------------
 
-      Item                        Maya's points  Noor's points  Goes to
-      Evening slots                           8              4  Maya
-      Studio name (indivisible)              44             43  Maya (changed)
-      Sound system (indivisible)              6              7  Maya (changed)
-      Mats                                    5             10  split: 11/20 to Maya, 9/20 to Noor (changed)
-      Lease (indivisible)                    23             18  Noor (changed)
-      Website (indivisible)                  14             18  Noor
+    Item                        Maya's points  Noor's points  Goes to
+    Evening slots                           8              4  Maya
+    Studio name (indivisible)              44             43  Maya (changed)
+    Sound system (indivisible)              6              7  Maya (changed)
+    Mats                                    5             10  split: 11/20 to Maya, 9/20 to Noor (changed)
+    Lease (indivisible)                    23             18  Noor (changed)
+    Website (indivisible)                  14             18  Noor
 
-      In points         Maya's view     Noor's view
-      Maya receives     60 3/4 (60.75)  59 1/2 (59.50)
-      Noor receives     39 1/4 (39.25)  40 1/2 (40.50)
-      Own share of 100  60              40
+    In points         Maya's view     Noor's view
+    Maya receives     60 3/4 (60.75)  59 1/2 (59.50)
+    Noor receives     39 1/4 (39.25)  40 1/2 (40.50)
+    Own share of 100  60              40
 
-      By their own points, Maya has 60 3/4 and Noor has 40 1/2: exactly 3:2.
-      Against the proposal, Maya gives up 5 109/868 (about 5.13) and Noor gives up 3 181/434 (about 3.42).
+    By their own points, Maya has 60 3/4 and Noor has 40 1/2: exactly 3:2.
+    Against the proposal, Maya gives up 5 109/868 (about 5.13) and Noor gives up 3 181/434 (about 3.42).
 
-      Closest alternative that splits nothing
-      ---------------------------------------
+    Closest alternative that splits nothing
+    ---------------------------------------
 
-      Item                        Maya's points  Noor's points  Goes to
-      Lease (indivisible)                    23             18  Maya
-      Studio name (indivisible)              44             43  Maya (changed)
-      Evening slots                           8              4  Noor (changed)
-      Sound system (indivisible)              6              7  Noor
-      Website (indivisible)                  14             18  Noor
-      Mats                                    5             10  Noor
+    Item                        Maya's points  Noor's points  Goes to
+    Lease (indivisible)                    23             18  Maya
+    Studio name (indivisible)              44             43  Maya (changed)
+    Evening slots                           8              4  Noor (changed)
+    Sound system (indivisible)              6              7  Noor
+    Website (indivisible)                  14             18  Noor
+    Mats                                    5             10  Noor
 
-      In points         Maya's view  Noor's view
-      Maya receives     67           61
-      Noor receives     33           39
-      Own share of 100  60           40
+    In points         Maya's view  Noor's view
+    Maya receives     67           61
+    Noor receives     33           39
+    Own share of 100  60           40
 
-      By their own points, Maya has 67 and Noor has 39.
-      Exact imbalance, in points: 3 2/5 (3.40).
-      Against a 3:2 division of their total, Maya is that much over and Noor that much under.
+    By their own points, Maya has 67 and Noor has 39.
+    Exact imbalance, in points: 3 2/5 (3.40).
+    Against a 3:2 division of their total, Maya is that much over and Noor that much under.
 
-      """
-  })
+    """
 }
 
 test "money is the only way if no division is workable" with scenarios {
-  with_tool(() => {
-    maya = "Studio name,80\nMats,5\nEvening slots,15"
-    noor = "Studio name,70\nMats,20\nEvening slots,10"
-    arguments = "maya noor --shares 1:1 --indivisible 'Studio name' --worth 12345.67"
-    expect report_on(maya, noor, arguments) == """
-      Ownership: Maya 50%, Noor 50% (1:1)
+  sheets =
+    Sheets("Studio name,80\nMats,5\nEvening slots,15", "Studio name,70\nMats,20\nEvening slots,10")
+  arguments = "maya noor --shares 1:1 --indivisible 'Studio name' --worth 12345.67"
+  expect sheets.report(arguments) == """
+    Ownership: Maya 50%, Noor 50% (1:1)
 
-      "Studio name" is marked indivisible, but the proposal would need to split it.
-      The alternative below keeps it whole.
+    "Studio name" is marked indivisible, but the proposal would need to split it.
+    The alternative below keeps it whole.
 
-      Proposal (can't be carried out as it stands)
-      --------------------------------------------
+    Proposal (can't be carried out as it stands)
+    --------------------------------------------
 
-      Item                       Maya's points  Noor's points  Goes to
-      Evening slots                         15             10  Maya
-      Studio name (indivisible)             80             70  split: 1/2 to Maya, 1/2 to Noor
-      Mats                                   5             20  Noor
+    Item                       Maya's points  Noor's points  Goes to
+    Evening slots                         15             10  Maya
+    Studio name (indivisible)             80             70  split: 1/2 to Maya, 1/2 to Noor
+    Mats                                   5             20  Noor
 
-      In points         Maya's view  Noor's view
-      Maya receives     55           45
-      Noor receives     45           55
-      Own share of 100  50           50
+    In points         Maya's view  Noor's view
+    Maya receives     55           45
+    Noor receives     45           55
+    Own share of 100  50           50
 
-      By their own points, Maya has 55 and Noor has 55: exactly 1:1.
+    By their own points, Maya has 55 and Noor has 55: exactly 1:1.
 
-      Best workable division
-      ----------------------
+    Best workable division
+    ----------------------
 
-      No division in exactly 1:1 keeps every indivisible item whole.
+    No division in exactly 1:1 keeps every indivisible item whole.
 
-      Closest alternative that splits nothing
-      ---------------------------------------
+    Closest alternative that splits nothing
+    ---------------------------------------
 
-      Item                       Maya's points  Noor's points  Goes to
-      Studio name (indivisible)             80             70  Maya (changed)
-      Evening slots                         15             10  Noor (changed)
-      Mats                                   5             20  Noor
+    Item                       Maya's points  Noor's points  Goes to
+    Studio name (indivisible)             80             70  Maya (changed)
+    Evening slots                         15             10  Noor (changed)
+    Mats                                   5             20  Noor
 
-      In points         Maya's view  Noor's view
-      Maya receives     80           70
-      Noor receives     20           30
-      Own share of 100  50           50
+    In points         Maya's view  Noor's view
+    Maya receives     80           70
+    Noor receives     20           30
+    Own share of 100  50           50
 
-      By their own points, Maya has 80 and Noor has 30.
-      Exact imbalance, in points: 25.
-      Against a 1:1 division of their total, Maya is that much over and Noor that much under.
-      Everything together is worth 12345.67.
-      To make it exact, Maya pays Noor about 3086.42.
+    By their own points, Maya has 80 and Noor has 30.
+    Exact imbalance, in points: 25.
+    Against a 1:1 division of their total, Maya is that much over and Noor that much under.
+    Everything together is worth 12345.67.
+    To make it exact, Maya pays Noor about 3086.42.
 
-      """
-  })
+    """
 }
 
 test "each drawback of the workable division is pointed out" with scenarios {
-  with_tool(() => {
-    maya = "Studio name,60\nMats,5\nEvening slots,35"
-    noor = "Studio name,70\nMats,30\nEvening slots,0"
-    arguments = "maya noor --shares 2:1 --indivisible 'Studio name'"
-    expect report_on(maya, noor, arguments) == """
-      Ownership: Maya 66 2/3%, Noor 33 1/3% (2:1)
+  sheets =
+    Sheets("Studio name,60\nMats,5\nEvening slots,35", "Studio name,70\nMats,30\nEvening slots,0")
+  arguments = "maya noor --shares 2:1 --indivisible 'Studio name'"
+  expect sheets.report(arguments) == """
+    Ownership: Maya 66 2/3%, Noor 33 1/3% (2:1)
 
-      "Studio name" is marked indivisible, but the proposal would need to split it.
-      The workable division below keeps it whole, and is still exact.
+    "Studio name" is marked indivisible, but the proposal would need to split it.
+    The workable division below keeps it whole, and is still exact.
 
-      Proposal (can't be carried out as it stands)
-      --------------------------------------------
+    Proposal (can't be carried out as it stands)
+    --------------------------------------------
 
-      Item                       Maya's points  Noor's points  Goes to
-      Evening slots                         35              0  Maya
-      Studio name (indivisible)             60             70  split: 33/40 to Maya, 7/40 to Noor
-      Mats                                   5             30  Noor
+    Item                       Maya's points  Noor's points  Goes to
+    Evening slots                         35              0  Maya
+    Studio name (indivisible)             60             70  split: 33/40 to Maya, 7/40 to Noor
+    Mats                                   5             30  Noor
 
-      In points         Maya's view           Noor's view
-      Maya receives     84 1/2 (84.50)        57 3/4 (57.75)
-      Noor receives     15 1/2 (15.50)        42 1/4 (42.25)
-      Own share of 100  66 2/3 (about 66.67)  33 1/3 (about 33.33)
+    In points         Maya's view           Noor's view
+    Maya receives     84 1/2 (84.50)        57 3/4 (57.75)
+    Noor receives     15 1/2 (15.50)        42 1/4 (42.25)
+    Own share of 100  66 2/3 (about 66.67)  33 1/3 (about 33.33)
 
-      By their own points, Maya has 84 1/2 and Noor has 42 1/4: exactly 2:1.
+    By their own points, Maya has 84 1/2 and Noor has 42 1/4: exactly 2:1.
 
-      Best workable division
-      ----------------------
+    Best workable division
+    ----------------------
 
-      Item                       Maya's points  Noor's points  Goes to
-      Studio name (indivisible)             60             70  Maya (changed)
-      Evening slots                         35              0  Noor (changed)
-      Mats                                   5             30  Noor
+    Item                       Maya's points  Noor's points  Goes to
+    Studio name (indivisible)             60             70  Maya (changed)
+    Evening slots                         35              0  Noor (changed)
+    Mats                                   5             30  Noor
 
-      In points         Maya's view           Noor's view
-      Maya receives     60                    70
-      Noor receives     40                    30
-      Own share of 100  66 2/3 (about 66.67)  33 1/3 (about 33.33)
+    In points         Maya's view           Noor's view
+    Maya receives     60                    70
+    Noor receives     40                    30
+    Own share of 100  66 2/3 (about 66.67)  33 1/3 (about 33.33)
 
-      By their own points, Maya has 60 and Noor has 30: exactly 2:1.
-      Against the proposal, Maya gives up 24 1/2 (24.50) and Noor gives up 12 1/4 (12.25).
-      Each gets less than their own share of 100.
-      The alternative below gives one partner more and the other at least as much.
-      Note: Noor gave "Evening slots" 0 points, so gains nothing from it.
+    By their own points, Maya has 60 and Noor has 30: exactly 2:1.
+    Against the proposal, Maya gives up 24 1/2 (24.50) and Noor gives up 12 1/4 (12.25).
+    Each gets less than their own share of 100.
+    The alternative below gives one partner more and the other at least as much.
+    Note: Noor gave "Evening slots" 0 points, so gains nothing from it.
 
-      Closest alternative that splits nothing
-      ---------------------------------------
+    Closest alternative that splits nothing
+    ---------------------------------------
 
-      Item                       Maya's points  Noor's points  Goes to
-      Evening slots                         35              0  Maya
-      Studio name (indivisible)             60             70  Maya (changed)
-      Mats                                   5             30  Noor
+    Item                       Maya's points  Noor's points  Goes to
+    Evening slots                         35              0  Maya
+    Studio name (indivisible)             60             70  Maya (changed)
+    Mats                                   5             30  Noor
 
-      In points         Maya's view           Noor's view
-      Maya receives     95                    70
-      Noor receives     5                     30
-      Own share of 100  66 2/3 (about 66.67)  33 1/3 (about 33.33)
+    In points         Maya's view           Noor's view
+    Maya receives     95                    70
+    Noor receives     5                     30
+    Own share of 100  66 2/3 (about 66.67)  33 1/3 (about 33.33)
 
-      By their own points, Maya has 95 and Noor has 30.
-      Exact imbalance, in points: 11 2/3 (about 11.67).
-      Against a 2:1 division of their total, Maya is that much over and Noor that much under.
+    By their own points, Maya has 95 and Noor has 30.
+    Exact imbalance, in points: 11 2/3 (about 11.67).
+    Against a 2:1 division of their total, Maya is that much over and Noor that much under.
 
-      """
-  })
+    """
 }
 
 test "an exact alternative is the workable division, and needs no payment" with scenarios {
-  with_tool(() => {
-    maya = "Lease,15\nStudio name,55\nMats,25\nWebsite,5"
-    noor = "Lease,45\nStudio name,45\nMats,5\nWebsite,5"
-    arguments = "maya noor --shares 1:1 --indivisible Lease --indivisible 'Studio name' --indivisible Website --worth 48000"
-    expect report_on(maya, noor, arguments) == """
-      Ownership: Maya 50%, Noor 50% (1:1)
+  sheets = Sheets(
+    "Lease,15\nStudio name,55\nMats,25\nWebsite,5",
+    "Lease,45\nStudio name,45\nMats,5\nWebsite,5",
+  )
+  arguments = "maya noor --shares 1:1 --indivisible Lease --indivisible 'Studio name' --indivisible Website --worth 48000"
+  expect sheets.report(arguments) == """
+    Ownership: Maya 50%, Noor 50% (1:1)
 
-      "Studio name" is marked indivisible, but the proposal would need to split it.
-      The workable division below keeps it whole, and is still exact.
+    "Studio name" is marked indivisible, but the proposal would need to split it.
+    The workable division below keeps it whole, and is still exact.
 
-      Proposal (can't be carried out as it stands)
-      --------------------------------------------
+    Proposal (can't be carried out as it stands)
+    --------------------------------------------
 
-      Item                       Maya's points  Noor's points  Goes to
-      Mats                                  25              5  Maya
-      Studio name (indivisible)             55             45  split: 7/10 to Maya, 3/10 to Noor
-      Website (indivisible)                  5              5  Noor
-      Lease (indivisible)                   15             45  Noor
+    Item                       Maya's points  Noor's points  Goes to
+    Mats                                  25              5  Maya
+    Studio name (indivisible)             55             45  split: 7/10 to Maya, 3/10 to Noor
+    Website (indivisible)                  5              5  Noor
+    Lease (indivisible)                   15             45  Noor
 
-      In points         Maya's view     Noor's view
-      Maya receives     63 1/2 (63.50)  36 1/2 (36.50)
-      Noor receives     36 1/2 (36.50)  63 1/2 (63.50)
-      Own share of 100  50              50
+    In points         Maya's view     Noor's view
+    Maya receives     63 1/2 (63.50)  36 1/2 (36.50)
+    Noor receives     36 1/2 (36.50)  63 1/2 (63.50)
+    Own share of 100  50              50
 
-      By their own points, Maya has 63 1/2 and Noor has 63 1/2: exactly 1:1.
+    By their own points, Maya has 63 1/2 and Noor has 63 1/2: exactly 1:1.
 
-      Best workable division
-      ----------------------
+    Best workable division
+    ----------------------
 
-      Item                       Maya's points  Noor's points  Goes to
-      Studio name (indivisible)             55             45  Maya (changed)
-      Mats                                  25              5  Noor (changed)
-      Website (indivisible)                  5              5  Noor
-      Lease (indivisible)                   15             45  Noor
+    Item                       Maya's points  Noor's points  Goes to
+    Studio name (indivisible)             55             45  Maya (changed)
+    Mats                                  25              5  Noor (changed)
+    Website (indivisible)                  5              5  Noor
+    Lease (indivisible)                   15             45  Noor
 
-      In points         Maya's view  Noor's view
-      Maya receives     55           45
-      Noor receives     45           55
-      Own share of 100  50           50
+    In points         Maya's view  Noor's view
+    Maya receives     55           45
+    Noor receives     45           55
+    Own share of 100  50           50
 
-      By their own points, Maya has 55 and Noor has 55: exactly 1:1.
-      Against the proposal, Maya gives up 8 1/2 (8.50) and Noor gives up 8 1/2 (8.50).
+    By their own points, Maya has 55 and Noor has 55: exactly 1:1.
+    Against the proposal, Maya gives up 8 1/2 (8.50) and Noor gives up 8 1/2 (8.50).
 
-      Closest alternative that splits nothing
-      ---------------------------------------
+    Closest alternative that splits nothing
+    ---------------------------------------
 
-      Item                       Maya's points  Noor's points  Goes to
-      Studio name (indivisible)             55             45  Maya (changed)
-      Mats                                  25              5  Noor (changed)
-      Website (indivisible)                  5              5  Noor
-      Lease (indivisible)                   15             45  Noor
+    Item                       Maya's points  Noor's points  Goes to
+    Studio name (indivisible)             55             45  Maya (changed)
+    Mats                                  25              5  Noor (changed)
+    Website (indivisible)                  5              5  Noor
+    Lease (indivisible)                   15             45  Noor
 
-      In points         Maya's view  Noor's view
-      Maya receives     55           45
-      Noor receives     45           55
-      Own share of 100  50           50
+    In points         Maya's view  Noor's view
+    Maya receives     55           45
+    Noor receives     45           55
+    Own share of 100  50           50
 
-      By their own points, Maya has 55 and Noor has 55: exactly 1:1.
+    By their own points, Maya has 55 and Noor has 55: exactly 1:1.
 
-      """
-  })
+    """
 }
 
 test "a payment is shown even if the proposal can be carried out" with scenarios {
-  with_tool(() => {
-    maya = "Mats,50\nClient list,50"
-    noor = "Mats,30\nClient list,70"
-    arguments = "maya noor --shares 33.3333%:66.6667% --worth 999999999.99"
-    expect report_on(maya, noor, arguments) == """
-      Ownership: Maya 33 3333/10000%, Noor 66 6667/10000% (333333:666667)
+  sheets = Sheets("Mats,50\nClient list,50", "Mats,30\nClient list,70")
+  arguments = "maya noor --shares 33.3333%:66.6667% --worth 999999999.99"
+  expect sheets.report(arguments) == """
+    Ownership: Maya 33 3333/10000%, Noor 66 6667/10000% (333333:666667)
 
-      Proposal
-      --------
+    Proposal
+    --------
 
-      Item         Maya's points  Noor's points  Goes to
-      Mats                    50             30  split: 1666665/2166667 to Maya, 500002/2166667 to Noor
-      Client list             50             70  Noor
+    Item         Maya's points  Noor's points  Goes to
+    Mats                    50             30  split: 1666665/2166667 to Maya, 500002/2166667 to Noor
+    Client list             50             70  Noor
 
-      In points         Maya's view                       Noor's view
-      Maya receives     38 999904/2166667 (about 38.46)   23 166609/2166667 (about 23.08)
-      Noor receives     61 1166763/2166667 (about 61.54)  76 2000058/2166667 (about 76.92)
-      Own share of 100  33 3333/10000 (about 33.33)       66 6667/10000 (about 66.67)
+    In points         Maya's view                       Noor's view
+    Maya receives     38 999904/2166667 (about 38.46)   23 166609/2166667 (about 23.08)
+    Noor receives     61 1166763/2166667 (about 61.54)  76 2000058/2166667 (about 76.92)
+    Own share of 100  33 3333/10000 (about 33.33)       66 6667/10000 (about 66.67)
 
-      By their own points, Maya has 38 999904/2166667 and Noor has 76 2000058/2166667: exactly 333333:666667.
+    By their own points, Maya has 38 999904/2166667 and Noor has 76 2000058/2166667: exactly 333333:666667.
 
-      Closest alternative that splits nothing
-      ---------------------------------------
+    Closest alternative that splits nothing
+    ---------------------------------------
 
-      Item         Maya's points  Noor's points  Goes to
-      Mats                    50             30  Maya (changed)
-      Client list             50             70  Noor
+    Item         Maya's points  Noor's points  Goes to
+    Mats                    50             30  Maya (changed)
+    Client list             50             70  Noor
 
-      In points         Maya's view                  Noor's view
-      Maya receives     50                           30
-      Noor receives     50                           70
-      Own share of 100  33 3333/10000 (about 33.33)  66 6667/10000 (about 66.67)
+    In points         Maya's view                  Noor's view
+    Maya receives     50                           30
+    Noor receives     50                           70
+    Own share of 100  33 3333/10000 (about 33.33)  66 6667/10000 (about 66.67)
 
-      By their own points, Maya has 50 and Noor has 70.
-      Exact imbalance, in points: 10 1/25000 (about 10.00).
-      Against a 333333:666667 division of their total, Maya is that much over and Noor that much under.
-      Everything together is worth 999999999.99.
-      To make it exact, Maya pays Noor about 100000400.00.
+    By their own points, Maya has 50 and Noor has 70.
+    Exact imbalance, in points: 10 1/25000 (about 10.00).
+    Against a 333333:666667 division of their total, Maya is that much over and Noor that much under.
+    Everything together is worth 999999999.99.
+    To make it exact, Maya pays Noor about 100000400.00.
 
-      """
-  })
+    """
 }
 
 test "0 points each isn't workable, and a payment may round to nothing" with scenarios {
-  with_tool(() => {
-    maya = "Studio name,100\nLease,0"
-    noor = "Studio name,0\nLease,100"
-    arguments =
-      "maya noor --shares 2:1 --indivisible 'Studio name' --indivisible Lease --worth 0.01"
-    expect report_on(maya, noor, arguments) == """
-      Ownership: Maya 66 2/3%, Noor 33 1/3% (2:1)
+  sheets = Sheets("Studio name,100\nLease,0", "Studio name,0\nLease,100")
+  arguments = "maya noor --shares 2:1 --indivisible 'Studio name' --indivisible Lease --worth 0.01"
+  expect sheets.report(arguments) == """
+    Ownership: Maya 66 2/3%, Noor 33 1/3% (2:1)
 
-      "Lease" is marked indivisible, but the proposal would need to split it.
-      The alternative below keeps it whole.
+    "Lease" is marked indivisible, but the proposal would need to split it.
+    The alternative below keeps it whole.
 
-      Proposal (can't be carried out as it stands)
-      --------------------------------------------
+    Proposal (can't be carried out as it stands)
+    --------------------------------------------
 
-      Item                       Maya's points  Noor's points  Goes to
-      Studio name (indivisible)            100              0  Maya
-      Lease (indivisible)                    0            100  split: 1/2 to Maya, 1/2 to Noor
+    Item                       Maya's points  Noor's points  Goes to
+    Studio name (indivisible)            100              0  Maya
+    Lease (indivisible)                    0            100  split: 1/2 to Maya, 1/2 to Noor
 
-      In points         Maya's view           Noor's view
-      Maya receives     100                   50
-      Noor receives     0                     50
-      Own share of 100  66 2/3 (about 66.67)  33 1/3 (about 33.33)
+    In points         Maya's view           Noor's view
+    Maya receives     100                   50
+    Noor receives     0                     50
+    Own share of 100  66 2/3 (about 66.67)  33 1/3 (about 33.33)
 
-      By their own points, Maya has 100 and Noor has 50: exactly 2:1.
-      Note: Maya gave "Lease" 0 points, so gains nothing from it.
+    By their own points, Maya has 100 and Noor has 50: exactly 2:1.
+    Note: Maya gave "Lease" 0 points, so gains nothing from it.
 
-      Best workable division
-      ----------------------
+    Best workable division
+    ----------------------
 
-      No division in exactly 2:1 keeps every indivisible item whole.
+    No division in exactly 2:1 keeps every indivisible item whole.
 
-      Closest alternative that splits nothing
-      ---------------------------------------
+    Closest alternative that splits nothing
+    ---------------------------------------
 
-      Item                       Maya's points  Noor's points  Goes to
-      Studio name (indivisible)            100              0  Maya
-      Lease (indivisible)                    0            100  Noor (changed)
+    Item                       Maya's points  Noor's points  Goes to
+    Studio name (indivisible)            100              0  Maya
+    Lease (indivisible)                    0            100  Noor (changed)
 
-      In points         Maya's view           Noor's view
-      Maya receives     100                   0
-      Noor receives     0                     100
-      Own share of 100  66 2/3 (about 66.67)  33 1/3 (about 33.33)
+    In points         Maya's view           Noor's view
+    Maya receives     100                   0
+    Noor receives     0                     100
+    Own share of 100  66 2/3 (about 66.67)  33 1/3 (about 33.33)
 
-      By their own points, Maya has 100 and Noor has 100.
-      Exact imbalance, in points: 33 1/3 (about 33.33).
-      Against a 2:1 division of their total, Noor is that much over and Maya that much under.
-      Everything together is worth 0.01.
-      To make it exact, Noor pays Maya about 0.00.
+    By their own points, Maya has 100 and Noor has 100.
+    Exact imbalance, in points: 33 1/3 (about 33.33).
+    Against a 2:1 division of their total, Noor is that much over and Maya that much under.
+    Everything together is worth 0.01.
+    To make it exact, Noor pays Maya about 0.00.
 
-      """
-  })
+    """
 }
 
 test "an item under two names is divided under the first" with scenarios {
-  with_tool(() => {
-    maya = "Mats,20\nClient list,50\nEvening slots,30"
-    noor = "Yoga mats,45\nClient list,30\nEvening slots,25"
-    arguments = "maya noor --shares 50:50 --same 'Mats=Yoga mats'"
-    expect report_on(maya, noor, arguments) == """
-      Ownership: Maya 50%, Noor 50% (1:1)
-      "Mats" is "Yoga mats" on Noor's sheet.
+  sheets = Sheets(
+    "Mats,20\nClient list,50\nEvening slots,30",
+    "Yoga mats,45\nClient list,30\nEvening slots,25",
+  )
+  arguments = "maya noor --shares 50:50 --same 'Mats=Yoga mats'"
+  expect sheets.report(arguments) == """
+    Ownership: Maya 50%, Noor 50% (1:1)
+    "Mats" is "Yoga mats" on Noor's sheet.
 
-      Proposal
-      --------
+    Proposal
+    --------
 
-      Item           Maya's points  Noor's points  Goes to
-      Client list               50             30  Maya
-      Evening slots             30             25  split: 4/11 to Maya, 7/11 to Noor
-      Mats                      20             45  Noor
+    Item           Maya's points  Noor's points  Goes to
+    Client list               50             30  Maya
+    Evening slots             30             25  split: 4/11 to Maya, 7/11 to Noor
+    Mats                      20             45  Noor
 
-      In points         Maya's view             Noor's view
-      Maya receives     60 10/11 (about 60.91)  39 1/11 (about 39.09)
-      Noor receives     39 1/11 (about 39.09)   60 10/11 (about 60.91)
-      Own share of 100  50                      50
+    In points         Maya's view             Noor's view
+    Maya receives     60 10/11 (about 60.91)  39 1/11 (about 39.09)
+    Noor receives     39 1/11 (about 39.09)   60 10/11 (about 60.91)
+    Own share of 100  50                      50
 
-      By their own points, Maya has 60 10/11 and Noor has 60 10/11: exactly 1:1.
+    By their own points, Maya has 60 10/11 and Noor has 60 10/11: exactly 1:1.
 
-      Closest alternative that splits nothing
-      ---------------------------------------
+    Closest alternative that splits nothing
+    ---------------------------------------
 
-      Item           Maya's points  Noor's points  Goes to
-      Client list               50             30  Maya
-      Evening slots             30             25  Noor (changed)
-      Mats                      20             45  Noor
+    Item           Maya's points  Noor's points  Goes to
+    Client list               50             30  Maya
+    Evening slots             30             25  Noor (changed)
+    Mats                      20             45  Noor
 
-      In points         Maya's view  Noor's view
-      Maya receives     50           30
-      Noor receives     50           70
-      Own share of 100  50           50
+    In points         Maya's view  Noor's view
+    Maya receives     50           30
+    Noor receives     50           70
+    Own share of 100  50           50
 
-      By their own points, Maya has 50 and Noor has 70.
-      Exact imbalance, in points: 10.
-      Against a 1:1 division of their total, Noor is that much over and Maya that much under.
+    By their own points, Maya has 50 and Noor has 70.
+    Exact imbalance, in points: 10.
+    Against a 1:1 division of their total, Noor is that much over and Maya that much under.
 
-      """
-  })
+    """
 }
 
 test "matches are listed in the first sheet's order, and either name is indivisible"
     with scenarios {
-  with_tool(() => {
-    maya = "Studio name,35\nMorning slots,25\nEvening slots,10\nClient list,15\nMats and props,5\nSound system,10"
-    noor =
-      "Speakers,4\nMats and props,11\nClient list,20\nEvening slots,30\nMorning slots,5\nBrand,30"
-    arguments = "maya noor --shares 50:50 --same 'sound  SYSTEM = speakers' --same 'Studio name=Brand' --indivisible Brand --worth 48000"
-    expect report_on(maya, noor, arguments) == """
-      Ownership: Maya 50%, Noor 50% (1:1)
-      "Studio name" is "Brand" on Noor's sheet.
-      "Sound system" is "Speakers" on Noor's sheet.
+  sheets = Sheets(
+    "Studio name,35\nMorning slots,25\nEvening slots,10\nClient list,15\nMats and props,5\nSound system,10",
+    "Speakers,4\nMats and props,11\nClient list,20\nEvening slots,30\nMorning slots,5\nBrand,30",
+  )
+  arguments = "maya noor --shares 50:50 --same 'sound  SYSTEM = speakers' --same 'Studio name=Brand' --indivisible Brand --worth 48000"
+  expect sheets.report(arguments) == """
+    Ownership: Maya 50%, Noor 50% (1:1)
+    "Studio name" is "Brand" on Noor's sheet.
+    "Sound system" is "Speakers" on Noor's sheet.
 
-      "Studio name" is marked indivisible, but the proposal would need to split it.
-      The workable division below keeps it whole, and is still exact.
+    "Studio name" is marked indivisible, but the proposal would need to split it.
+    The workable division below keeps it whole, and is still exact.
 
-      Proposal (can't be carried out as it stands)
-      --------------------------------------------
+    Proposal (can't be carried out as it stands)
+    --------------------------------------------
 
-      Item                       Maya's points  Noor's points  Goes to
-      Morning slots                         25              5  Maya
-      Sound system                          10              4  Maya
-      Studio name (indivisible)             35             30  split: 56/65 to Maya, 9/65 to Noor
-      Client list                           15             20  Noor
-      Mats and props                         5             11  Noor
-      Evening slots                         10             30  Noor
+    Item                       Maya's points  Noor's points  Goes to
+    Morning slots                         25              5  Maya
+    Sound system                          10              4  Maya
+    Studio name (indivisible)             35             30  split: 56/65 to Maya, 9/65 to Noor
+    Client list                           15             20  Noor
+    Mats and props                         5             11  Noor
+    Evening slots                         10             30  Noor
 
-      In points         Maya's view             Noor's view
-      Maya receives     65 2/13 (about 65.15)   34 11/13 (about 34.85)
-      Noor receives     34 11/13 (about 34.85)  65 2/13 (about 65.15)
-      Own share of 100  50                      50
+    In points         Maya's view             Noor's view
+    Maya receives     65 2/13 (about 65.15)   34 11/13 (about 34.85)
+    Noor receives     34 11/13 (about 34.85)  65 2/13 (about 65.15)
+    Own share of 100  50                      50
 
-      By their own points, Maya has 65 2/13 and Noor has 65 2/13: exactly 1:1.
+    By their own points, Maya has 65 2/13 and Noor has 65 2/13: exactly 1:1.
 
-      Best workable division
-      ----------------------
+    Best workable division
+    ----------------------
 
-      Item                       Maya's points  Noor's points  Goes to
-      Morning slots                         25              5  Maya
-      Studio name (indivisible)             35             30  Maya (changed)
-      Sound system                          10              4  split: 5/14 to Maya, 9/14 to Noor (changed)
-      Client list                           15             20  Noor
-      Mats and props                         5             11  Noor
-      Evening slots                         10             30  Noor
+    Item                       Maya's points  Noor's points  Goes to
+    Morning slots                         25              5  Maya
+    Studio name (indivisible)             35             30  Maya (changed)
+    Sound system                          10              4  split: 5/14 to Maya, 9/14 to Noor (changed)
+    Client list                           15             20  Noor
+    Mats and props                         5             11  Noor
+    Evening slots                         10             30  Noor
 
-      In points         Maya's view           Noor's view
-      Maya receives     63 4/7 (about 63.57)  36 3/7 (about 36.43)
-      Noor receives     36 3/7 (about 36.43)  63 4/7 (about 63.57)
-      Own share of 100  50                    50
+    In points         Maya's view           Noor's view
+    Maya receives     63 4/7 (about 63.57)  36 3/7 (about 36.43)
+    Noor receives     36 3/7 (about 36.43)  63 4/7 (about 63.57)
+    Own share of 100  50                    50
 
-      By their own points, Maya has 63 4/7 and Noor has 63 4/7: exactly 1:1.
-      Against the proposal, Maya gives up 1 53/91 (about 1.58) and Noor gives up 1 53/91 (about 1.58).
+    By their own points, Maya has 63 4/7 and Noor has 63 4/7: exactly 1:1.
+    Against the proposal, Maya gives up 1 53/91 (about 1.58) and Noor gives up 1 53/91 (about 1.58).
 
-      Closest alternative that splits nothing
-      ---------------------------------------
+    Closest alternative that splits nothing
+    ---------------------------------------
 
-      Item                       Maya's points  Noor's points  Goes to
-      Morning slots                         25              5  Maya
-      Studio name (indivisible)             35             30  Maya (changed)
-      Sound system                          10              4  Noor (changed)
-      Client list                           15             20  Noor
-      Mats and props                         5             11  Noor
-      Evening slots                         10             30  Noor
+    Item                       Maya's points  Noor's points  Goes to
+    Morning slots                         25              5  Maya
+    Studio name (indivisible)             35             30  Maya (changed)
+    Sound system                          10              4  Noor (changed)
+    Client list                           15             20  Noor
+    Mats and props                         5             11  Noor
+    Evening slots                         10             30  Noor
 
-      In points         Maya's view  Noor's view
-      Maya receives     60           35
-      Noor receives     40           65
-      Own share of 100  50           50
+    In points         Maya's view  Noor's view
+    Maya receives     60           35
+    Noor receives     40           65
+    Own share of 100  50           50
 
-      By their own points, Maya has 60 and Noor has 65.
-      Exact imbalance, in points: 2 1/2 (2.50).
-      Against a 1:1 division of their total, Noor is that much over and Maya that much under.
-      Everything together is worth 48000.00.
-      To make it exact, Noor pays Maya 1200.00.
+    By their own points, Maya has 60 and Noor has 65.
+    Exact imbalance, in points: 2 1/2 (2.50).
+    Against a 1:1 division of their total, Noor is that much over and Maya that much under.
+    Everything together is worth 48000.00.
+    To make it exact, Noor pays Maya 1200.00.
 
-      """
-  })
+    """
 }
 
 test "the second name of a match may have an = in it" with scenarios {
-  with_tool(() => {
-    maya = "Neon sign,60\nMats,40"
-    noor = "Yoga = life sign,20\nMats,80"
-    arguments =
-      "maya noor --shares 3:4 --same 'Neon sign=Yoga = life sign' --indivisible 'Neon sign'"
-    expect report_on(maya, noor, arguments) == """
-      Ownership: Maya 42 6/7%, Noor 57 1/7% (3:4)
-      "Neon sign" is "Yoga = life sign" on Noor's sheet.
+  sheets = Sheets("Neon sign,60\nMats,40", "Yoga = life sign,20\nMats,80")
+  arguments = "maya noor --shares 3:4 --same 'Neon sign=Yoga = life sign' --indivisible 'Neon sign'"
+  expect sheets.report(arguments) == """
+    Ownership: Maya 42 6/7%, Noor 57 1/7% (3:4)
+    "Neon sign" is "Yoga = life sign" on Noor's sheet.
 
-      Proposal
-      --------
+    Proposal
+    --------
 
-      Item                     Maya's points  Noor's points  Goes to
-      Neon sign (indivisible)             60             20  Maya
-      Mats                                40             80  Noor
+    Item                     Maya's points  Noor's points  Goes to
+    Neon sign (indivisible)             60             20  Maya
+    Mats                                40             80  Noor
 
-      In points         Maya's view           Noor's view
-      Maya receives     60                    20
-      Noor receives     40                    80
-      Own share of 100  42 6/7 (about 42.86)  57 1/7 (about 57.14)
+    In points         Maya's view           Noor's view
+    Maya receives     60                    20
+    Noor receives     40                    80
+    Own share of 100  42 6/7 (about 42.86)  57 1/7 (about 57.14)
 
-      By their own points, Maya has 60 and Noor has 80: exactly 3:4.
+    By their own points, Maya has 60 and Noor has 80: exactly 3:4.
 
-      Closest alternative that splits nothing
-      ---------------------------------------
+    Closest alternative that splits nothing
+    ---------------------------------------
 
-      The proposal splits nothing, so none is needed.
+    The proposal splits nothing, so none is needed.
 
-      """
-  })
+    """
 }
 
 test "a match that can't be followed prints no report, and says what's wrong" with scenarios {
@@ -1245,244 +1158,229 @@ test "a match that can't be followed prints no report, and says what's wrong" wi
     ("Client list", "Mats", 2, "--same"),
     ("Client list", "Mats= ", 2, "--same"),
   )
-  with_tool(() => {
-    write_file("maya", "item,Maya\nMats,20\nClient list,50\nEvening slots,30\n")
-    write_file("noor", "item,Noor\nYoga mats,45\n{clients},30\nEvening slots,25\n")
-    run = run_command("maya noor --shares 50:50 --same '{same}'")
-    expect run.exit_code == exit_code and run.stdout == "" and run.stderr.contains(named)
-  })
+  sheets = Sheets(
+    "Mats,20\nClient list,50\nEvening slots,30",
+    "Yoga mats,45\n{clients},30\nEvening slots,25",
+  )
+  run = sheets.run("maya noor --shares 50:50 --same '{same}'")
+  expect run.exit_code == exit_code and run.stdout == "" and run.stderr.contains(named)
 }
 
 test "the worth has two decimals, and getting just the shares isn't below them" with scenarios {
-  with_tool(() => {
-    maya = "Name,10\nMats,20\nIndivisible rug,70"
-    noor = "Name,20\nMats,10\nIndivisible rug,70"
-    arguments = "maya noor --shares 2:1 --worth 1250.5"
-    expect report_on(maya, noor, arguments) == """
-      Ownership: Maya 66 2/3%, Noor 33 1/3% (2:1)
+  sheets = Sheets("Name,10\nMats,20\nIndivisible rug,70", "Name,20\nMats,10\nIndivisible rug,70")
+  arguments = "maya noor --shares 2:1 --worth 1250.5"
+  expect sheets.report(arguments) == """
+    Ownership: Maya 66 2/3%, Noor 33 1/3% (2:1)
 
-      Proposal
-      --------
+    Proposal
+    --------
 
-      Item             Maya's points  Noor's points  Goes to
-      Mats                        20             10  Maya
-      Indivisible rug             70             70  split: 16/21 to Maya, 5/21 to Noor
-      Name                        10             20  Noor
+    Item             Maya's points  Noor's points  Goes to
+    Mats                        20             10  Maya
+    Indivisible rug             70             70  split: 16/21 to Maya, 5/21 to Noor
+    Name                        10             20  Noor
 
-      In points         Maya's view           Noor's view
-      Maya receives     73 1/3 (about 73.33)  63 1/3 (about 63.33)
-      Noor receives     26 2/3 (about 26.67)  36 2/3 (about 36.67)
-      Own share of 100  66 2/3 (about 66.67)  33 1/3 (about 33.33)
+    In points         Maya's view           Noor's view
+    Maya receives     73 1/3 (about 73.33)  63 1/3 (about 63.33)
+    Noor receives     26 2/3 (about 26.67)  36 2/3 (about 36.67)
+    Own share of 100  66 2/3 (about 66.67)  33 1/3 (about 33.33)
 
-      By their own points, Maya has 73 1/3 and Noor has 36 2/3: exactly 2:1.
+    By their own points, Maya has 73 1/3 and Noor has 36 2/3: exactly 2:1.
 
-      Closest alternative that splits nothing
-      ---------------------------------------
+    Closest alternative that splits nothing
+    ---------------------------------------
 
-      Item             Maya's points  Noor's points  Goes to
-      Indivisible rug             70             70  Maya (changed)
-      Mats                        20             10  Noor (changed)
-      Name                        10             20  Noor
+    Item             Maya's points  Noor's points  Goes to
+    Indivisible rug             70             70  Maya (changed)
+    Mats                        20             10  Noor (changed)
+    Name                        10             20  Noor
 
-      In points         Maya's view           Noor's view
-      Maya receives     70                    70
-      Noor receives     30                    30
-      Own share of 100  66 2/3 (about 66.67)  33 1/3 (about 33.33)
+    In points         Maya's view           Noor's view
+    Maya receives     70                    70
+    Noor receives     30                    30
+    Own share of 100  66 2/3 (about 66.67)  33 1/3 (about 33.33)
 
-      By their own points, Maya has 70 and Noor has 30.
-      Exact imbalance, in points: 3 1/3 (about 3.33).
-      Against a 2:1 division of their total, Maya is that much over and Noor that much under.
-      Everything together is worth 1250.50.
-      To make it exact, Maya pays Noor about 41.68.
+    By their own points, Maya has 70 and Noor has 30.
+    Exact imbalance, in points: 3 1/3 (about 3.33).
+    Against a 2:1 division of their total, Maya is that much over and Noor that much under.
+    Everything together is worth 1250.50.
+    To make it exact, Maya pays Noor about 41.68.
 
-      """
-  })
+    """
 }
 
 test "a payment that leaves both partners below their shares says so" with scenarios {
-  with_tool(() => {
-    maya = "Name,60\nMats,40"
-    noor = "Name,70\nMats,30"
-    arguments = "maya noor --shares 65:35 --worth 48000"
-    expect report_on(maya, noor, arguments) == """
-      Ownership: Maya 65%, Noor 35% (13:7)
+  sheets = Sheets("Name,60\nMats,40", "Name,70\nMats,30")
+  arguments = "maya noor --shares 65:35 --worth 48000"
+  expect sheets.report(arguments) == """
+    Ownership: Maya 65%, Noor 35% (13:7)
 
-      Proposal
-      --------
+    Proposal
+    --------
 
-      Item  Maya's points  Noor's points  Goes to
-      Mats             40             30  Maya
-      Name             60             70  split: 9/19 to Maya, 10/19 to Noor
+    Item  Maya's points  Noor's points  Goes to
+    Mats             40             30  Maya
+    Name             60             70  split: 9/19 to Maya, 10/19 to Noor
 
-      In points         Maya's view             Noor's view
-      Maya receives     68 8/19 (about 68.42)   63 3/19 (about 63.16)
-      Noor receives     31 11/19 (about 31.58)  36 16/19 (about 36.84)
-      Own share of 100  65                      35
+    In points         Maya's view             Noor's view
+    Maya receives     68 8/19 (about 68.42)   63 3/19 (about 63.16)
+    Noor receives     31 11/19 (about 31.58)  36 16/19 (about 36.84)
+    Own share of 100  65                      35
 
-      By their own points, Maya has 68 8/19 and Noor has 36 16/19: exactly 13:7.
+    By their own points, Maya has 68 8/19 and Noor has 36 16/19: exactly 13:7.
 
-      Closest alternative that splits nothing
-      ---------------------------------------
+    Closest alternative that splits nothing
+    ---------------------------------------
 
-      Item  Maya's points  Noor's points  Goes to
-      Name             60             70  Maya (changed)
-      Mats             40             30  Noor (changed)
+    Item  Maya's points  Noor's points  Goes to
+    Name             60             70  Maya (changed)
+    Mats             40             30  Noor (changed)
 
-      In points         Maya's view  Noor's view
-      Maya receives     60           70
-      Noor receives     40           30
-      Own share of 100  65           35
+    In points         Maya's view  Noor's view
+    Maya receives     60           70
+    Noor receives     40           30
+    Own share of 100  65           35
 
-      By their own points, Maya has 60 and Noor has 30.
-      Exact imbalance, in points: 1 1/2 (1.50).
-      Against a 13:7 division of their total, Maya is that much over and Noor that much under.
-      Everything together is worth 48000.00.
-      To make it exact, Maya pays Noor 720.00.
-      Counting the payment, each gets less than their own share of 100.
+    By their own points, Maya has 60 and Noor has 30.
+    Exact imbalance, in points: 1 1/2 (1.50).
+    Against a 13:7 division of their total, Maya is that much over and Noor that much under.
+    Everything together is worth 48000.00.
+    To make it exact, Maya pays Noor 720.00.
+    Counting the payment, each gets less than their own share of 100.
 
-      """
-  })
+    """
 }
 
 test "one point short is below the shares, however the payment is rounded" with scenarios {
   worth = each("48000", "0.01")
-  with_tool(() => {
-    // The alternative gives Maya the name and Noor the mats, which is 99 points in all.
-    expect report_on(
-      "Name,60\nMats,40",
-      "Name,61\nMats,39",
-      "maya noor --shares 65:35 --worth {worth}",
-    ).ends_with(".\nCounting the payment, each gets less than their own share of 100.\n")
-  })
+
+  // The alternative gives Maya the name and Noor the mats, which is 99 points in all.
+  expect Sheets("Name,60\nMats,40", "Name,61\nMats,39")
+    .report("maya noor --shares 65:35 --worth {worth}")
+    .ends_with(".\nCounting the payment, each gets less than their own share of 100.\n")
 }
 
 test "an alternative that's exact gets no lines on payment, even below the shares" with scenarios {
-  with_tool(() => {
-    expect report_on("Name,60\nMats,40", "Name,70\nMats,30", "maya noor --shares 2:1 --worth 48000")
-      .ends_with("Maya has 60 and Noor has 30: exactly 2:1.\n")
-  })
+  expect Sheets("Name,60\nMats,40", "Name,70\nMats,30")
+    .report("maya noor --shares 2:1 --worth 48000")
+    .ends_with("Maya has 60 and Noor has 30: exactly 2:1.\n")
 }
 
 test "a line break or a tab in a cell is a space" with scenarios {
-  with_tool(() => {
-    maya = "Studio name,60\n\"Yoga\r\nmats\",40"
-    noor = "\"Studio\tname\",70\nYoga mats,30"
-    arguments = "maya noor --shares 1:1 --indivisible 'Yoga mats'"
-    expect report_on(maya, noor, arguments) == """
-      Ownership: Maya 50%, Noor 50% (1:1)
+  sheets = Sheets("Studio name,60\n\"Yoga\r\nmats\",40", "\"Studio\tname\",70\nYoga mats,30")
+  arguments = "maya noor --shares 1:1 --indivisible 'Yoga mats'"
+  expect sheets.report(arguments) == """
+    Ownership: Maya 50%, Noor 50% (1:1)
 
-      Proposal
-      --------
+    Proposal
+    --------
 
-      Item                     Maya's points  Noor's points  Goes to
-      Yoga mats (indivisible)             40             30  Maya
-      Studio name                         60             70  split: 3/13 to Maya, 10/13 to Noor
+    Item                     Maya's points  Noor's points  Goes to
+    Yoga mats (indivisible)             40             30  Maya
+    Studio name                         60             70  split: 3/13 to Maya, 10/13 to Noor
 
-      In points         Maya's view             Noor's view
-      Maya receives     53 11/13 (about 53.85)  46 2/13 (about 46.15)
-      Noor receives     46 2/13 (about 46.15)   53 11/13 (about 53.85)
-      Own share of 100  50                      50
+    In points         Maya's view             Noor's view
+    Maya receives     53 11/13 (about 53.85)  46 2/13 (about 46.15)
+    Noor receives     46 2/13 (about 46.15)   53 11/13 (about 53.85)
+    Own share of 100  50                      50
 
-      By their own points, Maya has 53 11/13 and Noor has 53 11/13: exactly 1:1.
+    By their own points, Maya has 53 11/13 and Noor has 53 11/13: exactly 1:1.
 
-      Closest alternative that splits nothing
-      ---------------------------------------
+    Closest alternative that splits nothing
+    ---------------------------------------
 
-      Item                     Maya's points  Noor's points  Goes to
-      Yoga mats (indivisible)             40             30  Maya
-      Studio name                         60             70  Noor (changed)
+    Item                     Maya's points  Noor's points  Goes to
+    Yoga mats (indivisible)             40             30  Maya
+    Studio name                         60             70  Noor (changed)
 
-      In points         Maya's view  Noor's view
-      Maya receives     40           30
-      Noor receives     60           70
-      Own share of 100  50           50
+    In points         Maya's view  Noor's view
+    Maya receives     40           30
+    Noor receives     60           70
+    Own share of 100  50           50
 
-      By their own points, Maya has 40 and Noor has 70.
-      Exact imbalance, in points: 15.
-      Against a 1:1 division of their total, Noor is that much over and Maya that much under.
+    By their own points, Maya has 40 and Noor has 70.
+    Exact imbalance, in points: 15.
+    Against a 1:1 division of their total, Noor is that much over and Maya that much under.
 
-      """
-  })
+    """
 }
 
 test "rows that differ by a line break are one item listed twice" with scenarios {
-  with_tool(() => {
-    write_file("maya", "item,Maya\nName,60\nYoga mats,25\n\"Yoga\nmats\",15\n")
-    write_file("noor", "item,Noor\nName,70\nYoga mats,20\n\"Yoga\nmats\",10\n")
-    expect run_command("maya noor --shares 1:1") == CommandResult {
-      exit_code: 1,
-      stderr: "divide: maya: line 4: \"Yoga mats\" is listed twice\n",
-    }
-  })
+  sheets =
+    Sheets("Name,60\nYoga mats,25\n\"Yoga\nmats\",15", "Name,70\nYoga mats,20\n\"Yoga\nmats\",10")
+  expect sheets.run("maya noor --shares 1:1") == CommandResult {
+    exit_code: 1,
+    stderr: "divide: maya: line 4: \"Yoga mats\" is listed twice\n",
+  }
 }
 
 test "direction marks aren't compared or printed" with scenarios {
-  with_tool(() => {
-    write_file("maya", "item,Maya\n\u{2068}Name\u{2069},60\nMats,40\n")
-    write_file("noor", "item,\u{200e}Noor\nName,70\n\u{202a}Yoga mats\u{202c},30\n")
-    arguments = "maya noor --shares 1:1 --same 'Mats=Yoga mats' --indivisible Name"
-    run = run_command(arguments)
-    expect run.exit_code == 0 and run.stderr == ""
-    expect run.stdout == """
-      Ownership: Maya 50%, Noor 50% (1:1)
-      "Mats" is "Yoga mats" on Noor's sheet.
+  sheets = Sheets {
+    maya: "\u{2068}Name\u{2069},60\nMats,40",
+    noor: "Name,70\n\u{202a}Yoga mats\u{202c},30",
+    noor_name: "\u{200e}Noor",
+  }
 
-      "Name" is marked indivisible, but the proposal would need to split it.
-      The alternative below keeps it whole.
+  arguments = "maya noor --shares 1:1 --same 'Mats=Yoga mats' --indivisible Name"
+  expect sheets.report(arguments) == """
+    Ownership: Maya 50%, Noor 50% (1:1)
+    "Mats" is "Yoga mats" on Noor's sheet.
 
-      Proposal (can't be carried out as it stands)
-      --------------------------------------------
+    "Name" is marked indivisible, but the proposal would need to split it.
+    The alternative below keeps it whole.
 
-      Item                Maya's points  Noor's points  Goes to
-      Mats                           40             30  Maya
-      Name (indivisible)             60             70  split: 3/13 to Maya, 10/13 to Noor
+    Proposal (can't be carried out as it stands)
+    --------------------------------------------
 
-      In points         Maya's view             Noor's view
-      Maya receives     53 11/13 (about 53.85)  46 2/13 (about 46.15)
-      Noor receives     46 2/13 (about 46.15)   53 11/13 (about 53.85)
-      Own share of 100  50                      50
+    Item                Maya's points  Noor's points  Goes to
+    Mats                           40             30  Maya
+    Name (indivisible)             60             70  split: 3/13 to Maya, 10/13 to Noor
 
-      By their own points, Maya has 53 11/13 and Noor has 53 11/13: exactly 1:1.
+    In points         Maya's view             Noor's view
+    Maya receives     53 11/13 (about 53.85)  46 2/13 (about 46.15)
+    Noor receives     46 2/13 (about 46.15)   53 11/13 (about 53.85)
+    Own share of 100  50                      50
 
-      Best workable division
-      ----------------------
+    By their own points, Maya has 53 11/13 and Noor has 53 11/13: exactly 1:1.
 
-      No division in exactly 1:1 keeps every indivisible item whole.
+    Best workable division
+    ----------------------
 
-      Closest alternative that splits nothing
-      ---------------------------------------
+    No division in exactly 1:1 keeps every indivisible item whole.
 
-      Item                Maya's points  Noor's points  Goes to
-      Mats                           40             30  Maya
-      Name (indivisible)             60             70  Noor (changed)
+    Closest alternative that splits nothing
+    ---------------------------------------
 
-      In points         Maya's view  Noor's view
-      Maya receives     40           30
-      Noor receives     60           70
-      Own share of 100  50           50
+    Item                Maya's points  Noor's points  Goes to
+    Mats                           40             30  Maya
+    Name (indivisible)             60             70  Noor (changed)
 
-      By their own points, Maya has 40 and Noor has 70.
-      Exact imbalance, in points: 15.
-      Against a 1:1 division of their total, Noor is that much over and Maya that much under.
+    In points         Maya's view  Noor's view
+    Maya receives     40           30
+    Noor receives     60           70
+    Own share of 100  50           50
 
-      """
-  })
+    By their own points, Maya has 40 and Noor has 70.
+    Exact imbalance, in points: 15.
+    Against a 1:1 division of their total, Noor is that much over and Maya that much under.
+
+    """
 }
 
 test "an item that only looks marked indivisible is refused" with scenarios {
-  with_tool(() => {
-    write_file("maya", "item,Maya\nName (indivisible),60\nMats,40\n")
-    write_file("noor", "item,Noor\nName (indivisible),70\nMats,30\n")
-    expect run_command("maya noor --shares 1:1") == CommandResult {
-      exit_code: 1,
-      stderr: "divide: maya: line 2: an item's name can't end in \"(indivisible)\"; to mark the item, use --indivisible instead\n",
-    }
-  })
+  sheets = Sheets("Name (indivisible),60\nMats,40", "Name (indivisible),70\nMats,30")
+  expect sheets.run("maya noor --shares 1:1") == CommandResult {
+    exit_code: 1,
+    stderr: "divide: maya: line 2: an item's name can't end in \"(indivisible)\"; to mark the item, use --indivisible instead\n",
+  }
 }
 
 test "a partner's name may end in (indivisible)" with scenarios {
-  with_tool(() => {
-    write_file("maya", "item,Maya (indivisible)\nName,60\nMats,40\n")
-    expect run_command("maya noor --shares 1:1").exit_code == 0
-  })
+  sheets = Sheets {
+    maya: "Name,60\nMats,40",
+    noor: "Mats,50\nName,50",
+    maya_name: "Maya (indivisible)",
+  }
+
+  expect sheets.run("maya noor --shares 1:1").exit_code == 0
 }

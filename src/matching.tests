@@ -1,4 +1,5 @@
 import ./sheet { parse }
+import ./testing/sheets { sheet_text }
 
 test "a match is cut at its first =, and its names are trimmed" {
   expect parse_match(each("Mats=Yoga mats", " Mats =\u{a0}Yoga mats "))
@@ -23,8 +24,8 @@ fn refusal(maya: Str, noor: Str, same: Str) -> Text? {
 }
 
 fn sheet_of(partner: Str, letters: Str) -> Sheet {
-  rows = letters.char_list().map(letter => "{letter},0\n")
-  parse("item,{partner}\nrest,100\n{rows.join("")}") catch _ { panic("bad sheet") }
+  rows = letters.char_list().map(letter => "\n{letter},0")
+  parse(sheet_text(partner, "rest,100{rows.join("")}")) catch _ { panic("bad sheet") }
 }
 
 test "each name has to be on its own sheet" {

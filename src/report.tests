@@ -1,13 +1,7 @@
-import ./agreement { combine, parse_shares }
-import ./sheet { parse }
-
-fn report_for(maya: Str, noor: Str, shares: Str = "1:1", indivisible: [Text] = []) -> Text {
-  agreed = parse_shares(shares) else panic("bad shares")
-  write(combine(parse("item,Maya\n{maya}"), parse("item,Noor\n{noor}"), agreed, indivisible))
-}
+import ./testing/sheets { Sheets }
 
 test "the report has the division in order of ratio, each partner's view and the alternative" {
-  expect report_for("Mats,10\nName,50\nSlots,40", "Mats,60\nName,10\nSlots,30") == """
+  expect write(Sheets("Mats,10\nName,50\nSlots,40", "Mats,60\nName,10\nSlots,30").combined()) == """
     Ownership: Maya 50%, Noor 50% (1:1)
 
     Proposal
@@ -46,7 +40,7 @@ test "the report has the division in order of ratio, each partner's view and the
 }
 
 test "it says so first when an indivisible item would need splitting" {
-  report = report_for("a,70\nb,30", "a,50\nb,50", indivisible: ["a"])
+  report = write(Sheets("a,70\nb,30", "a,50\nb,50").combined(indivisible: ["a"]))
   expect report.starts_with("""
     Ownership: Maya 50%, Noor 50% (1:1)
 
@@ -59,7 +53,8 @@ test "it says so first when an indivisible item would need splitting" {
 }
 
 test "a workable division that gives each just their own share isn't said to give less" {
-  report = report_for("a,50\nb,30\nc,20", "a,50\nb,25\nc,25", indivisible: ["a", "b", "c"])
+  report =
+    write(Sheets("a,50\nb,30\nc,20", "a,50\nb,25\nc,25").combined(indivisible: ["a", "b", "c"]))
   expect report.contains(
     """
       By their own points, Maya has 50 and Noor has 50: exactly 1:1.
@@ -73,28 +68,28 @@ test "a workable division that gives each just their own share isn't said to giv
 test "what the partners give up is exact, even with the largest shares" {
   maya = "a,35\nb,25\nc,10\nd,15\ne,5\nf,10"
   noor = "a,30\nb,5\nc,30\nd,20\ne,11\nf,4"
-  expect report_for(maya, noor, "1000000000:999999999.9999", ["a"]).contains(
+  expect write(Sheets(maya, noor).combined("1000000000:999999999.9999", ["a"])).contains(
     "Maya gives up 1 1059999999997987999999999993/1819999999999772000000000007 (about 1.58) and"
   )
 }
 
 test "an indivisible item that stays whole is only labeled" {
-  report = report_for("a,70\nb,30", "a,50\nb,50", indivisible: ["b"])
+  report = write(Sheets("a,70\nb,30", "a,50\nb,50").combined(indivisible: ["b"]))
   expect report.contains("\nb (indivisible)  ") and not report.contains("is marked indivisible")
 }
 
 test "a proposal that splits nothing needs no alternative" {
-  expect report_for("a,70\nb,30", "a,30\nb,70")
+  expect write(Sheets("a,70\nb,30", "a,30\nb,70").combined())
     .ends_with("-\n\nThe proposal splits nothing, so none is needed.\n")
 }
 
 test "an alternative may be in exact proportion, with fewer points for both" {
-  expect report_for("a,20\nb,50\nc,30", "a,15\nb,50\nc,35")
+  expect write(Sheets("a,20\nb,50\nc,30", "a,15\nb,50\nc,35").combined())
     .ends_with("Maya has 50 and Noor has 50: exactly 1:1.\n")
 }
 
 test "the imbalance is an exact fraction, and names who's ahead" {
-  expect report_for("a,100", "a,100", "1:2").ends_with("""
+  expect write(Sheets("a,100", "a,100").combined("1:2")).ends_with("""
     Exact imbalance, in points: 33 1/3 (about 33.33).
     Against a 1:2 division of their total, Noor is that much over and Maya that much under.
 
@@ -103,25 +98,20 @@ test "the imbalance is an exact fraction, and names who's ahead" {
 
 test "an item that nobody values goes to the larger owner, or else to the first" {
   (shares, owner) = each(("2:1", "Maya"), ("1:2", "Noor"), ("1:1", "Maya"))
-  expect report_for("a,100\nFern,0", "a,100\nFern,0", shares)
+  expect write(Sheets("a,100\nFern,0", "a,100\nFern,0").combined(shares))
     .contains("Fern              0              0  {owner}\n")
 }
 
 test "a transfer that helps nobody is pointed out" {
-  expect report_for("a,100\nb,0", "a,0\nb,100", "2:1")
+  expect write(Sheets("a,100\nb,0", "a,0\nb,100").combined("2:1"))
     .contains("exactly 2:1.\nNote: Maya gave \"b\" 0 points, so gains nothing from it.\n")
 }
 
 test "each match has one line, even if it's repeated, needless or of no value" {
-  first = parse("item,Maya\nFern,0\nName,60\nMats,30\nSign,10")
-  second = parse("item,Noor\nSign,10\nYoga\u{1b}mats,50\nNAME,40\nPlant,0")
-  same = [
-    Match { first: "Mats", second: "Yoga\u{1b}mats" },
-    Match { first: "name", second: "name" },
-    Match { first: "Fern", second: "Plant" },
-    Match { first: "FERN", second: "plant" },
-  ]
-  expect write(combine(first, second, Shares { first: 1, second: 1 }, same: same)).starts_with("""
+  sheets =
+    Sheets("Fern,0\nName,60\nMats,30\nSign,10", "Sign,10\nYoga\u{1b}mats,50\nNAME,40\nPlant,0")
+  same: List<Text> = ["Mats=Yoga\u{1b}mats", "name=name", "Fern=Plant", "FERN=plant"]
+  expect write(sheets.combined(same: same)).starts_with("""
     Ownership: Maya 50%, Noor 50% (1:1)
     "Fern" is "Plant" on Noor's sheet.
     "Name" is "NAME" on Noor's sheet.
@@ -132,7 +122,6 @@ test "each match has one line, even if it's repeated, needless or of no value" {
 }
 
 test "control characters in names aren't printed" {
-  first = parse("item,Ma\u{1b}ya\na,100\nb\u{1b},0")
-  second = parse("item,Noor\na,0\nb\u{1b},100")
-  expect not write(combine(first, second, Shares { first: 2, second: 1 })).contains("\u{1b}")
+  sheets = Sheets { maya: "a,100\nb\u{1b},0", noor: "a,0\nb\u{1b},100", maya_name: "Ma\u{1b}ya" }
+  expect not write(sheets.combined("2:1")).contains("\u{1b}")
 }
