@@ -1,9 +1,12 @@
+import server/scenarios
 import ./partnership { Partnership, Points }
 import ./proposal { propose }
 import ./testing/samples {
   Sample, Stake, equal, hands_out_everything, moves_between, outline, small_partnerships,
   whole_divisions, whole_points, with_points,
 }
+import ./testing/saved { saved_report }
+import ./testing/sheets { Sheets }
 
 fn described(partnership: Partnership) -> Text {
   whole = closest_whole(propose(partnership), partnership.shares)
@@ -144,4 +147,64 @@ test "the same holds for all sheets of four items in steps of 25, and no other o
     swapped.swap(at - 1, at)
     expect cases.any(partnership => not is_chosen_by(swapped, partnership))
   }
+}
+
+// The rest are about what the command prints.
+
+test "the alternative doesn't cost Noor 40 points that help no one" with scenarios {
+  sheets = Sheets("Mats,50\nClient list,50", "Mats,30\nClient list,70")
+  report = sheets.report("maya noor --shares 60:40")
+
+  // The swap is closer, but leaves Maya with 50 and Noor with only 30.
+  expect report.contains("Maya has 50 and Noor has 70.\nExact imbalance, in points: 22.\n")
+  expect report == saved_report("closer_but_beaten")
+}
+
+test "the alternative passes over a beaten division that's exactly in proportion" with scenarios {
+  sheets = Sheets(
+    "Studio name,30\nMorning slots,40\nEvening slots,15\nClient list,10\nSound system,5",
+    "Studio name,20\nMorning slots,25\nEvening slots,35\nClient list,5\nSound system,15",
+  )
+  report = sheets.report("maya noor --shares 50%:50% --indivisible 'Studio name'")
+
+  // With the studio name and the evening slots for Noor, they'd have 55 each.
+  expect report.contains("Maya has 70 and Noor has 55.\n")
+  expect report == saved_report("exact_but_beaten")
+}
+
+test "of two equally close divisions, the alternative is the one that isn't beaten" with scenarios {
+  sheets = Sheets(
+    "Studio name,35\nMorning slots,20\nEvening slots,5\nClient list,15\nSound system,25",
+    "Studio name,35\nMorning slots,5\nEvening slots,20\nClient list,5\nSound system,35",
+  )
+  report = sheets.report("maya noor --shares 1:1 --indivisible 'Studio name'")
+
+  // 60 to 55 is as close, but 70 to 55 beats it.
+  expect report.contains("Maya has 55 and Noor has 60.\n")
+  expect report == saved_report("equally_close")
+}
+
+test "the alternative hands back an item that the proposal shares for 0 points" with scenarios {
+  sheets = Sheets("Studio name,100\nMats,0", "Studio name,60\nMats,40")
+  report = sheets.report("noor maya --shares 10%:90")
+  expect report.contains("Note: Maya gave \"Mats\" 0 points")
+  expect report.contains("Noor has 40 and Maya has 100.\n")
+  expect report == saved_report("unwanted_part_handed_back")
+}
+
+test "the alternative keeps no item from the only partner who values it" with scenarios {
+  sheets = Sheets("Studio name,100\nMats,0", "Studio name,50\nMats,50")
+  report = sheets.report("maya noor --shares 80:20 --indivisible 'Studio name'")
+
+  // With the mats, Maya would be as close to 4:1, at 100 to 0.
+  expect report.contains("Maya has 100 and Noor has 50.\n")
+  expect report == saved_report("item_that_only_noor_values")
+}
+
+test "a proposal that splits nothing stands alone, even if it wastes points" with scenarios {
+  sheets = Sheets("Studio name,100\nMats,0\nBlocks,0", "Studio name,50\nMats,30\nBlocks,20")
+  report = sheets.report("maya noor --shares 100:20")
+  expect report.contains("Note: Maya gave \"Mats\" 0 points")
+  expect report.ends_with("The proposal splits nothing, so none is needed.\n")
+  expect report == saved_report("wasteful_proposal_alone")
 }

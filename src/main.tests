@@ -301,287 +301,6 @@ fn check_owners(printed: Printed, division: Division) {
   expect (division.split is none) == (printed.parts == 1)
 }
 
-test "the alternative doesn't cost Noor 40 points that help no one" with scenarios {
-  sheets = Sheets("Mats,50\nClient list,50", "Mats,30\nClient list,70")
-  expect sheets.report("maya noor --shares 60:40") == """
-    Ownership: Maya 60%, Noor 40% (3:2)
-
-    Proposal
-    --------
-
-    Item         Maya's points  Noor's points  Goes to
-    Mats                    50             30  Maya
-    Client list             50             70  split: 11/31 to Maya, 20/31 to Noor
-
-    In points         Maya's view             Noor's view
-    Maya receives     67 23/31 (about 67.74)  54 26/31 (about 54.84)
-    Noor receives     32 8/31 (about 32.26)   45 5/31 (about 45.16)
-    Own share of 100  60                      40
-
-    By their own points, Maya has 67 23/31 and Noor has 45 5/31: exactly 3:2.
-
-    Closest alternative that splits nothing
-    ---------------------------------------
-
-    Item         Maya's points  Noor's points  Goes to
-    Mats                    50             30  Maya
-    Client list             50             70  Noor (changed)
-
-    In points         Maya's view  Noor's view
-    Maya receives     50           30
-    Noor receives     50           70
-    Own share of 100  60           40
-
-    By their own points, Maya has 50 and Noor has 70.
-    Exact imbalance, in points: 22.
-    Against a 3:2 division of their total, Noor is that much over and Maya that much under.
-
-    """
-}
-
-test "the alternative hands back an item that the proposal shares for 0 points" with scenarios {
-  sheets = Sheets("Studio name,100\nMats,0", "Studio name,60\nMats,40")
-  expect sheets.report("noor maya --shares 10%:90") == """
-    Ownership: Noor 10%, Maya 90% (1:9)
-
-    Proposal
-    --------
-
-    Item         Noor's points  Maya's points  Goes to
-    Mats                    40              0  split: 5/18 to Noor, 13/18 to Maya
-    Studio name             60            100  Maya
-
-    In points         Noor's view           Maya's view
-    Noor receives     11 1/9 (about 11.11)  0
-    Maya receives     88 8/9 (about 88.89)  100
-    Own share of 100  10                    90
-
-    By their own points, Noor has 11 1/9 and Maya has 100: exactly 1:9.
-    Note: Maya gave "Mats" 0 points, so gains nothing from it.
-
-    Closest alternative that splits nothing
-    ---------------------------------------
-
-    Item         Noor's points  Maya's points  Goes to
-    Mats                    40              0  Noor (changed)
-    Studio name             60            100  Maya
-
-    In points         Noor's view  Maya's view
-    Noor receives     40           0
-    Maya receives     60           100
-    Own share of 100  10           90
-
-    By their own points, Noor has 40 and Maya has 100.
-    Exact imbalance, in points: 26.
-    Against a 1:9 division of their total, Noor is that much over and Maya that much under.
-
-    """
-}
-
-test "the alternative passes over a beaten division that's exactly in proportion" with scenarios {
-  sheets = Sheets(
-    "Studio name,30\nMorning slots,40\nEvening slots,15\nClient list,10\nSound system,5",
-    "Studio name,20\nMorning slots,25\nEvening slots,35\nClient list,5\nSound system,15",
-  )
-  expect sheets.report("maya noor --shares 50%:50% --indivisible 'Studio name'") == """
-    Ownership: Maya 50%, Noor 50% (1:1)
-
-    "Studio name" is marked indivisible, but the proposal would need to split it.
-    The workable division below keeps it whole, and is still exact.
-
-    Proposal (can't be carried out as it stands)
-    --------------------------------------------
-
-    Item                       Maya's points  Noor's points  Goes to
-    Client list                           10              5  Maya
-    Morning slots                         40             25  Maya
-    Studio name (indivisible)             30             20  split: 2/5 to Maya, 3/5 to Noor
-    Evening slots                         15             35  Noor
-    Sound system                           5             15  Noor
-
-    In points         Maya's view  Noor's view
-    Maya receives     62           38
-    Noor receives     38           62
-    Own share of 100  50           50
-
-    By their own points, Maya has 62 and Noor has 62: exactly 1:1.
-
-    Best workable division
-    ----------------------
-
-    Item                       Maya's points  Noor's points  Goes to
-    Client list                           10              5  Maya
-    Studio name (indivisible)             30             20  Maya (changed)
-    Morning slots                         40             25  split: 7/13 to Maya, 6/13 to Noor (changed)
-    Evening slots                         15             35  Noor
-    Sound system                           5             15  Noor
-
-    In points         Maya's view            Noor's view
-    Maya receives     61 7/13 (about 61.54)  38 6/13 (about 38.46)
-    Noor receives     38 6/13 (about 38.46)  61 7/13 (about 61.54)
-    Own share of 100  50                     50
-
-    By their own points, Maya has 61 7/13 and Noor has 61 7/13: exactly 1:1.
-    Against the proposal, Maya gives up 6/13 (about 0.46) and Noor gives up 6/13 (about 0.46).
-
-    Closest alternative that splits nothing
-    ---------------------------------------
-
-    Item                       Maya's points  Noor's points  Goes to
-    Morning slots                         40             25  Maya
-    Studio name (indivisible)             30             20  Maya (changed)
-    Client list                           10              5  Noor (changed)
-    Evening slots                         15             35  Noor
-    Sound system                           5             15  Noor
-
-    In points         Maya's view  Noor's view
-    Maya receives     70           45
-    Noor receives     30           55
-    Own share of 100  50           50
-
-    By their own points, Maya has 70 and Noor has 55.
-    Exact imbalance, in points: 7 1/2 (7.50).
-    Against a 1:1 division of their total, Maya is that much over and Noor that much under.
-
-    """
-}
-
-test "of two equally close divisions, the alternative is the one that isn't beaten" with scenarios {
-  sheets = Sheets(
-    "Studio name,35\nMorning slots,20\nEvening slots,5\nClient list,15\nSound system,25",
-    "Studio name,35\nMorning slots,5\nEvening slots,20\nClient list,5\nSound system,35",
-  )
-  expect sheets.report("maya noor --shares 1:1 --indivisible 'Studio name'") == """
-    Ownership: Maya 50%, Noor 50% (1:1)
-
-    "Studio name" is marked indivisible, but the proposal would need to split it.
-    The workable division below keeps it whole, and is still exact.
-
-    Proposal (can't be carried out as it stands)
-    --------------------------------------------
-
-    Item                       Maya's points  Noor's points  Goes to
-    Morning slots                         20              5  Maya
-    Client list                           15              5  Maya
-    Studio name (indivisible)             35             35  split: 11/14 to Maya, 3/14 to Noor
-    Sound system                          25             35  Noor
-    Evening slots                          5             20  Noor
-
-    In points         Maya's view     Noor's view
-    Maya receives     62 1/2 (62.50)  37 1/2 (37.50)
-    Noor receives     37 1/2 (37.50)  62 1/2 (62.50)
-    Own share of 100  50              50
-
-    By their own points, Maya has 62 1/2 and Noor has 62 1/2: exactly 1:1.
-
-    Best workable division
-    ----------------------
-
-    Item                       Maya's points  Noor's points  Goes to
-    Morning slots                         20              5  Maya
-    Studio name (indivisible)             35             35  Maya (changed)
-    Client list                           15              5  split: 1/4 to Maya, 3/4 to Noor (changed)
-    Sound system                          25             35  Noor
-    Evening slots                          5             20  Noor
-
-    In points         Maya's view     Noor's view
-    Maya receives     58 3/4 (58.75)  41 1/4 (41.25)
-    Noor receives     41 1/4 (41.25)  58 3/4 (58.75)
-    Own share of 100  50              50
-
-    By their own points, Maya has 58 3/4 and Noor has 58 3/4: exactly 1:1.
-    Against the proposal, Maya gives up 3 3/4 (3.75) and Noor gives up 3 3/4 (3.75).
-
-    Closest alternative that splits nothing
-    ---------------------------------------
-
-    Item                       Maya's points  Noor's points  Goes to
-    Morning slots                         20              5  Maya
-    Studio name (indivisible)             35             35  Maya (changed)
-    Client list                           15              5  Noor (changed)
-    Sound system                          25             35  Noor
-    Evening slots                          5             20  Noor
-
-    In points         Maya's view  Noor's view
-    Maya receives     55           40
-    Noor receives     45           60
-    Own share of 100  50           50
-
-    By their own points, Maya has 55 and Noor has 60.
-    Exact imbalance, in points: 2 1/2 (2.50).
-    Against a 1:1 division of their total, Noor is that much over and Maya that much under.
-
-    """
-}
-
-test "a proposal that splits nothing stands alone, even if it wastes points" with scenarios {
-  sheets = Sheets("Studio name,100\nMats,0\nBlocks,0", "Studio name,50\nMats,30\nBlocks,20")
-  expect sheets.report("maya noor --shares 100:20") == """
-    Ownership: Maya 83 1/3%, Noor 16 2/3% (5:1)
-
-    Proposal
-    --------
-
-    Item         Maya's points  Noor's points  Goes to
-    Studio name            100             50  Maya
-    Mats                     0             30  Maya
-    Blocks                   0             20  Noor
-
-    In points         Maya's view           Noor's view
-    Maya receives     100                   80
-    Noor receives     0                     20
-    Own share of 100  83 1/3 (about 83.33)  16 2/3 (about 16.67)
-
-    By their own points, Maya has 100 and Noor has 20: exactly 5:1.
-    Note: Maya gave "Mats" 0 points, so gains nothing from it.
-
-    Closest alternative that splits nothing
-    ---------------------------------------
-
-    The proposal splits nothing, so none is needed.
-
-    """
-}
-
-test "the alternative keeps no item from the only partner who values it" with scenarios {
-  sheets = Sheets("Studio name,100\nMats,0", "Studio name,50\nMats,50")
-  expect sheets.report("maya noor --shares 80:20 --indivisible 'Studio name'") == """
-    Ownership: Maya 80%, Noor 20% (4:1)
-
-    Proposal
-    --------
-
-    Item                       Maya's points  Noor's points  Goes to
-    Studio name (indivisible)            100             50  Maya
-    Mats                                   0             50  split: 1/2 to Maya, 1/2 to Noor
-
-    In points         Maya's view  Noor's view
-    Maya receives     100          75
-    Noor receives     0            25
-    Own share of 100  80           20
-
-    By their own points, Maya has 100 and Noor has 25: exactly 4:1.
-    Note: Maya gave "Mats" 0 points, so gains nothing from it.
-
-    Closest alternative that splits nothing
-    ---------------------------------------
-
-    Item                       Maya's points  Noor's points  Goes to
-    Studio name (indivisible)            100             50  Maya
-    Mats                                   0             50  Noor (changed)
-
-    In points         Maya's view  Noor's view
-    Maya receives     100          50
-    Noor receives     0            50
-    Own share of 100  80           20
-
-    By their own points, Maya has 100 and Noor has 50.
-    Exact imbalance, in points: 20.
-    Against a 4:1 division of their total, Noor is that much over and Maya that much under.
-
-    """
-}
-
 test "the report settles it in kind, and in money" with scenarios {
   sheets = Sheets(
     "Studio name,35\nMorning slots,25\nEvening slots,10\nClient list,15\nMats and props,5\nSound system,10",
