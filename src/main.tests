@@ -375,78 +375,6 @@ test "the report settles it in kind, and in money" with scenarios {
     """
 }
 
-test "the workable division may move items far from the split" with scenarios {
-  sheets = Sheets(
-    "Studio name,44\nLease,23\nWebsite,14\nSound system,6\nMats,5\nEvening slots,8",
-    "Studio name,43\nLease,18\nWebsite,18\nSound system,7\nMats,10\nEvening slots,4",
-  )
-  arguments = "maya noor --shares 60:40 --indivisible 'Studio name' --indivisible Lease --indivisible Website --indivisible 'Sound system'"
-  expect sheets.report(arguments) == """
-    Ownership: Maya 60%, Noor 40% (3:2)
-
-    "Studio name" is marked indivisible, but the proposal would need to split it.
-    The workable division below keeps it whole, and is still exact.
-
-    Proposal (can't be carried out as it stands)
-    --------------------------------------------
-
-    Item                        Maya's points  Noor's points  Goes to
-    Evening slots                           8              4  Maya
-    Lease (indivisible)                    23             18  Maya
-    Studio name (indivisible)              44             43  split: 172/217 to Maya, 45/217 to Noor
-    Sound system (indivisible)              6              7  Noor
-    Website (indivisible)                  14             18  Noor
-    Mats                                    5             10  Noor
-
-    In points         Maya's view               Noor's view
-    Maya receives     65 190/217 (about 65.88)  56 18/217 (about 56.08)
-    Noor receives     34 27/217 (about 34.12)   43 199/217 (about 43.92)
-    Own share of 100  60                        40
-
-    By their own points, Maya has 65 190/217 and Noor has 43 199/217: exactly 3:2.
-
-    Best workable division
-    ----------------------
-
-    Item                        Maya's points  Noor's points  Goes to
-    Evening slots                           8              4  Maya
-    Studio name (indivisible)              44             43  Maya (changed)
-    Sound system (indivisible)              6              7  Maya (changed)
-    Mats                                    5             10  split: 11/20 to Maya, 9/20 to Noor (changed)
-    Lease (indivisible)                    23             18  Noor (changed)
-    Website (indivisible)                  14             18  Noor
-
-    In points         Maya's view     Noor's view
-    Maya receives     60 3/4 (60.75)  59 1/2 (59.50)
-    Noor receives     39 1/4 (39.25)  40 1/2 (40.50)
-    Own share of 100  60              40
-
-    By their own points, Maya has 60 3/4 and Noor has 40 1/2: exactly 3:2.
-    Against the proposal, Maya gives up 5 109/868 (about 5.13) and Noor gives up 3 181/434 (about 3.42).
-
-    Closest alternative that splits nothing
-    ---------------------------------------
-
-    Item                        Maya's points  Noor's points  Goes to
-    Lease (indivisible)                    23             18  Maya
-    Studio name (indivisible)              44             43  Maya (changed)
-    Evening slots                           8              4  Noor (changed)
-    Sound system (indivisible)              6              7  Noor
-    Website (indivisible)                  14             18  Noor
-    Mats                                    5             10  Noor
-
-    In points         Maya's view  Noor's view
-    Maya receives     67           61
-    Noor receives     33           39
-    Own share of 100  60           40
-
-    By their own points, Maya has 67 and Noor has 39.
-    Exact imbalance, in points: 3 2/5 (3.40).
-    Against a 3:2 division of their total, Maya is that much over and Noor that much under.
-
-    """
-}
-
 test "money is the only way if no division is workable" with scenarios {
   sheets =
     Sheets("Studio name,80\nMats,5\nEvening slots,15", "Studio name,70\nMats,20\nEvening slots,10")
@@ -499,134 +427,6 @@ test "money is the only way if no division is workable" with scenarios {
     """
 }
 
-test "each drawback of the workable division is pointed out" with scenarios {
-  sheets =
-    Sheets("Studio name,60\nMats,5\nEvening slots,35", "Studio name,70\nMats,30\nEvening slots,0")
-  arguments = "maya noor --shares 2:1 --indivisible 'Studio name'"
-  expect sheets.report(arguments) == """
-    Ownership: Maya 66 2/3%, Noor 33 1/3% (2:1)
-
-    "Studio name" is marked indivisible, but the proposal would need to split it.
-    The workable division below keeps it whole, and is still exact.
-
-    Proposal (can't be carried out as it stands)
-    --------------------------------------------
-
-    Item                       Maya's points  Noor's points  Goes to
-    Evening slots                         35              0  Maya
-    Studio name (indivisible)             60             70  split: 33/40 to Maya, 7/40 to Noor
-    Mats                                   5             30  Noor
-
-    In points         Maya's view           Noor's view
-    Maya receives     84 1/2 (84.50)        57 3/4 (57.75)
-    Noor receives     15 1/2 (15.50)        42 1/4 (42.25)
-    Own share of 100  66 2/3 (about 66.67)  33 1/3 (about 33.33)
-
-    By their own points, Maya has 84 1/2 and Noor has 42 1/4: exactly 2:1.
-
-    Best workable division
-    ----------------------
-
-    Item                       Maya's points  Noor's points  Goes to
-    Studio name (indivisible)             60             70  Maya (changed)
-    Evening slots                         35              0  Noor (changed)
-    Mats                                   5             30  Noor
-
-    In points         Maya's view           Noor's view
-    Maya receives     60                    70
-    Noor receives     40                    30
-    Own share of 100  66 2/3 (about 66.67)  33 1/3 (about 33.33)
-
-    By their own points, Maya has 60 and Noor has 30: exactly 2:1.
-    Against the proposal, Maya gives up 24 1/2 (24.50) and Noor gives up 12 1/4 (12.25).
-    Each gets less than their own share of 100.
-    The alternative below gives one partner more and the other at least as much.
-    Note: Noor gave "Evening slots" 0 points, so gains nothing from it.
-
-    Closest alternative that splits nothing
-    ---------------------------------------
-
-    Item                       Maya's points  Noor's points  Goes to
-    Evening slots                         35              0  Maya
-    Studio name (indivisible)             60             70  Maya (changed)
-    Mats                                   5             30  Noor
-
-    In points         Maya's view           Noor's view
-    Maya receives     95                    70
-    Noor receives     5                     30
-    Own share of 100  66 2/3 (about 66.67)  33 1/3 (about 33.33)
-
-    By their own points, Maya has 95 and Noor has 30.
-    Exact imbalance, in points: 11 2/3 (about 11.67).
-    Against a 2:1 division of their total, Maya is that much over and Noor that much under.
-
-    """
-}
-
-test "an exact alternative is the workable division, and needs no payment" with scenarios {
-  sheets = Sheets(
-    "Lease,15\nStudio name,55\nMats,25\nWebsite,5",
-    "Lease,45\nStudio name,45\nMats,5\nWebsite,5",
-  )
-  arguments = "maya noor --shares 1:1 --indivisible Lease --indivisible 'Studio name' --indivisible Website --worth 48000"
-  expect sheets.report(arguments) == """
-    Ownership: Maya 50%, Noor 50% (1:1)
-
-    "Studio name" is marked indivisible, but the proposal would need to split it.
-    The workable division below keeps it whole, and is still exact.
-
-    Proposal (can't be carried out as it stands)
-    --------------------------------------------
-
-    Item                       Maya's points  Noor's points  Goes to
-    Mats                                  25              5  Maya
-    Studio name (indivisible)             55             45  split: 7/10 to Maya, 3/10 to Noor
-    Website (indivisible)                  5              5  Noor
-    Lease (indivisible)                   15             45  Noor
-
-    In points         Maya's view     Noor's view
-    Maya receives     63 1/2 (63.50)  36 1/2 (36.50)
-    Noor receives     36 1/2 (36.50)  63 1/2 (63.50)
-    Own share of 100  50              50
-
-    By their own points, Maya has 63 1/2 and Noor has 63 1/2: exactly 1:1.
-
-    Best workable division
-    ----------------------
-
-    Item                       Maya's points  Noor's points  Goes to
-    Studio name (indivisible)             55             45  Maya (changed)
-    Mats                                  25              5  Noor (changed)
-    Website (indivisible)                  5              5  Noor
-    Lease (indivisible)                   15             45  Noor
-
-    In points         Maya's view  Noor's view
-    Maya receives     55           45
-    Noor receives     45           55
-    Own share of 100  50           50
-
-    By their own points, Maya has 55 and Noor has 55: exactly 1:1.
-    Against the proposal, Maya gives up 8 1/2 (8.50) and Noor gives up 8 1/2 (8.50).
-
-    Closest alternative that splits nothing
-    ---------------------------------------
-
-    Item                       Maya's points  Noor's points  Goes to
-    Studio name (indivisible)             55             45  Maya (changed)
-    Mats                                  25              5  Noor (changed)
-    Website (indivisible)                  5              5  Noor
-    Lease (indivisible)                   15             45  Noor
-
-    In points         Maya's view  Noor's view
-    Maya receives     55           45
-    Noor receives     45           55
-    Own share of 100  50           50
-
-    By their own points, Maya has 55 and Noor has 55: exactly 1:1.
-
-    """
-}
-
 test "a payment is shown even if the proposal can be carried out" with scenarios {
   sheets = Sheets("Mats,50\nClient list,50", "Mats,30\nClient list,70")
   arguments = "maya noor --shares 33.3333%:66.6667% --worth 999999999.99"
@@ -664,56 +464,6 @@ test "a payment is shown even if the proposal can be carried out" with scenarios
     Against a 333333:666667 division of their total, Maya is that much over and Noor that much under.
     Everything together is worth 999999999.99.
     To make it exact, Maya pays Noor about 100000400.00.
-
-    """
-}
-
-test "0 points each isn't workable, and a payment may round to nothing" with scenarios {
-  sheets = Sheets("Studio name,100\nLease,0", "Studio name,0\nLease,100")
-  arguments = "maya noor --shares 2:1 --indivisible 'Studio name' --indivisible Lease --worth 0.01"
-  expect sheets.report(arguments) == """
-    Ownership: Maya 66 2/3%, Noor 33 1/3% (2:1)
-
-    "Lease" is marked indivisible, but the proposal would need to split it.
-    The alternative below keeps it whole.
-
-    Proposal (can't be carried out as it stands)
-    --------------------------------------------
-
-    Item                       Maya's points  Noor's points  Goes to
-    Studio name (indivisible)            100              0  Maya
-    Lease (indivisible)                    0            100  split: 1/2 to Maya, 1/2 to Noor
-
-    In points         Maya's view           Noor's view
-    Maya receives     100                   50
-    Noor receives     0                     50
-    Own share of 100  66 2/3 (about 66.67)  33 1/3 (about 33.33)
-
-    By their own points, Maya has 100 and Noor has 50: exactly 2:1.
-    Note: Maya gave "Lease" 0 points, so gains nothing from it.
-
-    Best workable division
-    ----------------------
-
-    No division in exactly 2:1 keeps every indivisible item whole.
-
-    Closest alternative that splits nothing
-    ---------------------------------------
-
-    Item                       Maya's points  Noor's points  Goes to
-    Studio name (indivisible)            100              0  Maya
-    Lease (indivisible)                    0            100  Noor (changed)
-
-    In points         Maya's view           Noor's view
-    Maya receives     100                   0
-    Noor receives     0                     100
-    Own share of 100  66 2/3 (about 66.67)  33 1/3 (about 33.33)
-
-    By their own points, Maya has 100 and Noor has 100.
-    Exact imbalance, in points: 33 1/3 (about 33.33).
-    Against a 2:1 division of their total, Noor is that much over and Maya that much under.
-    Everything together is worth 0.01.
-    To make it exact, Noor pays Maya about 0.00.
 
     """
 }

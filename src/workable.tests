@@ -1,3 +1,4 @@
+import server/scenarios
 import ./alternative { closest_whole }
 import ./partnership { Partnership, Points }
 import ./proposal { propose }
@@ -5,6 +6,8 @@ import ./testing/samples {
   Sample, Stake, balanced_divisions, compare, equal, hands_out_everything, outline,
   small_partnerships, with_points,
 }
+import ./testing/saved { saved_report }
+import ./testing/sheets { Sheets }
 
 fn chosen_for(partnership: Partnership) -> Division? {
   proposal = propose(partnership)
@@ -104,4 +107,55 @@ test "the same holds for all sheets in steps of 25, which have many ties" {
       check_against_model(partnership)
     }
   }
+}
+
+// The rest are about what the command prints.
+
+test "the workable division may move items far from the split" with scenarios {
+  sheets = Sheets(
+    "Studio name,44\nLease,23\nWebsite,14\nSound system,6\nMats,5\nEvening slots,8",
+    "Studio name,43\nLease,18\nWebsite,18\nSound system,7\nMats,10\nEvening slots,4",
+  )
+  arguments = "maya noor --shares 60:40 --indivisible 'Studio name' --indivisible Lease --indivisible Website --indivisible 'Sound system'"
+  report = sheets.report(arguments)
+
+  // The proposal splits the studio name, but the lease and the sound system change hands too.
+  expect report.contains("Lease (indivisible)                    23             18  Noor (changed)")
+  expect report.contains("Maya has 60 3/4 and Noor has 40 1/2: exactly 3:2.\n")
+  expect report == saved_report("far_moves")
+}
+
+test "each drawback of the workable division is pointed out" with scenarios {
+  sheets =
+    Sheets("Studio name,60\nMats,5\nEvening slots,35", "Studio name,70\nMats,30\nEvening slots,0")
+  arguments = "maya noor --shares 2:1 --indivisible 'Studio name'"
+  report = sheets.report(arguments)
+  expect report.contains("""
+    Against the proposal, Maya gives up 24 1/2 (24.50) and Noor gives up 12 1/4 (12.25).
+    Each gets less than their own share of 100.
+    The alternative below gives one partner more and the other at least as much.
+    Note: Noor gave "Evening slots" 0 points, so gains nothing from it.
+    """)
+  expect report == saved_report("every_drawback")
+}
+
+test "an exact alternative is the workable division, and needs no payment" with scenarios {
+  sheets = Sheets(
+    "Lease,15\nStudio name,55\nMats,25\nWebsite,5",
+    "Lease,45\nStudio name,45\nMats,5\nWebsite,5",
+  )
+  arguments = "maya noor --shares 1:1 --indivisible Lease --indivisible 'Studio name' --indivisible Website --worth 48000"
+  report = sheets.report(arguments)
+  expect report.count("Maya has 55 and Noor has 55: exactly 1:1.\n") == 2
+  expect not report.contains("pays")
+  expect report == saved_report("exact_alternative")
+}
+
+test "0 points each isn't workable, and a payment may round to nothing" with scenarios {
+  sheets = Sheets("Studio name,100\nLease,0", "Studio name,0\nLease,100")
+  arguments = "maya noor --shares 2:1 --indivisible 'Studio name' --indivisible Lease --worth 0.01"
+  report = sheets.report(arguments)
+  expect report.contains("No division in exactly 2:1 keeps every indivisible item whole.\n")
+  expect report.ends_with("Noor pays Maya about 0.00.\n")
+  expect report == saved_report("zero_points_each")
 }
