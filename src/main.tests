@@ -7,16 +7,13 @@ import ./payment { Worth }
 import ./proposal { propose }
 import ./testing/readback { Printed, check_payment, check_report }
 import ./testing/samples { LongSample, Row, Stake, partnership_of }
-import ./testing/sheets { Sheets }
+import ./testing/sheets { Sheets, alike, reworded }
 import ./workable { best_workable }
 
 // Only this file can name main, so the other files' scenes start here too.
 pub fn with_tool(files: [(Str, [u8])], scene: fn()) {
   scenarios.run(main, autostart: false, files: files, scene)
 }
-
-const alike = Sheets("Name,70\nMats,30", "Mats,50\nName,50")
-const reworded = Sheets("Name,70\nMats,30", "Mats,50\nSign,50")
 
 test "the shares are in the order of the sheets" with scenarios {
   // 70 + 30x is to 50(1 - x) as 3 is to 2 when x is 1/21.
@@ -68,13 +65,6 @@ test "percentages that don't add up to 100 exit with 2, and say so" with scenari
 
   expect not alike.run("maya noor --shares 100:0").stderr.contains("percentages")
   expect alike.run("maya noor --shares 60%:40") == alike.run("maya noor --shares 3:2")
-}
-
-test "a worth that isn't a plain amount exits with 2, and is named" with scenarios {
-  for worth in ["48,000", "'$500'", "0", "-5", "1.234", "1000000000.01", "''", "-x", ""] {
-    run = alike.run("maya noor --shares 50:50 --indivisible Name --worth {worth}")
-    expect run.exit_code == 2 and run.stdout == "" and run.stderr.contains("--worth")
-  }
 }
 
 test "a second --worth or --shares exits with 2, and is named" with scenarios {
@@ -301,173 +291,6 @@ fn check_owners(printed: Printed, division: Division) {
   expect (division.split is none) == (printed.parts == 1)
 }
 
-test "the report settles it in kind, and in money" with scenarios {
-  sheets = Sheets(
-    "Studio name,35\nMorning slots,25\nEvening slots,10\nClient list,15\nMats and props,5\nSound system,10",
-    "Studio name,30\nMorning slots,5\nEvening slots,30\nClient list,20\nMats and props,11\nSound system,4",
-  )
-  arguments = "maya noor --shares 50:50 --indivisible 'Studio name' --worth 48000"
-  expect sheets.report(arguments) == """
-    Ownership: Maya 50%, Noor 50% (1:1)
-
-    "Studio name" is marked indivisible, but the proposal would need to split it.
-    The workable division below keeps it whole, and is still exact.
-
-    Proposal (can't be carried out as it stands)
-    --------------------------------------------
-
-    Item                       Maya's points  Noor's points  Goes to
-    Morning slots                         25              5  Maya
-    Sound system                          10              4  Maya
-    Studio name (indivisible)             35             30  split: 56/65 to Maya, 9/65 to Noor
-    Client list                           15             20  Noor
-    Mats and props                         5             11  Noor
-    Evening slots                         10             30  Noor
-
-    In points         Maya's view             Noor's view
-    Maya receives     65 2/13 (about 65.15)   34 11/13 (about 34.85)
-    Noor receives     34 11/13 (about 34.85)  65 2/13 (about 65.15)
-    Own share of 100  50                      50
-
-    By their own points, Maya has 65 2/13 and Noor has 65 2/13: exactly 1:1.
-
-    Best workable division
-    ----------------------
-
-    Item                       Maya's points  Noor's points  Goes to
-    Morning slots                         25              5  Maya
-    Studio name (indivisible)             35             30  Maya (changed)
-    Sound system                          10              4  split: 5/14 to Maya, 9/14 to Noor (changed)
-    Client list                           15             20  Noor
-    Mats and props                         5             11  Noor
-    Evening slots                         10             30  Noor
-
-    In points         Maya's view           Noor's view
-    Maya receives     63 4/7 (about 63.57)  36 3/7 (about 36.43)
-    Noor receives     36 3/7 (about 36.43)  63 4/7 (about 63.57)
-    Own share of 100  50                    50
-
-    By their own points, Maya has 63 4/7 and Noor has 63 4/7: exactly 1:1.
-    Against the proposal, Maya gives up 1 53/91 (about 1.58) and Noor gives up 1 53/91 (about 1.58).
-
-    Closest alternative that splits nothing
-    ---------------------------------------
-
-    Item                       Maya's points  Noor's points  Goes to
-    Morning slots                         25              5  Maya
-    Studio name (indivisible)             35             30  Maya (changed)
-    Sound system                          10              4  Noor (changed)
-    Client list                           15             20  Noor
-    Mats and props                         5             11  Noor
-    Evening slots                         10             30  Noor
-
-    In points         Maya's view  Noor's view
-    Maya receives     60           35
-    Noor receives     40           65
-    Own share of 100  50           50
-
-    By their own points, Maya has 60 and Noor has 65.
-    Exact imbalance, in points: 2 1/2 (2.50).
-    Against a 1:1 division of their total, Noor is that much over and Maya that much under.
-    Everything together is worth 48000.00.
-    To make it exact, Noor pays Maya 1200.00.
-
-    """
-}
-
-test "money is the only way if no division is workable" with scenarios {
-  sheets =
-    Sheets("Studio name,80\nMats,5\nEvening slots,15", "Studio name,70\nMats,20\nEvening slots,10")
-  arguments = "maya noor --shares 1:1 --indivisible 'Studio name' --worth 12345.67"
-  expect sheets.report(arguments) == """
-    Ownership: Maya 50%, Noor 50% (1:1)
-
-    "Studio name" is marked indivisible, but the proposal would need to split it.
-    The alternative below keeps it whole.
-
-    Proposal (can't be carried out as it stands)
-    --------------------------------------------
-
-    Item                       Maya's points  Noor's points  Goes to
-    Evening slots                         15             10  Maya
-    Studio name (indivisible)             80             70  split: 1/2 to Maya, 1/2 to Noor
-    Mats                                   5             20  Noor
-
-    In points         Maya's view  Noor's view
-    Maya receives     55           45
-    Noor receives     45           55
-    Own share of 100  50           50
-
-    By their own points, Maya has 55 and Noor has 55: exactly 1:1.
-
-    Best workable division
-    ----------------------
-
-    No division in exactly 1:1 keeps every indivisible item whole.
-
-    Closest alternative that splits nothing
-    ---------------------------------------
-
-    Item                       Maya's points  Noor's points  Goes to
-    Studio name (indivisible)             80             70  Maya (changed)
-    Evening slots                         15             10  Noor (changed)
-    Mats                                   5             20  Noor
-
-    In points         Maya's view  Noor's view
-    Maya receives     80           70
-    Noor receives     20           30
-    Own share of 100  50           50
-
-    By their own points, Maya has 80 and Noor has 30.
-    Exact imbalance, in points: 25.
-    Against a 1:1 division of their total, Maya is that much over and Noor that much under.
-    Everything together is worth 12345.67.
-    To make it exact, Maya pays Noor about 3086.42.
-
-    """
-}
-
-test "a payment is shown even if the proposal can be carried out" with scenarios {
-  sheets = Sheets("Mats,50\nClient list,50", "Mats,30\nClient list,70")
-  arguments = "maya noor --shares 33.3333%:66.6667% --worth 999999999.99"
-  expect sheets.report(arguments) == """
-    Ownership: Maya 33 3333/10000%, Noor 66 6667/10000% (333333:666667)
-
-    Proposal
-    --------
-
-    Item         Maya's points  Noor's points  Goes to
-    Mats                    50             30  split: 1666665/2166667 to Maya, 500002/2166667 to Noor
-    Client list             50             70  Noor
-
-    In points         Maya's view                       Noor's view
-    Maya receives     38 999904/2166667 (about 38.46)   23 166609/2166667 (about 23.08)
-    Noor receives     61 1166763/2166667 (about 61.54)  76 2000058/2166667 (about 76.92)
-    Own share of 100  33 3333/10000 (about 33.33)       66 6667/10000 (about 66.67)
-
-    By their own points, Maya has 38 999904/2166667 and Noor has 76 2000058/2166667: exactly 333333:666667.
-
-    Closest alternative that splits nothing
-    ---------------------------------------
-
-    Item         Maya's points  Noor's points  Goes to
-    Mats                    50             30  Maya (changed)
-    Client list             50             70  Noor
-
-    In points         Maya's view                  Noor's view
-    Maya receives     50                           30
-    Noor receives     50                           70
-    Own share of 100  33 3333/10000 (about 33.33)  66 6667/10000 (about 66.67)
-
-    By their own points, Maya has 50 and Noor has 70.
-    Exact imbalance, in points: 10 1/25000 (about 10.00).
-    Against a 333333:666667 division of their total, Maya is that much over and Noor that much under.
-    Everything together is worth 999999999.99.
-    To make it exact, Maya pays Noor about 100000400.00.
-
-    """
-}
-
 test "an item under two names is divided under the first" with scenarios {
   sheets = Sheets(
     "Mats,20\nClient list,50\nEvening slots,30",
@@ -633,106 +456,6 @@ test "a match that can't be followed prints no report, and says what's wrong" wi
   )
   run = sheets.run("maya noor --shares 50:50 --same '{same}'")
   expect run.exit_code == exit_code and run.stdout == "" and run.stderr.contains(named)
-}
-
-test "the worth has two decimals, and getting just the shares isn't below them" with scenarios {
-  sheets = Sheets("Name,10\nMats,20\nIndivisible rug,70", "Name,20\nMats,10\nIndivisible rug,70")
-  arguments = "maya noor --shares 2:1 --worth 1250.5"
-  expect sheets.report(arguments) == """
-    Ownership: Maya 66 2/3%, Noor 33 1/3% (2:1)
-
-    Proposal
-    --------
-
-    Item             Maya's points  Noor's points  Goes to
-    Mats                        20             10  Maya
-    Indivisible rug             70             70  split: 16/21 to Maya, 5/21 to Noor
-    Name                        10             20  Noor
-
-    In points         Maya's view           Noor's view
-    Maya receives     73 1/3 (about 73.33)  63 1/3 (about 63.33)
-    Noor receives     26 2/3 (about 26.67)  36 2/3 (about 36.67)
-    Own share of 100  66 2/3 (about 66.67)  33 1/3 (about 33.33)
-
-    By their own points, Maya has 73 1/3 and Noor has 36 2/3: exactly 2:1.
-
-    Closest alternative that splits nothing
-    ---------------------------------------
-
-    Item             Maya's points  Noor's points  Goes to
-    Indivisible rug             70             70  Maya (changed)
-    Mats                        20             10  Noor (changed)
-    Name                        10             20  Noor
-
-    In points         Maya's view           Noor's view
-    Maya receives     70                    70
-    Noor receives     30                    30
-    Own share of 100  66 2/3 (about 66.67)  33 1/3 (about 33.33)
-
-    By their own points, Maya has 70 and Noor has 30.
-    Exact imbalance, in points: 3 1/3 (about 3.33).
-    Against a 2:1 division of their total, Maya is that much over and Noor that much under.
-    Everything together is worth 1250.50.
-    To make it exact, Maya pays Noor about 41.68.
-
-    """
-}
-
-test "a payment that leaves both partners below their shares says so" with scenarios {
-  sheets = Sheets("Name,60\nMats,40", "Name,70\nMats,30")
-  arguments = "maya noor --shares 65:35 --worth 48000"
-  expect sheets.report(arguments) == """
-    Ownership: Maya 65%, Noor 35% (13:7)
-
-    Proposal
-    --------
-
-    Item  Maya's points  Noor's points  Goes to
-    Mats             40             30  Maya
-    Name             60             70  split: 9/19 to Maya, 10/19 to Noor
-
-    In points         Maya's view             Noor's view
-    Maya receives     68 8/19 (about 68.42)   63 3/19 (about 63.16)
-    Noor receives     31 11/19 (about 31.58)  36 16/19 (about 36.84)
-    Own share of 100  65                      35
-
-    By their own points, Maya has 68 8/19 and Noor has 36 16/19: exactly 13:7.
-
-    Closest alternative that splits nothing
-    ---------------------------------------
-
-    Item  Maya's points  Noor's points  Goes to
-    Name             60             70  Maya (changed)
-    Mats             40             30  Noor (changed)
-
-    In points         Maya's view  Noor's view
-    Maya receives     60           70
-    Noor receives     40           30
-    Own share of 100  65           35
-
-    By their own points, Maya has 60 and Noor has 30.
-    Exact imbalance, in points: 1 1/2 (1.50).
-    Against a 13:7 division of their total, Maya is that much over and Noor that much under.
-    Everything together is worth 48000.00.
-    To make it exact, Maya pays Noor 720.00.
-    Counting the payment, each gets less than their own share of 100.
-
-    """
-}
-
-test "one point short is below the shares, however the payment is rounded" with scenarios {
-  worth = each("48000", "0.01")
-
-  // The alternative gives Maya the name and Noor the mats, which is 99 points in all.
-  expect Sheets("Name,60\nMats,40", "Name,61\nMats,39")
-    .report("maya noor --shares 65:35 --worth {worth}")
-    .ends_with(".\nCounting the payment, each gets less than their own share of 100.\n")
-}
-
-test "an alternative that's exact gets no lines on payment, even below the shares" with scenarios {
-  expect Sheets("Name,60\nMats,40", "Name,70\nMats,30")
-    .report("maya noor --shares 2:1 --worth 48000")
-    .ends_with("Maya has 60 and Noor has 30: exactly 2:1.\n")
 }
 
 test "a line break or a tab in a cell is a space" with scenarios {

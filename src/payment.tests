@@ -1,7 +1,10 @@
+import server/scenarios
 import ./alternative { closest_whole }
 import ./partnership { Partnership }
 import ./proposal { propose }
 import ./testing/samples { equal, with_points }
+import ./testing/saved { saved_report }
+import ./testing/sheets { Sheets, alike, studio }
 
 test "a worth is digits, with up to two decimals" {
   (text, cents) = each(
@@ -57,4 +60,73 @@ test "the largest shares and the largest worth don't overflow" {
   shares = Shares { first: 10_000_000_000_000, second: 9_999_999_999_999 }
   expect described(with_points([(100, 100)], shares), 1_000_000_000)
     == "first pays about 500000000.00"
+}
+
+// The rest are about what the command prints.
+
+test "a worth that isn't a plain amount exits with 2, and is named" with scenarios {
+  for worth in ["48,000", "'$500'", "0", "-5", "1.234", "1000000000.01", "''", "-x", ""] {
+    run = alike.run("maya noor --shares 50:50 --indivisible Name --worth {worth}")
+    expect run.exit_code == 2 and run.stdout == "" and run.stderr.contains("--worth")
+  }
+}
+
+test "the report settles it in kind, and in money" with scenarios {
+  arguments = "maya noor --shares 50:50 --indivisible 'Studio name' --worth 48000"
+  report = studio.report(arguments)
+  expect report.contains("The workable division below keeps it whole, and is still exact.\n")
+  expect report.ends_with("is worth 48000.00.\nTo make it exact, Noor pays Maya 1200.00.\n")
+  expect report == saved_report("studio")
+}
+
+test "money is the only way if no division is workable" with scenarios {
+  sheets =
+    Sheets("Studio name,80\nMats,5\nEvening slots,15", "Studio name,70\nMats,20\nEvening slots,10")
+  arguments = "maya noor --shares 1:1 --indivisible 'Studio name' --worth 12345.67"
+  report = sheets.report(arguments)
+  expect report.contains("No division in exactly 1:1 keeps every indivisible item whole.\n")
+  expect report.ends_with("Maya pays Noor about 3086.42.\n")
+  expect report == saved_report("nothing_workable")
+}
+
+test "a payment is shown even if the proposal can be carried out" with scenarios {
+  sheets = Sheets("Mats,50\nClient list,50", "Mats,30\nClient list,70")
+  arguments = "maya noor --shares 33.3333%:66.6667% --worth 999999999.99"
+  report = sheets.report(arguments)
+  expect not report.contains("indivisible")
+  expect report.ends_with("Maya pays Noor about 100000400.00.\n")
+  expect report == saved_report("payment_without_warning")
+}
+
+test "the worth has two decimals, and getting just the shares isn't below them" with scenarios {
+  sheets = Sheets("Name,10\nMats,20\nIndivisible rug,70", "Name,20\nMats,10\nIndivisible rug,70")
+  arguments = "maya noor --shares 2:1 --worth 1250.5"
+  report = sheets.report(arguments)
+
+  // They have 70 and 30, which is 100 points in all, so no line follows the payment.
+  expect report.ends_with("is worth 1250.50.\nTo make it exact, Maya pays Noor about 41.68.\n")
+  expect report == saved_report("payment_at_shares")
+}
+
+test "a payment that leaves both partners below their shares says so" with scenarios {
+  sheets = Sheets("Name,60\nMats,40", "Name,70\nMats,30")
+  arguments = "maya noor --shares 65:35 --worth 48000"
+  report = sheets.report(arguments)
+  expect report.ends_with("Counting the payment, each gets less than their own share of 100.\n")
+  expect report == saved_report("payment_below_shares")
+}
+
+test "one point short is below the shares, however the payment is rounded" with scenarios {
+  worth = each("48000", "0.01")
+
+  // The alternative gives Maya the name and Noor the mats, which is 99 points in all.
+  expect Sheets("Name,60\nMats,40", "Name,61\nMats,39")
+    .report("maya noor --shares 65:35 --worth {worth}")
+    .ends_with(".\nCounting the payment, each gets less than their own share of 100.\n")
+}
+
+test "an alternative that's exact gets no lines on payment, even below the shares" with scenarios {
+  expect Sheets("Name,60\nMats,40", "Name,70\nMats,30")
+    .report("maya noor --shares 2:1 --worth 48000")
+    .ends_with("Maya has 60 and Noor has 30: exactly 2:1.\n")
 }

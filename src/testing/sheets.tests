@@ -11,6 +11,16 @@ pub data Sheets { maya: Text, noor: Text, maya_name: Text = "Maya", noor_name: T
 
 pub fn Sheets.new(maya: Str, noor: Str) -> Sheets { Sheets { maya, noor } }
 
+// The same two items on both sheets, and then with one of them under another name on Noor's.
+pub const alike = Sheets("Name,70\nMats,30", "Mats,50\nName,50")
+pub const reworded = Sheets("Name,70\nMats,30", "Mats,50\nSign,50")
+
+// The example in README.md.
+pub const studio = Sheets(
+  "Studio name,35\nMorning slots,25\nEvening slots,10\nClient list,15\nMats and props,5\nSound system,10",
+  "Studio name,30\nMorning slots,5\nEvening slots,30\nClient list,20\nMats and props,11\nSound system,4",
+)
+
 // Two sheets of one item, for a test about the partners' names.
 pub fn Sheets.headed(maya_name: Str, noor_name: Str) -> Sheets {
   Sheets { maya: "a,100", noor: "a,100", maya_name, noor_name }
