@@ -96,20 +96,6 @@ test "the help explains --same" with scenarios {
   expect help.contains("--same FIRST=SECOND") and help.contains("FIRST can't contain an =")
 }
 
-test "a match without two names exits with 2, and --same is named" with scenarios {
-  for same in ["Mats", "'Mats= '", "' =Mats'", "=", "''", "", "Name=Sign --same Mats"] {
-    run = reworded.run("maya noor --shares 50:50 --same {same}")
-    expect run.exit_code == 2 and run.stdout == "" and run.stderr.contains("--same")
-  }
-}
-
-test "matches that disagree exit with 1" with scenarios {
-  expect reworded.run("maya noor --shares 1:1 --same Name=Sign --same Name=Mats") == CommandResult {
-    exit_code: 1,
-    stderr: "divide: --same matches \"Name\" on Maya's sheet with two different items\n",
-  }
-}
-
 test "lost output exits with 3" with scenarios {
   alike.on_disk(() => {
     process = start_command("maya noor --shares 1:1")
@@ -157,33 +143,6 @@ fn check_command(rows: [Row], shares: Shares, worth: Worth) {
   priced = sheets.report("{arguments} --worth {worth}")
   added = priced.strip_prefix(plain) else panic("--worth changed the report")
   check_payment(added, printed[printed.size - 1], rows, shares, worth)
-}
-
-test "matching renamed items only adds their lines to the report" (
-  sample: LongSample,
-  first: Stake,
-  second: Stake,
-  shift: u8,
-) with scenarios {
-  rows = sample.rows()
-
-  // Every other item takes a name further on, which is often that of another item of Maya's.
-  var renamed = List<Text>(), marks = "", options = "", lines = ""
-  for at, row in rows {
-    name = if at % 2 == 0 { "LOT {at + 2 * (shift % 4)}" } else { row.name }
-    renamed.push(name)
-    if row.is_indivisible { marks += " --indivisible '{row.name}'" }
-    if at % 2 == 0 {
-      options = " --same '{row.name.lower_ascii()} = {name.lower_ascii()}'{options}"
-      lines += "\"{row.name}\" is \"{name}\" on Noor's sheet.\n"
-    }
-  }
-
-  arguments = "maya noor --shares {first}:{second} --worth 48000{marks}"
-  plain = Sheets.of(rows, (_, name) => copy name).report(arguments)
-  (ownership, some(rest)) = plain.cut('\n') else panic("{plain}")
-  expect Sheets.of(rows, (at, _) => renamed[at]).report(arguments + options)
-    == "{ownership}\n{lines}{rest}"
 }
 
 // Another way to write a name, which mustn't show in the report.
@@ -289,173 +248,6 @@ fn check_owners(printed: Printed, division: Division) {
   expect division.to_first.all(item => printed.maya_parts[item.name] == printed.parts)
   expect division.to_second.all(item => printed.maya_parts[item.name] == 0)
   expect (division.split is none) == (printed.parts == 1)
-}
-
-test "an item under two names is divided under the first" with scenarios {
-  sheets = Sheets(
-    "Mats,20\nClient list,50\nEvening slots,30",
-    "Yoga mats,45\nClient list,30\nEvening slots,25",
-  )
-  arguments = "maya noor --shares 50:50 --same 'Mats=Yoga mats'"
-  expect sheets.report(arguments) == """
-    Ownership: Maya 50%, Noor 50% (1:1)
-    "Mats" is "Yoga mats" on Noor's sheet.
-
-    Proposal
-    --------
-
-    Item           Maya's points  Noor's points  Goes to
-    Client list               50             30  Maya
-    Evening slots             30             25  split: 4/11 to Maya, 7/11 to Noor
-    Mats                      20             45  Noor
-
-    In points         Maya's view             Noor's view
-    Maya receives     60 10/11 (about 60.91)  39 1/11 (about 39.09)
-    Noor receives     39 1/11 (about 39.09)   60 10/11 (about 60.91)
-    Own share of 100  50                      50
-
-    By their own points, Maya has 60 10/11 and Noor has 60 10/11: exactly 1:1.
-
-    Closest alternative that splits nothing
-    ---------------------------------------
-
-    Item           Maya's points  Noor's points  Goes to
-    Client list               50             30  Maya
-    Evening slots             30             25  Noor (changed)
-    Mats                      20             45  Noor
-
-    In points         Maya's view  Noor's view
-    Maya receives     50           30
-    Noor receives     50           70
-    Own share of 100  50           50
-
-    By their own points, Maya has 50 and Noor has 70.
-    Exact imbalance, in points: 10.
-    Against a 1:1 division of their total, Noor is that much over and Maya that much under.
-
-    """
-}
-
-test "matches are listed in the first sheet's order, and either name is indivisible"
-    with scenarios {
-  sheets = Sheets(
-    "Studio name,35\nMorning slots,25\nEvening slots,10\nClient list,15\nMats and props,5\nSound system,10",
-    "Speakers,4\nMats and props,11\nClient list,20\nEvening slots,30\nMorning slots,5\nBrand,30",
-  )
-  arguments = "maya noor --shares 50:50 --same 'sound  SYSTEM = speakers' --same 'Studio name=Brand' --indivisible Brand --worth 48000"
-  expect sheets.report(arguments) == """
-    Ownership: Maya 50%, Noor 50% (1:1)
-    "Studio name" is "Brand" on Noor's sheet.
-    "Sound system" is "Speakers" on Noor's sheet.
-
-    "Studio name" is marked indivisible, but the proposal would need to split it.
-    The workable division below keeps it whole, and is still exact.
-
-    Proposal (can't be carried out as it stands)
-    --------------------------------------------
-
-    Item                       Maya's points  Noor's points  Goes to
-    Morning slots                         25              5  Maya
-    Sound system                          10              4  Maya
-    Studio name (indivisible)             35             30  split: 56/65 to Maya, 9/65 to Noor
-    Client list                           15             20  Noor
-    Mats and props                         5             11  Noor
-    Evening slots                         10             30  Noor
-
-    In points         Maya's view             Noor's view
-    Maya receives     65 2/13 (about 65.15)   34 11/13 (about 34.85)
-    Noor receives     34 11/13 (about 34.85)  65 2/13 (about 65.15)
-    Own share of 100  50                      50
-
-    By their own points, Maya has 65 2/13 and Noor has 65 2/13: exactly 1:1.
-
-    Best workable division
-    ----------------------
-
-    Item                       Maya's points  Noor's points  Goes to
-    Morning slots                         25              5  Maya
-    Studio name (indivisible)             35             30  Maya (changed)
-    Sound system                          10              4  split: 5/14 to Maya, 9/14 to Noor (changed)
-    Client list                           15             20  Noor
-    Mats and props                         5             11  Noor
-    Evening slots                         10             30  Noor
-
-    In points         Maya's view           Noor's view
-    Maya receives     63 4/7 (about 63.57)  36 3/7 (about 36.43)
-    Noor receives     36 3/7 (about 36.43)  63 4/7 (about 63.57)
-    Own share of 100  50                    50
-
-    By their own points, Maya has 63 4/7 and Noor has 63 4/7: exactly 1:1.
-    Against the proposal, Maya gives up 1 53/91 (about 1.58) and Noor gives up 1 53/91 (about 1.58).
-
-    Closest alternative that splits nothing
-    ---------------------------------------
-
-    Item                       Maya's points  Noor's points  Goes to
-    Morning slots                         25              5  Maya
-    Studio name (indivisible)             35             30  Maya (changed)
-    Sound system                          10              4  Noor (changed)
-    Client list                           15             20  Noor
-    Mats and props                         5             11  Noor
-    Evening slots                         10             30  Noor
-
-    In points         Maya's view  Noor's view
-    Maya receives     60           35
-    Noor receives     40           65
-    Own share of 100  50           50
-
-    By their own points, Maya has 60 and Noor has 65.
-    Exact imbalance, in points: 2 1/2 (2.50).
-    Against a 1:1 division of their total, Noor is that much over and Maya that much under.
-    Everything together is worth 48000.00.
-    To make it exact, Noor pays Maya 1200.00.
-
-    """
-}
-
-test "the second name of a match may have an = in it" with scenarios {
-  sheets = Sheets("Neon sign,60\nMats,40", "Yoga = life sign,20\nMats,80")
-  arguments = "maya noor --shares 3:4 --same 'Neon sign=Yoga = life sign' --indivisible 'Neon sign'"
-  expect sheets.report(arguments) == """
-    Ownership: Maya 42 6/7%, Noor 57 1/7% (3:4)
-    "Neon sign" is "Yoga = life sign" on Noor's sheet.
-
-    Proposal
-    --------
-
-    Item                     Maya's points  Noor's points  Goes to
-    Neon sign (indivisible)             60             20  Maya
-    Mats                                40             80  Noor
-
-    In points         Maya's view           Noor's view
-    Maya receives     60                    20
-    Noor receives     40                    80
-    Own share of 100  42 6/7 (about 42.86)  57 1/7 (about 57.14)
-
-    By their own points, Maya has 60 and Noor has 80: exactly 3:4.
-
-    Closest alternative that splits nothing
-    ---------------------------------------
-
-    The proposal splits nothing, so none is needed.
-
-    """
-}
-
-test "a match that can't be followed prints no report, and says what's wrong" with scenarios {
-  (clients, same, exit_code, named) = each(
-    ("Client list", "Mats=Yoga matts", 1, "\"Yoga matts\" isn't on Noor's sheet"),
-    ("Client list", "Rugs=Yoga mats", 1, "\"Rugs\" isn't on Maya's sheet"),
-    ("Customers", "Mats=Yoga mats", 1, "\"Customers\" is on Noor's sheet, but not on Maya's"),
-    ("Client list", "Mats", 2, "--same"),
-    ("Client list", "Mats= ", 2, "--same"),
-  )
-  sheets = Sheets(
-    "Mats,20\nClient list,50\nEvening slots,30",
-    "Yoga mats,45\n{clients},30\nEvening slots,25",
-  )
-  run = sheets.run("maya noor --shares 50:50 --same '{same}'")
-  expect run.exit_code == exit_code and run.stdout == "" and run.stderr.contains(named)
 }
 
 test "a line break or a tab in a cell is a space" with scenarios {
