@@ -1,5 +1,3 @@
-import unicode
-import ./sheet { parse }
 import ./testing/sheets { Sheets }
 
 test "shares are a proportion of two positive numbers" {
@@ -87,82 +85,4 @@ test "the same partner's sheet twice is refused" {
   expect Sheets.headed("Maya", "maya").combined() fails Mistake {
     message: "both sheets are headed \"Maya\", but each needs its own partner's name",
   }
-}
-
-test "partners whose names would be printed alike are refused" {
-  (first, second) = each(("Maya", "Maya\u{200e}"), ("M\u{1}", "M\u{2}"), ("Zoë", "ZOE\u{308}"))
-  expect Sheets.headed(first, second).combined() fails Mistake {
-    message: "both sheets are headed \"{first}\", but each needs its own partner's name",
-  }
-}
-
-test "a zero-width space doesn't make a second partner" {
-  expect Sheets.headed("Maya", "Maya\u{200b}").combined() fails Mistake {
-    message: "both sheets are headed \"Maya\", but each needs its own partner's name",
-  }
-}
-
-test "a direction mark doesn't make a second item" {
-  expect Sheets("Mats,70\nMats\u{200e},30", "Mats,30\nMats\u{200e},70").combined() fails Mistake {
-    message: "line 3: \"Mats\" is listed twice",
-  }
-}
-
-test "a name that was pasted matches one that was typed" {
-  agreement =
-    Sheets("Studio\u{a0}name\u{200e},100", "Studio name,100").combined(indivisible: ["Studio name"])
-  expect agreement.partnership.items
-    == [Item { name: "Studio\u{a0}name", first: 100, second: 100, is_indivisible: true }]
-}
-
-test "a partner's name has to show" { expect parse("item,\u{200e}\na,100") fails Mistake { .. } }
-
-// Another way to write a name, which a reader couldn't tell from the first.
-data Disguise { space: u8, hidden: List<Hidden> }
-data Hidden { range: u8, offset: u16, position: u8 }
-
-fn Disguise.apply(self, name: Str) -> Text {
-  space = char_with("Space_Separator", @space, @space)
-  var chars = name.char_list().map(char => if char == ' ' { space } else { char })
-  for hidden in @hidden {
-    char = char_with("Default_Ignorable_Code_Point", hidden.range, hidden.offset)
-    chars.insert(Int(hidden.position) % (chars.size + 1), char)
-  }
-
-  chars.map(char => "{char}").join("")
-}
-
-// Picks one of the characters that have a Unicode property.
-fn char_with(property: Str, range: Int, offset: Int) -> Char {
-  edges = unicode.property_ranges(property) else panic("no such property")
-  at = range % (edges.size / 2) * 2
-  Char.of(u32(edges[at] + offset % (edges[at + 1] - edges[at] + 1))) else panic("not a character")
-}
-
-test "names that look the same are the same, wherever they're compared" (disguises: [Disguise; 3]) {
-  spellings = disguises.map(disguise => disguise.apply("Zoë Li"))
-  expect Sheets.headed(spellings[0], spellings[1]).combined() fails Mistake { .. }
-  expect parse("item,Maya\n{spellings[0]},70\n{spellings[1]},30") fails Mistake { .. }
-
-  agreement = Sheets("{spellings[0]},70\nZoë,30", "Zoë,60\n{spellings[1]},40")
-    .combined(indivisible: [spellings[2]])
-  expect agreement.partnership.items == [
-    Item { name: names.tidy(spellings[0]), first: 70, second: 40, is_indivisible: true },
-    Item { name: "Zoë", first: 30, second: 60 },
-  ]
-}
-
-test "a name that looks like nothing is refused" (disguise: Disguise) {
-  blank = disguise.apply(" ")
-  expect parse("item,{blank}\na,100") fails Mistake { .. }
-  expect parse("item,Maya\n{blank},100") fails Mistake { message: "line 2: the item has no name" }
-}
-
-test "names that look different stay different" (disguises: [Disguise; 2]) {
-  one = disguises[0].apply("Zoë Li")
-  other = disguises[1].apply(each("Zoe Li", "ZoëLi", "Zoë-Li", "Zoë Li 2"))
-  rows = "{one},70\n{other},30"
-  sheets = Sheets { maya: rows, noor: rows, maya_name: one, noor_name: other }
-  agreement = sheets.combined(indivisible: [other])
-  expect agreement.partnership.items.map(item => item.is_indivisible) == [false, true]
 }

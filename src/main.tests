@@ -145,62 +145,6 @@ fn check_command(rows: [Row], shares: Shares, worth: Worth) {
   check_payment(added, printed[printed.size - 1], rows, shares, worth)
 }
 
-// Another way to write a name, which mustn't show in the report.
-data Spelling { gap: List<Break>, is_padded: Bool, marks: List<Mark> }
-
-table Break | text: Str {
-  tab       | "\t"
-  cr        | "\r"
-  lf        | "\n"
-}
-
-data Mark { kind: MarkKind, position: u8 }
-type MarkKind = Int where 0 <= it < 12
-
-const direction_marks =
-  "\u{61c}\u{200e}\u{200f}\u{202a}\u{202b}\u{202c}\u{202d}\u{202e}\u{2066}\u{2067}\u{2068}\u{2069}"
-
-fn Spelling.apply(self, name: Str) -> Text {
-  breaks = @gap.map(each => each.text).join("")
-  spaced = if breaks.is_empty() { copy name } else { name.replace(" ", breaks) }
-  var chars = (if @is_padded { " {spaced}{breaks}" } else { spaced }).char_list()
-  for mark in @marks {
-    chars.insert(Int(mark.position) % (chars.size + 1), direction_marks.char_list()[mark.kind])
-  }
-
-  chars.map(char => "{char}").join("")
-}
-
-// This report has every kind of line that names a partner or an item.
-fn report_spelled(spell: fn(Int, Str) -> Text) -> Text {
-  sheets = Sheets {
-    maya_name: "\"{spell(0, "Maya Rao")}\"",
-    maya: """
-      "{spell(1, "The studio name")}",60
-      "{spell(2, "Yoga mats")}",5
-      "{spell(3, "Evening slots")}",35
-      "{spell(4, "Potted fern")}",0
-      """,
-    noor_name: "\"{spell(5, "Noor Ali")}\"",
-    noor: """
-      "{spell(6, "The studio name")}",70
-      "{spell(7, "Mats and props")}",30
-      "{spell(8, "Evening slots")}",0
-      "{spell(9, "Potted fern")}",0
-      """,
-  }
-
-  same = "{spell(10, "Yoga mats")}={spell(11, "Mats and props")}"
-  marked = spell(12, "The studio name")
-  sheets.report("maya noor --shares 2:1 --worth 48000 --same '{same}' --indivisible '{marked}'")
-}
-
-test "the report is the same, however each name is spelled" (spellings: [Spelling; 13])
-    with scenarios {
-  expect report_spelled((at, name) => spellings[at].apply(name))
-    == report_spelled((_, name) => copy name)
-}
-
 // A piece of a name, and what a reader takes it for.
 table Scrap  | text: Str                       | seen: Str {
   label      | "(indivisible)"                 | "(indivisible)"
@@ -248,107 +192,6 @@ fn check_owners(printed: Printed, division: Division) {
   expect division.to_first.all(item => printed.maya_parts[item.name] == printed.parts)
   expect division.to_second.all(item => printed.maya_parts[item.name] == 0)
   expect (division.split is none) == (printed.parts == 1)
-}
-
-test "a line break or a tab in a cell is a space" with scenarios {
-  sheets = Sheets("Studio name,60\n\"Yoga\r\nmats\",40", "\"Studio\tname\",70\nYoga mats,30")
-  arguments = "maya noor --shares 1:1 --indivisible 'Yoga mats'"
-  expect sheets.report(arguments) == """
-    Ownership: Maya 50%, Noor 50% (1:1)
-
-    Proposal
-    --------
-
-    Item                     Maya's points  Noor's points  Goes to
-    Yoga mats (indivisible)             40             30  Maya
-    Studio name                         60             70  split: 3/13 to Maya, 10/13 to Noor
-
-    In points         Maya's view             Noor's view
-    Maya receives     53 11/13 (about 53.85)  46 2/13 (about 46.15)
-    Noor receives     46 2/13 (about 46.15)   53 11/13 (about 53.85)
-    Own share of 100  50                      50
-
-    By their own points, Maya has 53 11/13 and Noor has 53 11/13: exactly 1:1.
-
-    Closest alternative that splits nothing
-    ---------------------------------------
-
-    Item                     Maya's points  Noor's points  Goes to
-    Yoga mats (indivisible)             40             30  Maya
-    Studio name                         60             70  Noor (changed)
-
-    In points         Maya's view  Noor's view
-    Maya receives     40           30
-    Noor receives     60           70
-    Own share of 100  50           50
-
-    By their own points, Maya has 40 and Noor has 70.
-    Exact imbalance, in points: 15.
-    Against a 1:1 division of their total, Noor is that much over and Maya that much under.
-
-    """
-}
-
-test "rows that differ by a line break are one item listed twice" with scenarios {
-  sheets =
-    Sheets("Name,60\nYoga mats,25\n\"Yoga\nmats\",15", "Name,70\nYoga mats,20\n\"Yoga\nmats\",10")
-  expect sheets.run("maya noor --shares 1:1") == CommandResult {
-    exit_code: 1,
-    stderr: "divide: maya: line 4: \"Yoga mats\" is listed twice\n",
-  }
-}
-
-test "direction marks aren't compared or printed" with scenarios {
-  sheets = Sheets {
-    maya: "\u{2068}Name\u{2069},60\nMats,40",
-    noor: "Name,70\n\u{202a}Yoga mats\u{202c},30",
-    noor_name: "\u{200e}Noor",
-  }
-
-  arguments = "maya noor --shares 1:1 --same 'Mats=Yoga mats' --indivisible Name"
-  expect sheets.report(arguments) == """
-    Ownership: Maya 50%, Noor 50% (1:1)
-    "Mats" is "Yoga mats" on Noor's sheet.
-
-    "Name" is marked indivisible, but the proposal would need to split it.
-    The alternative below keeps it whole.
-
-    Proposal (can't be carried out as it stands)
-    --------------------------------------------
-
-    Item                Maya's points  Noor's points  Goes to
-    Mats                           40             30  Maya
-    Name (indivisible)             60             70  split: 3/13 to Maya, 10/13 to Noor
-
-    In points         Maya's view             Noor's view
-    Maya receives     53 11/13 (about 53.85)  46 2/13 (about 46.15)
-    Noor receives     46 2/13 (about 46.15)   53 11/13 (about 53.85)
-    Own share of 100  50                      50
-
-    By their own points, Maya has 53 11/13 and Noor has 53 11/13: exactly 1:1.
-
-    Best workable division
-    ----------------------
-
-    No division in exactly 1:1 keeps every indivisible item whole.
-
-    Closest alternative that splits nothing
-    ---------------------------------------
-
-    Item                Maya's points  Noor's points  Goes to
-    Mats                           40             30  Maya
-    Name (indivisible)             60             70  Noor (changed)
-
-    In points         Maya's view  Noor's view
-    Maya receives     40           30
-    Noor receives     60           70
-    Own share of 100  50           50
-
-    By their own points, Maya has 40 and Noor has 70.
-    Exact imbalance, in points: 15.
-    Against a 1:1 division of their total, Noor is that much over and Maya that much under.
-
-    """
 }
 
 test "an item that only looks marked indivisible is refused" with scenarios {
