@@ -1,4 +1,7 @@
-import ./testing/sheets { Sheets }
+import server/scenarios
+import ./testing/readback { Printed, check_payment, check_report }
+import ./testing/samples { LongSample, Row, Stake, partnership_of }
+import ./testing/sheets { Sheets, alike }
 
 test "the report has the division in order of ratio, each partner's view and the alternative" {
   expect write(Sheets("Mats,10\nName,50\nSlots,40", "Mats,60\nName,10\nSlots,30").combined()) == """
@@ -50,6 +53,16 @@ test "it says so first when an indivisible item would need splitting" {
     Proposal (can't be carried out as it stands)
     """)
   expect report.contains("Maya has 70 and Noor has 50.\nExact imbalance, in points: 10.\n")
+}
+
+test "splitting an indivisible item is reported, with the alternative's imbalance" with scenarios {
+  run = alike.run("maya noor --shares 60:40 --indivisible name --indivisible mats")
+  expect run.exit_code == 0
+  expect run.stdout.contains("\"Mats\" is marked indivisible")
+
+  // In the proportion 3:2, their 70 + 50 points would be 72 and 48.
+  expect run.stdout.contains("Exact imbalance, in points: 2.\n")
+  expect run.stdout.contains("Noor is that much over")
 }
 
 test "a workable division that gives each just their own share isn't said to give less" {
@@ -124,4 +137,55 @@ test "each match has one line, even if it's repeated, needless or of no value" {
 test "control characters in names aren't printed" {
   sheets = Sheets { maya: "a,100\nb\u{1b},0", noor: "a,0\nb\u{1b},100", maya_name: "Ma\u{1b}ya" }
   expect not write(sheets.combined("2:1")).contains("\u{1b}")
+}
+
+// The rest run the command on generated sheets, and read its report back.
+
+test "the report agrees with the sheets" (sample: LongSample, shares: Shares, worth: Worth)
+    with scenarios {
+  check_command(sample.rows(), shares, worth)
+}
+
+test "the same holds for small shares, which often balance exactly" (
+  sample: LongSample,
+  first: Stake,
+  second: Stake,
+  worth: Worth,
+) with scenarios {
+  check_command(sample.rows(), Shares { first, second }, worth)
+}
+
+fn check_command(rows: [Row], shares: Shares, worth: Worth) {
+  sheets = Sheets.of(rows, (_, name) => name.upper_ascii())
+  marks = rows.filter(row => row.is_indivisible).map(row => " --indivisible '{row.name}'")
+  proportion = "{written_share(shares.first)}:{written_share(shares.second)}"
+  arguments = "maya noor --shares {proportion}{marks.join("")}"
+  plain = sheets.report(arguments)
+
+  // The report's divisions have to be the ones that the claims are about.
+  printed = check_report(plain, rows, shares)
+  proposal = propose(partnership_of(rows, shares))
+  check_owners(printed[0], proposal)
+  if printed.size > 1 {
+    whole = closest_whole(proposal, shares)
+    check_owners(printed[printed.size - 1], whole)
+    if proposal.split_indivisible() is not none {
+      workable = best_workable(proposal, whole, shares)
+      expect (workable is none) == (printed.size == 2)
+      if workable is some(division) { check_owners(printed[1], division) }
+    }
+  }
+
+  // A worth changes nothing but the end.
+  priced = sheets.report("{arguments} --worth {worth}")
+  added = priced.strip_prefix(plain) else panic("--worth changed the report")
+  check_payment(added, printed[printed.size - 1], rows, shares, worth)
+}
+
+fn written_share(share: Int) -> Text { "{share / 10_000}.{(share % 10_000).zero_pad(4)}" }
+
+fn check_owners(printed: Printed, division: Division) {
+  expect division.to_first.all(item => printed.maya_parts[item.name] == printed.parts)
+  expect division.to_second.all(item => printed.maya_parts[item.name] == 0)
+  expect (division.split is none) == (printed.parts == 1)
 }

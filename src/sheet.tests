@@ -1,4 +1,6 @@
+import server/scenarios { CommandResult }
 import ./testing/samples { LongSample }
+import ./testing/sheets { Sheets }
 
 fn listing(text: Str) -> Text {
   sheet = parse(text) catch mistake { return mistake.message }
@@ -131,4 +133,65 @@ test "commas in names aren't taken for the separator" {
 
 test "tabs may line up cells that have another separator" {
   expect listing("item\t| Maya\nMats\t| 100") == "Maya: Mats=100"
+}
+
+// The rest run the command, on names that could pass for the report's label.
+
+test "an item that only looks marked indivisible is refused" with scenarios {
+  sheets = Sheets("Name (indivisible),60\nMats,40", "Name (indivisible),70\nMats,30")
+  expect sheets.run("maya noor --shares 1:1") == CommandResult {
+    exit_code: 1,
+    stderr: "divide: maya: line 2: an item's name can't end in \"(indivisible)\"; to mark the item, use --indivisible instead\n",
+  }
+}
+
+test "a partner's name may end in (indivisible)" with scenarios {
+  sheets = Sheets {
+    maya: "Name,60\nMats,40",
+    noor: "Mats,50\nName,50",
+    maya_name: "Maya (indivisible)",
+  }
+
+  expect sheets.run("maya noor --shares 1:1").exit_code == 0
+}
+
+// A piece of a name, and what a reader takes it for.
+table Scrap  | text: Str                       | seen: Str {
+  label      | "(indivisible)"                 | "(indivisible)"
+  capitals   | "(INDIVISIBLE)"                 | "(indivisible)"
+  hidden     | "(indi\u{200b}visible\u{2069})" | "(indivisible)"
+  broken     | "(indi\nvisible)"               | "(indi visible)"
+  word       | "Indivisible"                   | "indivisible"
+  open       | "("                             | "("
+  close      | ")"                             | ")"
+  space      | " "                             | " "
+  wide_space | "\u{3000}"                      | " "
+  tab        | "\t"                            | " "
+  invisible  | "\u{200b}"                      | ""
+  mark       | "\u{202c}"                      | ""
+}
+
+test "an item's name ends in (indivisible) just when it was marked so" (
+  scraps: [Scrap; 3],
+  is_marked: Bool,
+  is_first: Bool,
+) with scenarios {
+  name = "Rug{scraps.map(scrap => scrap.text).join("")}"
+  looks_marked = scraps.map(scrap => scrap.seen).join("").trim().ends_with("(indivisible)")
+  (files, same) = if is_first { ("maya noor", "{name}=Name") } else { ("noor maya", "Name={name}") }
+
+  mark = if is_marked { " --indivisible '{name}'" } else { "" }
+  sheets = Sheets("Mats,40\n\"{name}\",60", "Mats,50\nName,50")
+  run = sheets.run("{files} --shares 1:1 --same '{same}'{mark}")
+  if looks_marked {
+    expect run.exit_code == 1 and run.stdout == ""
+    expect run.stderr.contains("maya: line 3: ") and run.stderr.contains("use --indivisible")
+  } else {
+    expect run.exit_code == 0
+    row = run.stdout.lines()
+        .first_where(line => line.starts_with(if is_first { "Rug" } else { "Name" }))
+      else panic("{run.stdout}")
+    cell = unicode.split_prefix_where(row, char => not char.is_digit()).0
+    expect cell.trim().ends_with("(indivisible)") == is_marked
+  }
 }
