@@ -30,6 +30,23 @@ test "a mistake in the sheets exits with 1" with scenarios {
   }
 }
 
+test "so does any other mistake in what the partners wrote, with no report" with scenarios {
+  (noor_name, mats, options, message) = each(
+    ("Noor", 29, "", "noor: the points add up to 99, but must add up to 100"),
+    ("MAYA", 30, "", "both sheets are headed \"Maya\", but each needs its own partner's name"),
+    ("Noor", 30, "--indivisible Lease", "\"Lease\" is marked indivisible, but isn't on the sheets"),
+    (
+      "Noor",
+      30,
+      "--same Name=Name --same Mats=Name",
+      "--same matches \"Name\" on Noor's sheet with two different items",
+    ),
+  )
+  sheets = Sheets { maya: "Name,60\nMats,40", noor: "Name,70\nMats,{mats}", noor_name }
+  expect sheets.run("maya noor --shares 1:1 {options}")
+    == CommandResult { exit_code: 1, stderr: "divide: {message}\n" }
+}
+
 test "a wrong command line or a missing file exits with 2" with scenarios {
   expect alike.run("maya x --shares 1:1")
     == CommandResult { exit_code: 2, stderr: "divide: \"x\": no such file or folder\n" }

@@ -105,6 +105,13 @@ test "the second name of a match may have an = in it" with scenarios {
   expect report == saved_report("match_with_equals_sign")
 }
 
+test "a name may mean a different item on each sheet, and then marks the first's" with scenarios {
+  report = Sheets("Room,70\nStudio,30", "Studio,50\nBrand,50")
+    .report("maya noor --shares 1:1 --same Studio=Brand --same Room=Studio --indivisible Studio")
+  expect report.contains("\nStudio (indivisible)             30             50  Noor\n")
+  expect report == saved_report("chained_matches")
+}
+
 fn with_match_lines(report: Str, lines: Str) -> Text {
   (ownership, some(rest)) = report.cut('\n') else panic("{report}")
   "{ownership}\n{lines}{rest}"

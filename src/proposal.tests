@@ -1,8 +1,11 @@
 import random
+import server/scenarios
 import ./partnership { Partner, Points, Share }
 import ./testing/samples {
   Sample, Stake, balanced_divisions, compare, hands_out_everything, outline, with_points,
 }
+import ./testing/saved { saved_report }
+import ./testing/sheets { Sheets }
 
 test "equal owners end with equal points" {
   // The first has 50 + 40x and the second 60 + 30(1 - x), which are equal when x is 4/7.
@@ -175,4 +178,21 @@ test "among 50 tied items, it finds the odd one that makes them balance" {
   lots.push(Lot { size: 1, is_indivisible: false, owner: :first })
   planted = Planted { lots, rate: Rate { first: 1, second: 1 }, split_tenths }
   check_finds_as_good(planted, u64(each(0..10)))
+}
+
+// The rest are about what the command prints.
+
+test "tied rows that are reordered to split nothing need no payment" with scenarios {
+  rows = "Name,30\nLease,45\nMats,25"
+  report = Sheets(rows, rows).report("maya noor --shares 55:45 --worth 48000")
+  expect report.ends_with("The proposal splits nothing, so none is needed.\n")
+  expect report == saved_report("ties_reordered")
+}
+
+test "tied rows that are reordered to spare the indivisible ones need no warning" with scenarios {
+  rows = "Name,52\nLease,28\nMats,20"
+  report = Sheets(rows, rows)
+    .report("maya noor --shares 2:3 --indivisible Name --indivisible Lease --worth 1000")
+  expect report.contains("20  split: 3/5 to Maya") and not report.contains("is marked indivisible")
+  expect report == saved_report("tied_indivisibles")
 }

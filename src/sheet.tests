@@ -1,5 +1,7 @@
-import server/scenarios { CommandResult }
+import server/scenarios { CommandResult, run_command }
+import ./main { with_tool }
 import ./testing/samples { LongSample }
+import ./testing/saved { saved_report }
 import ./testing/sheets { Sheets }
 
 fn listing(text: Str) -> Text {
@@ -133,6 +135,15 @@ test "commas in names aren't taken for the separator" {
 
 test "tabs may line up cells that have another separator" {
   expect listing("item\t| Maya\nMats\t| 100") == "Maya: Mats=100"
+}
+
+test "the two sheets may come from different spreadsheets" with scenarios {
+  maya = "\u{feff}Item;Maya;\r\nFern;0;\r\nName; 70 ;\r\n;;\r\nMats, blocks;30;\r\n"
+  noor = "item\tNoor\nMATS,  BLOCKS\t50\nname\t50\nFern\t0\n"
+  with_tool([("maya", maya), ("noor", noor)], () => {
+    expect run_command("maya noor --shares 40:60 --indivisible fern")
+      == CommandResult { stdout: saved_report("exported_sheets") }
+  })
 }
 
 // The rest run the command, on names that could pass for the report's label.
