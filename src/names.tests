@@ -1,6 +1,7 @@
 import server/scenarios { CommandResult }
 import ./partnership { Item }
 import ./sheet { Mistake, parse }
+import ./testing/disguises { Disguise }
 import ./testing/saved { saved_report }
 import ./testing/sheets { Sheets }
 
@@ -68,30 +69,8 @@ test "a name that was pasted matches one that was typed" {
 
 test "a partner's name has to show" { expect parse("item,\u{200e}\na,100") fails Mistake { .. } }
 
-// Another way to write a name, which a reader couldn't tell from the first.
-data Disguise { space: u8, hidden: List<Hidden> }
-data Hidden { range: u8, offset: u16, position: u8 }
-
-fn Disguise.apply(self, name: Str) -> Text {
-  space = char_with("Space_Separator", @space, @space)
-  var chars = name.char_list().map(char => if char == ' ' { space } else { char })
-  for hidden in @hidden {
-    char = char_with("Default_Ignorable_Code_Point", hidden.range, hidden.offset)
-    chars.insert(Int(hidden.position) % (chars.size + 1), char)
-  }
-
-  chars.map(char => "{char}").join("")
-}
-
-// Picks one of the characters that have a Unicode property.
-fn char_with(property: Str, range: Int, offset: Int) -> Char {
-  edges = unicode.property_ranges(property) else panic("no such property")
-  at = range % (edges.size / 2) * 2
-  Char.of(u32(edges[at] + offset % (edges[at + 1] - edges[at] + 1))) else panic("not a character")
-}
-
 test "names that look the same are the same, wherever they're compared" (disguises: [Disguise; 3]) {
-  spellings = disguises.map(disguise => disguise.apply("Zoë Li"))
+  spellings = disguises.map(disguise => disguise.compared_as("Zoë Li"))
   expect Sheets.headed(spellings[0], spellings[1]).combined() fails Mistake { .. }
   expect parse("item,Maya\n{spellings[0]},70\n{spellings[1]},30") fails Mistake { .. }
 
@@ -104,14 +83,14 @@ test "names that look the same are the same, wherever they're compared" (disguis
 }
 
 test "a name that looks like nothing is refused" (disguise: Disguise) {
-  blank = disguise.apply(" ")
+  blank = disguise.compared_as(" ")
   expect parse("item,{blank}\na,100") fails Mistake { .. }
   expect parse("item,Maya\n{blank},100") fails Mistake { message: "line 2: the item has no name" }
 }
 
 test "names that look different stay different" (disguises: [Disguise; 2]) {
-  one = disguises[0].apply("Zoë Li")
-  other = disguises[1].apply(each("Zoe Li", "ZoëLi", "Zoë-Li", "Zoë Li 2"))
+  one = disguises[0].compared_as("Zoë Li")
+  other = disguises[1].compared_as(each("Zoe Li", "ZoëLi", "Zoë-Li", "Zoë Li 2"))
   rows = "{one},70\n{other},30"
   sheets = Sheets { maya: rows, noor: rows, maya_name: one, noor_name: other }
   agreement = sheets.combined(indivisible: [other])
@@ -150,32 +129,6 @@ test "direction marks aren't compared or printed" with scenarios {
   expect report == saved_report("direction_marks")
 }
 
-// Another way to write a name, which mustn't show in the report.
-data Spelling { gap: List<Break>, is_padded: Bool, marks: List<Mark> }
-
-table Break | text: Str {
-  tab       | "\t"
-  cr        | "\r"
-  lf        | "\n"
-}
-
-data Mark { kind: MarkKind, position: u8 }
-type MarkKind = Int where 0 <= it < 12
-
-const direction_marks =
-  "\u{61c}\u{200e}\u{200f}\u{202a}\u{202b}\u{202c}\u{202d}\u{202e}\u{2066}\u{2067}\u{2068}\u{2069}"
-
-fn Spelling.apply(self, name: Str) -> Text {
-  breaks = @gap.map(each => each.text).join("")
-  spaced = if breaks.is_empty() { copy name } else { name.replace(" ", breaks) }
-  var chars = (if @is_padded { " {spaced}{breaks}" } else { spaced }).char_list()
-  for mark in @marks {
-    chars.insert(Int(mark.position) % (chars.size + 1), direction_marks.char_list()[mark.kind])
-  }
-
-  chars.map(char => "{char}").join("")
-}
-
 // This report has every kind of line that names a partner or an item.
 fn report_spelled(spell: fn(Int, Str) -> Text) -> Text {
   sheets = Sheets {
@@ -200,8 +153,8 @@ fn report_spelled(spell: fn(Int, Str) -> Text) -> Text {
   sheets.report("maya noor --shares 2:1 --worth 48000 --same '{same}' --indivisible '{marked}'")
 }
 
-test "the report is the same, however each name is spelled" (spellings: [Spelling; 13])
+test "the report is the same, however each name is spelled" (disguises: [Disguise; 13])
     with scenarios {
-  expect report_spelled((at, name) => spellings[at].apply(name))
+  expect report_spelled((at, name) => disguises[at].printed_as(name))
     == report_spelled((_, name) => copy name)
 }
