@@ -2,8 +2,8 @@ import server/scenarios
 import ./partnership { Partnership, Points }
 import ./proposal { propose }
 import ./testing/samples {
-  Sample, Stake, equal, hands_out_everything, moves_between, outline, small_partnerships,
-  whole_divisions, whole_points, with_points,
+  Sample, Stake, equal, hands_out_everything, moves_between, outline, partnership_of,
+  small_partnerships, whole_divisions, whole_points, with_points,
 }
 import ./testing/saved { saved_report }
 import ./testing/sheets { Sheets }
@@ -74,9 +74,8 @@ fn is_efficient(score: (Int, Int), every_score: [(Int, Int)]) -> Bool {
   every_score.all(((c, d)) => (c <= a or d < b) and (d <= b or c < a))
 }
 
-test "it's the closest of all the assignments that waste nothing" (sample: Sample) {
-  partnership = sample.partnership()
-  shares = partnership.shares
+test "it's the closest of all the assignments that waste nothing" (sample: Sample, shares: Shares) {
+  partnership = partnership_of(sample.six_rows(), shares)
   proposal = propose(partnership)
   whole = closest_whole(proposal, shares)
   expect whole.split is none and hands_out_everything(whole, partnership)
@@ -131,7 +130,7 @@ fn is_chosen_by(rules: [Rule], partnership: Partnership) -> Bool {
 }
 
 test "ties are broken by each rule in turn" (sample: Sample, first: Stake, second: Stake) {
-  expect is_chosen_by(Rule.all, Sample { ..sample, shares: Shares { first, second } }.partnership())
+  expect is_chosen_by(Rule.all, partnership_of(sample.six_rows(), Shares { first, second }))
 }
 
 test "the same holds for all sheets of four items in steps of 25, and no other order fits them" {

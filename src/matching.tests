@@ -1,6 +1,6 @@
 import server/scenarios { CommandResult }
 import ./sheet { parse }
-import ./testing/samples { LongSample, Stake }
+import ./testing/samples { Sample, Stake }
 import ./testing/saved { saved_report }
 import ./testing/sheets { Sheets, reworded, sheet_text, studio }
 
@@ -133,7 +133,7 @@ test "matches are listed in the first sheet's order, and either name is indivisi
 }
 
 test "matching renamed items only adds their lines to the report" (
-  sample: LongSample,
+  sample: Sample,
   first: Stake,
   second: Stake,
   shift: u8,

@@ -1,9 +1,13 @@
 import ./division { assign }
+import ./partnership { Shares }
 import ./proposal { propose }
-import ./testing/samples { Sample, moves_between, whole_divisions, whole_points }
+import ./testing/samples { Sample, moves_between, partnership_of, whole_divisions, whole_points }
 
-test "it finds the same scores as trying every assignment, by the fewest moves" (sample: Sample) {
-  partnership = sample.partnership()
+test "it finds the same scores as trying every assignment, by the fewest moves" (
+  sample: Sample,
+  shares: Shares,
+) {
+  partnership = partnership_of(sample.six_rows(), shares)
   near = propose(partnership)
   found = reachable(partnership.items, near)
 

@@ -2,7 +2,8 @@ import random
 import server/scenarios
 import ./partnership { Partner, Points, Share }
 import ./testing/samples {
-  Sample, Stake, balanced_divisions, compare, hands_out_everything, outline, with_points,
+  Row, Sample, Stake, balanced_divisions, compare, hands_out_everything, outline, partnership_of,
+  with_points,
 }
 import ./testing/saved { saved_report }
 import ./testing/sheets { Sheets }
@@ -39,14 +40,14 @@ test "the proportion holds even if the larger owner has no use for the transfer"
 
 test "everything is handed out, in proportion, and nobody gets less than they own" (
   sample: Sample,
+  shares: Shares,
 ) {
-  partnership = sample.partnership()
+  partnership = partnership_of(sample.six_rows(), shares)
   proposal = propose(partnership)
   expect hands_out_everything(proposal, partnership)
 
   first = proposal.points(:first)
   second = proposal.points(:second)
-  shares = partnership.shares
   expect first.denominator == second.denominator
   expect i128(first.numerator) * shares.second == i128(second.numerator) * shares.first
   for partner in Partner.all {
@@ -81,13 +82,16 @@ test "an indivisible item is split if no equally good proposal avoids it" {
   expect outline(propose(with_points([(80, 80), (20, 20)], indivisible: "a"))) == "b | 3/8 of a | "
 }
 
-test "no balanced division gives more, or as much with less splitting" (sample: Sample) {
-  check_against_rivals(sample.partnership())
+test "no balanced division gives more, or as much with less splitting" (
+  sample: Sample,
+  shares: Shares,
+) {
+  check_against_rivals(partnership_of(sample.six_rows(), shares))
 }
 
 test "the same holds when all the items are tied" (sample: Sample, first: Stake, second: Stake) {
-  shares = Shares { first, second }
-  check_against_rivals(Sample { ..sample, second_cuts: sample.first_cuts, shares }.partnership())
+  tied = sample.six_rows().map(row => Row { ..row, second: row.first })
+  check_against_rivals(partnership_of(tied, Shares { first, second }))
 }
 
 fn check_against_rivals(partnership: Partnership) {

@@ -1,6 +1,6 @@
 import server/scenarios
 import ./testing/readback { Printed, check_payment, check_report }
-import ./testing/samples { LongSample, Row, Stake, partnership_of }
+import ./testing/samples { Row, Sample, Stake, partnership_of }
 import ./testing/sheets { Sheets, alike }
 
 test "the report has the division in order of ratio, each partner's view and the alternative" {
@@ -141,13 +141,13 @@ test "control characters in names aren't printed" {
 
 // The rest run the command on generated sheets, and read its report back.
 
-test "the report agrees with the sheets" (sample: LongSample, shares: Shares, worth: Worth)
+test "the report agrees with the sheets" (sample: Sample, shares: Shares, worth: Worth)
     with scenarios {
   check_command(sample.rows(), shares, worth)
 }
 
 test "the same holds for small shares, which often balance exactly" (
-  sample: LongSample,
+  sample: Sample,
   first: Stake,
   second: Stake,
   worth: Worth,

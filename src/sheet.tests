@@ -1,6 +1,6 @@
 import server/scenarios { CommandResult, run_command }
 import ./main { with_tool }
-import ./testing/samples { LongSample }
+import ./testing/samples { Sample }
 import ./testing/saved { saved_report }
 import ./testing/sheets { Sheets }
 
@@ -103,7 +103,7 @@ table Ending | pattern: Str {
 fn Ending.text(self, separator: Separator) -> Text { @pattern.replace("_", separator.text) }
 
 test "a sheet is read back as it was written, and is refused if it's a point over" (
-  sample: LongSample,
+  sample: Sample,
   separator: Separator,
   oddities: [Oddity; 3],
   partner_oddity: Oddity,

@@ -3,7 +3,7 @@ import ./alternative { closest_whole }
 import ./partnership { Partnership, Points }
 import ./proposal { propose }
 import ./testing/samples {
-  Sample, Stake, balanced_divisions, compare, equal, hands_out_everything, outline,
+  Sample, Stake, balanced_divisions, compare, equal, hands_out_everything, outline, partnership_of,
   small_partnerships, with_points,
 }
 import ./testing/saved { saved_report }
@@ -90,12 +90,12 @@ fn check_against_model(partnership: Partnership) {
   }
 }
 
-test "it's the best of all the workable divisions" (sample: Sample) {
-  check_against_model(sample.partnership())
+test "it's the best of all the workable divisions" (sample: Sample, shares: Shares) {
+  check_against_model(partnership_of(sample.six_rows(), shares))
 }
 
 test "the same holds for small shares" (sample: Sample, first: Stake, second: Stake) {
-  check_against_model(Sample { ..sample, shares: Shares { first, second } }.partnership())
+  check_against_model(partnership_of(sample.six_rows(), Shares { first, second }))
 }
 
 test "the same holds for all sheets in steps of 25, which have many ties" {

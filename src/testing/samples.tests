@@ -23,15 +23,14 @@ pub const equal = Shares { first: 1, second: 1 }
 // A small share, with which whole items often balance.
 pub type Stake = Int where 1 <= it <= 9
 
-// Each partner's 100 points are cut at five places, which makes up to six items. Rounding the cuts
-// to a coarse step makes ties and zeros common.
-pub data Sample {
-  first_cuts: [Points; 5],
-  second_cuts: [Points; 5],
-  step: Step,
-  shares: Shares,
-  indivisible: [Bool; 6],
-}
+// One item as the partners wrote it down, even if neither gave it any points.
+pub data Row { name: Text, first: Points, second: Points, is_indivisible: Bool }
+
+// Each partner's 100 points are cut into `row_count` rows, at the first of these places. Rounding
+// the cuts to a coarse step makes ties and zeros common.
+pub data Sample { cuts: [Cut; 39], row_count: RowCount, step: Step, is_last_indivisible: Bool }
+pub data Cut { first: Points, second: Points, is_indivisible: Bool }
+pub type RowCount = Int where 1 <= it <= 40
 
 pub table Step | points: Int {
   fine         | 1
@@ -44,17 +43,30 @@ fn spread(cuts: [Points], step: Step) -> List<Int> {
   List.filled_by(cuts.size + 1, at => edges[at + 1] - edges[at])
 }
 
-pub fn Sample.partnership(self) -> Partnership {
-  first = spread(@first_cuts, @step)
-  second = spread(@second_cuts, @step)
-  var points = List<(Points, Points)>()
-  for at in 0..first.size {
-    if first[at] + second[at] > 0 { points.push((first[at], second[at])) }
-  }
+pub fn Sample.rows(self) -> List<Row> {
+  cuts = @cuts[..@row_count - 1]
+  first = spread(cuts.map(cut => cut.first), @step)
+  second = spread(cuts.map(cut => cut.second), @step)
+  List.filled_by(@row_count, at => Row {
+    name: "Lot {at}",
+    first: first[at],
+    second: second[at],
+    is_indivisible: cuts.get(at)?.is_indivisible else @is_last_indivisible,
+  })
+}
 
-  var partnership = with_points(points, @shares)
-  for at in 0..points.size { partnership.items[at].is_indivisible = @indivisible[at] }
-  partnership
+// Six rows are few enough for a slow model to try every division of them.
+pub fn Sample.six_rows(self) -> List<Row> { Sample { ..self, row_count: 6 }.rows() }
+
+pub fn partnership_of(rows: [Row], shares: Shares) -> Partnership {
+  items = rows.filter(row => row.first + row.second > 0).map(row => Item {
+    name: row.name,
+    first: row.first,
+    second: row.second,
+    is_indivisible: row.is_indivisible,
+  })
+
+  Partnership { items, shares }
 }
 
 // Lists all sheets of up to four items in steps of 25, with three proportions for each.
@@ -145,34 +157,4 @@ pub fn compare(a: Fraction, b: Fraction) -> i128 {
 pub fn moves_between(from: Division, to: Division) -> Int {
   from.to_first.count(item => to.to_second.has(item))
     + from.to_second.count(item => to.to_first.has(item))
-}
-
-// One item as the partners wrote it down, even if neither gave it any points.
-pub data Row { name: Text, first: Points, second: Points, is_indivisible: Bool }
-
-// Like a Sample, but with up to 40 rows.
-pub data LongSample { cuts: Cuts, step: Step, is_last_indivisible: Bool }
-pub type Cuts = List<Cut> where it.size < 40
-pub data Cut { first: Points, second: Points, is_indivisible: Bool }
-
-pub fn LongSample.rows(self) -> List<Row> {
-  first = spread(@cuts.map(cut => cut.first), @step)
-  second = spread(@cuts.map(cut => cut.second), @step)
-  List.filled_by(first.size, at => Row {
-    name: "Lot {at}",
-    first: first[at],
-    second: second[at],
-    is_indivisible: @cuts.get(at)?.is_indivisible else @is_last_indivisible,
-  })
-}
-
-pub fn partnership_of(rows: [Row], shares: Shares) -> Partnership {
-  items = rows.filter(row => row.first + row.second > 0).map(row => Item {
-    name: row.name,
-    first: row.first,
-    second: row.second,
-    is_indivisible: row.is_indivisible,
-  })
-
-  Partnership { items, shares }
 }
