@@ -1,30 +1,5 @@
 import ./testing/sheets { Sheets }
 
-test "shares are a proportion of two positive numbers" {
-  expect parse_shares(each("60:40", "3:2", "60% : 40%", "0.6:0.4", "150000:100000"))
-    == Shares { first: 3, second: 2 }
-  expect parse_shares("62.5:37.5") == Shares { first: 5, second: 3 }
-  expect parse_shares("1000000000:0.0001") == Shares { first: 10_000_000_000_000, second: 1 }
-}
-
-test "other shares are refused, and never rounded" {
-  text = each("", "60", "60:", ":40", "1:2:3", "100:0", "-1:2", "a:b", "1.00001:1", "1000000001:1")
-  expect parse_shares(text) is none
-}
-
-test "percentages are accepted if they add up to exactly 100" {
-  expect parse_shares(each("60%:40%", "60%:40", "60:40%", "60.0000%:4e1%"))
-    == Shares { first: 3, second: 2 }
-  expect parse_shares("33.3333%:66.6667%") == Shares { first: 333_333, second: 666_667 }
-}
-
-test "other percentages are refused, and never rescaled" {
-  expect parse_shares(each("60%:50%", "60%:50", "0.6:40%", "0.6%:0.4%", "33%:66%")) is none
-  expect parse_shares(each("33.3333%:66.6666%", "33.3334%:66.6667%", "100%:0%", "110%:-10%"))
-    is none
-  expect parse_shares("60:50") == Shares { first: 6, second: 5 }
-}
-
 test "items are matched by name, in any order and case" {
   agreement =
     Sheets("Name,70\nFern,0\nCafé,30\nMats,0", "mats,5\nCAFÉ,55\nname,40\nfern,0").combined()

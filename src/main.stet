@@ -2,11 +2,12 @@
 import cli
 import io
 import system
-import ./agreement { Agreement, are_percentages, combine, parse_shares }
+import ./agreement { Agreement, combine }
 import ./matching { Match, parse_match }
 import ./partnership { Shares }
 import ./payment { Worth, parse_worth }
 import ./report
+import ./shares { are_percentages, parse_shares }
 import ./sheet { Mistake, Sheet }
 
 // Divides a partnership's belongings by the partners' own valuations. Each partner writes a CSV

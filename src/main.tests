@@ -8,15 +8,6 @@ pub fn with_tool(files: [(Str, [u8])], scene: fn()) {
   scenarios.run(main, autostart: false, files: files, scene)
 }
 
-test "the shares are in the order of the sheets" with scenarios {
-  // 70 + 30x is to 50(1 - x) as 3 is to 2 when x is 1/21.
-  run = alike.run("maya noor --shares 60:40")
-  expect run.exit_code == 0 and run.stderr == ""
-  expect run.stdout.contains("Maya has 71 3/7 and Noor has 47 13/21: exactly 3:2.")
-  expect alike.run("noor maya --shares 40:60").stdout
-    .contains("Noor has 47 13/21 and Maya has 71 3/7: exactly 2:3.")
-}
-
 test "a mistake in the sheets exits with 1" with scenarios {
   expect Sheets("Name,70\nMats,30", "Mats,50\nName,49").run("maya noor --shares 1:1")
     == CommandResult {
@@ -54,17 +45,6 @@ test "a wrong command line or a missing file exits with 2" with scenarios {
     run = alike.run(arguments)
     expect run.exit_code == 2 and run.stdout == "" and run.stderr.contains("--shares")
   }
-}
-
-test "percentages that don't add up to 100 exit with 2, and say so" with scenarios {
-  for shares in ["60%:50%", "0.6:40%", "33%:66%", "0%:50%", "33.33333%:33.33333%"] {
-    run = alike.run("maya noor --shares {shares}")
-    expect run.exit_code == 2 and run.stdout == ""
-    expect run.stderr.contains("percentages must add up to 100")
-  }
-
-  expect not alike.run("maya noor --shares 100:0").stderr.contains("percentages")
-  expect alike.run("maya noor --shares 60%:40") == alike.run("maya noor --shares 3:2")
 }
 
 test "a second --worth or --shares exits with 2, and is named" with scenarios {

@@ -1,8 +1,9 @@
 // Maya's and Noor's sheets, as the tests hand them to the program.
 import server/scenarios { CommandResult, run_command }
-import ../agreement { Agreement, combine, parse_shares }
+import ../agreement { Agreement, combine }
 import ../main { with_tool }
 import ../matching { parse_match }
+import ../shares { parse_shares }
 import ../sheet { parse }
 import ./samples { Row }
 
