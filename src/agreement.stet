@@ -1,8 +1,9 @@
 // Puts the two sheets together with what the partners have agreed on.
 import ./matching { Links, Match, can_pair, counterpart, is_mentioned, pair_rows }
+import ./mistake { Mistake }
 import ./names
 import ./partnership { Item, Partner, Partnership, Shares }
-import ./sheet { Entry, Mistake, Sheet }
+import ./sheet { Entry, Sheet }
 
 pub data Agreement {
   first_name: Text,

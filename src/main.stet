@@ -4,11 +4,12 @@ import io
 import system
 import ./agreement { Agreement, combine }
 import ./matching { Match, parse_match }
+import ./mistake { Mistake }
 import ./partnership { Shares }
 import ./payment { Worth, parse_worth }
 import ./report
 import ./shares { are_percentages, parse_shares }
-import ./sheet { Mistake, Sheet }
+import ./sheet { Sheet }
 
 // Divides a partnership's belongings by the partners' own valuations. Each partner writes a CSV
 // sheet: a first row such as "item,Maya", then rows such as "Mats,15" that add up to 100 points.

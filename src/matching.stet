@@ -1,7 +1,8 @@
 // Which row on one sheet is which on the other, when the partners have worded an item differently.
+import ./mistake { Mistake }
 import ./names
 import ./partnership { Partner }
-import ./sheet { Mistake, Sheet }
+import ./sheet { Sheet }
 
 // One item's name on the first sheet, and its name on the second.
 pub data Match { first: Text, second: Text }

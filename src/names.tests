@@ -1,6 +1,7 @@
 import server/scenarios { CommandResult }
+import ./mistake { Mistake }
 import ./partnership { Item }
-import ./sheet { Mistake, parse }
+import ./sheet { parse }
 import ./testing/disguises { Disguise }
 import ./testing/saved { saved_report }
 import ./testing/sheets { Sheets }

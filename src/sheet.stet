@@ -5,6 +5,7 @@
 //     Mats,40
 import csv
 import unicode
+import ./mistake { Mistake }
 import ./names
 import ./partnership { Points, total_points }
 
@@ -17,9 +18,6 @@ pub type Sheet { pub readonly partner: Text, pub readonly entries: Map<Text, Ent
 
   // No item can pass for one that the report has labeled.
   claim every key, _ in @entries { not key.ends_with("(indivisible)") }
-
-// A mistake in what the partners wrote, in words for them.
-pub data Mistake { message: Text }
 
 // What the report puts after the name of an item that's marked indivisible.
 pub const indivisible_label = "(indivisible)"
