@@ -28,6 +28,8 @@ fn is_direction_mark(char: Char) -> Bool {
 // Names have the same key if they read the same in the report's tables, apart from case and the
 // kind or number of spaces. The key is empty if nothing of the name would show.
 pub fn key(name: Str) -> Text {
+  // A table prints every control character as U+FFFD. Passing the name through one, as its only
+  // cell, keeps two names from differing where the report would show no difference.
   printed = unicode.format_table([[tidy(name)]], [])
   var visible = ""
   for char in printed.chars {

@@ -69,8 +69,7 @@ fn read_rows(text: Str, separator: csv.Separator) -> Sheet {
 
   var entries = Map<Text, Entry>()
   while next_row(edit reader) is some(row) {
-    entry = parse_entry(row, reader.line)
-    key = names.key(entry.name)
+    (key, entry) = parse_entry(row, reader.line)
     if entries.has(key) {
       fail on_line(reader.line, "\"{entry.name}\" is listed twice")
     }
@@ -102,7 +101,8 @@ fn partner_in(header: [Text]) -> Text? {
   names.tidy(name)
 }
 
-fn parse_entry(row: [Text], line: Int) -> Entry {
+// Returns the entry with the `names.key` of its name.
+fn parse_entry(row: [Text], line: Int) -> (Text, Entry) {
   [written, digits] = row else fail on_line(line, "expected an item and its points, as in: Mats,15")
   name = names.tidy(written)
   key = names.key(name)
@@ -119,7 +119,7 @@ fn parse_entry(row: [Text], line: Int) -> Entry {
     "points must be a whole number from 0 to {total_points}, not \"{digits}\"",
   )
 
-  Entry { name, points }
+  (key, Entry { name, points })
 }
 
 fn parse_points(digits: Str) -> Points? { Points.of(try digits.parse_digits(10)) }
