@@ -1,5 +1,8 @@
 // Puts the two sheets together with what the partners have agreed on.
-import ./matching { Links, Match, can_pair, counterpart, is_mentioned, pair_rows }
+import ./matching {
+  Links, Match, can_pair, counterpart, follows, has_every_match, list_matches, lists_matches,
+  pair_rows, second_key,
+}
 import ./mistake { Mistake }
 import ./names
 import ./partnership { Item, Partner, Partnership, Shares }
@@ -31,13 +34,11 @@ spec fn points_for(sheet: Sheet, key: Text) -> Int {
   entry.points
 }
 
-// The second sheet's key for the item that has this name on the first.
-spec fn second_key(name: Text, same: [Match]) -> Text { counterpart(same, :first, names.key(name)) }
-
 spec fn is_valued(entry: Entry, second: Sheet, same: [Match]) -> Bool {
   entry.points > 0 or points_for(second, second_key(entry.name, same)) > 0
 }
 
+// Each row is in one of the two lists, once.
 spec fn is_sorted_out(
   rows: [Entry],
   second: Sheet,
@@ -50,19 +51,27 @@ spec fn is_sorted_out(
     and unvalued == rows.filter(row => not is_valued(row, second, same)).map(row => row.name)
 }
 
-// The matches are the rows that were mentioned, in order, and as each sheet spells them.
-spec fn lists_matches(rows: [Entry], second: Sheet, same: [Match], matches: [Match]) -> Bool {
-  matches.map(pair => pair.first)
-      == rows.filter(row => is_mentioned(same, :first, names.key(row.name))).map(row => row.name)
-    and every pair in matches {
-      second.entries.get(second_key(pair.first, same)) is some(entry) and entry.name == pair.second
-    }
+spec fn has_written_points(item: Item, first: Sheet, second: Sheet, same: [Match]) -> Bool {
+  item.first == points_for(first, names.key(item.name))
+    and item.second == points_for(second, second_key(item.name, same))
 }
 
 // The first sheet's key for the item that an --indivisible name means.
 spec fn meant_by(name: Str, first: Sheet, same: [Match]) -> Text {
   key = names.key(name)
   if first.entries.has(key) { key } else { counterpart(same, :second, key) }
+}
+
+spec fn is_marked(item: Item, indivisible: [Text], first: Sheet, same: [Match]) -> Bool {
+  any name in indivisible { meant_by(name, first, same) == names.key(item.name) }
+}
+
+spec fn can_combine(first: Sheet, second: Sheet, indivisible: [Text], same: [Match]) -> Bool {
+  names.key(first.partner) != names.key(second.partner)
+    and can_pair(first, second, same)
+    and every name in indivisible {
+      first.entries.has(names.key(name)) or second.entries.has(names.key(name))
+    }
 }
 
 // The items keep the order and the spelling of the first sheet.
@@ -73,37 +82,18 @@ pub fn combine(
   indivisible: [Text] = [],
   same: [Match] = [],
 ) -> Agreement {
-  claim succeeds
-    == (names.key(first.partner) != names.key(second.partner)
-      and can_pair(first, second, same)
-      and every name in indivisible {
-        first.entries.has(names.key(name)) or second.entries.has(names.key(name))
-      })
-
-  // Each row is in one of the two lists, once.
+  claim succeeds == can_combine(first, second, indivisible, same)
   spec rows = first.entries.values()
   claim if succeeds {
     is_sorted_out(rows, second, same, result.partnership.items, result.unvalued)
-  }
-
-  claim if succeeds {
-    every item in result.partnership.items {
-      item.first == points_for(first, names.key(item.name))
-        and item.second == points_for(second, second_key(item.name, same))
-        and item.is_indivisible
-          == any name in indivisible { meant_by(name, first, same) == names.key(item.name) }
-    }
-  }
-
-  claim if succeeds { lists_matches(rows, second, same, result.matches) }
-
-  // No match that was asked for is dropped.
-  claim if succeeds {
-    every asked in same {
-      any listed in result.matches {
-        listed.key(:first) == asked.key(:first) and listed.key(:second) == asked.key(:second)
+      and every item in result.partnership.items {
+        has_written_points(item, first, second, same)
+          and item.is_indivisible == is_marked(item, indivisible, first, same)
       }
-    }
+  }
+
+  claim if succeeds {
+    lists_matches(rows, second, same, result.matches) and has_every_match(result.matches, same)
   }
 
   claim if succeeds {
@@ -112,53 +102,24 @@ pub fn combine(
       and result.partnership.shares == shares
   }
 
+  check_partners_differ(first, second)
+  (to_second, to_first) = pair_rows(first, second, same)
+  marked = marked_keys(indivisible, first, to_first)
+  (items, unvalued) = sort_out(first, second, proof_only(same), to_second, marked)
+  Agreement {
+    first_name: first.partner,
+    second_name: second.partner,
+    partnership: Partnership { items, shares },
+    unvalued,
+    matches: list_matches(first, second, same, to_second),
+  }
+}
+
+fn check_partners_differ(first: Sheet, second: Sheet) {
   if names.key(first.partner) == names.key(second.partner) {
     fail Mistake {
       message: "both sheets are headed \"{first.partner}\", but each needs its own partner's name",
     }
-  }
-
-  (to_second, to_first) = pair_rows(first, second, same)
-  marked = marked_keys(indivisible, first, to_first)
-  var items = List<Item>(), unvalued = List<Text>(), matches = List<Match>()
-  for key, entry in first.entries {
-    invariant is_sorted_out(rows[..rows.size - _rest.size()], second, same, items, unvalued)
-    invariant every item in items {
-      item.second == points_for(second, second_key(item.name, same))
-    }
-
-    invariant every done, _ in first.entries {
-      _rest.has(done)
-        or not to_second.has(done)
-        or any listed in matches { listed.key(:first) == done }
-    }
-
-    invariant lists_matches(rows[..rows.size - _rest.size()], second, same, matches)
-
-    other = second.entries.get(to_second.get(key) else key) else panic("every row is paired")
-    if to_second.has(key) {
-      matches.push(Match { first: entry.name, second: other.name })
-    }
-
-    if entry.points + other.points == 0 {
-      unvalued.push(entry.name)
-    } else {
-      items.push(Item {
-        name: entry.name,
-        first: entry.points,
-        second: other.points,
-        is_indivisible: marked.has(key),
-      })
-    }
-  }
-
-  partnership = Partnership { items, shares }
-  Agreement {
-    first_name: first.partner,
-    second_name: second.partner,
-    partnership,
-    unvalued,
-    matches,
   }
 }
 
@@ -193,4 +154,43 @@ fn marked_keys(indivisible: [Text], first: Sheet, to_first: Links) -> List<Text>
   }
 
   marked
+}
+
+// Returns the items that a partner values, and the names of those that neither does.
+fn sort_out(
+  first: Sheet,
+  second: Sheet,
+  same: ProofOnly<[Match]>,
+  to_second: Links,
+  marked: [Text],
+) -> (List<Item>, List<Text>) {
+  proved require follows(to_second, :first, same)
+  spec rows = first.entries.values()
+  claim is_sorted_out(rows, second, same, result.0, result.1)
+  claim every item in result.0 {
+    has_written_points(item, first, second, same)
+      and item.is_indivisible == marked.has(names.key(item.name))
+  }
+
+  var items = List<Item>(), unvalued = List<Text>()
+  for key, entry in first.entries {
+    invariant is_sorted_out(rows[..rows.size - _rest.size()], second, same, items, unvalued)
+    invariant every item in items {
+      item.second == points_for(second, second_key(item.name, same))
+    }
+
+    other = second.entries.get(to_second.get(key) else key) else panic("every row is paired")
+    if entry.points + other.points == 0 {
+      unvalued.push(entry.name)
+    } else {
+      items.push(Item {
+        name: entry.name,
+        first: entry.points,
+        second: other.points,
+        is_indivisible: marked.has(key),
+      })
+    }
+  }
+
+  (items, unvalued)
 }

@@ -2,7 +2,7 @@
 import ./mistake { Mistake }
 import ./names
 import ./partnership { Partner }
-import ./sheet { Sheet }
+import ./sheet { Entry, Sheet }
 
 // One item's name on the first sheet, and its name on the second.
 pub data Match { first: Text, second: Text }
@@ -33,6 +33,11 @@ pub spec fn is_mentioned(same: [Match], side: Partner, key: Text) -> Bool {
 pub spec fn counterpart(same: [Match], side: Partner, key: Text) -> Text {
   pair = same.first_where(each => each.key(side) == key) else return key
   pair.key(side.other())
+}
+
+// The second sheet's key for the item that has this name on the first.
+pub spec fn second_key(name: Text, same: [Match]) -> Text {
+  counterpart(same, :first, names.key(name))
 }
 
 spec fn has_names(sheet: Sheet, side: Partner, same: [Match]) -> Bool {
@@ -164,4 +169,45 @@ fn check_has_items_of(sheet: Sheet, links: Links, other: Sheet, other_links: Lin
       }
     }
   }
+}
+
+// The matches are the rows that were mentioned, in order, and as each sheet spells them.
+pub spec fn lists_matches(rows: [Entry], second: Sheet, same: [Match], matches: [Match]) -> Bool {
+  matches.map(pair => pair.first)
+      == rows.filter(row => is_mentioned(same, :first, names.key(row.name))).map(row => row.name)
+    and every pair in matches {
+      second.entries.get(second_key(pair.first, same)) is some(entry) and entry.name == pair.second
+    }
+}
+
+// No match that was asked for is dropped.
+pub spec fn has_every_match(matches: [Match], same: [Match]) -> Bool {
+  every asked in same {
+    any listed in matches {
+      listed.key(:first) == asked.key(:first) and listed.key(:second) == asked.key(:second)
+    }
+  }
+}
+
+// Lists each match once, in the first sheet's order and with each sheet's own spelling.
+pub fn list_matches(first: Sheet, second: Sheet, same: [Match], to_second: Links) -> List<Match> {
+  proved require can_pair(first, second, same), follows(to_second, :first, same)
+  spec rows = first.entries.values()
+  claim lists_matches(rows, second, same, result) and has_every_match(result, same)
+
+  var matches = List<Match>()
+  for key, entry in first.entries {
+    invariant lists_matches(rows[..rows.size - _rest.size()], second, same, matches)
+    invariant every done, _ in first.entries {
+      _rest.has(done)
+        or not to_second.has(done)
+        or any listed in matches { listed.key(:first) == done }
+    }
+
+    linked = to_second.get(key) else continue
+    other = second.entries.get(linked) else panic("a match names only rows that are there")
+    matches.push(Match { first: entry.name, second: other.name })
+  }
+
+  matches
 }
