@@ -1,6 +1,7 @@
 // Who gets what, and what that's worth to each partner.
 import ./fraction { Fraction }
-import ./partnership { Item, Partner }
+import ./partnership { Item, Partner, Shares }
+import ./sharing { Leeway, may_split }
 
 // The first partner gets `first_parts` out of `parts`, and the second gets the rest.
 pub data Split { item: Item, first_parts: Int, parts: Int } where 0 < first_parts < parts
@@ -27,6 +28,21 @@ pub spec fn second_total(division: Division) -> Int {
   whole = division.to_second.sum(item => item.second)
   split = division.split else return whole
   whole * split.parts + split.item.second * (split.parts - split.first_parts)
+}
+
+// Whether the partners' own points stand exactly in the proportion of their shares.
+pub spec fn is_in_proportion(division: Division, shares: Shares) -> Bool {
+  first_total(division) * shares.second == second_total(division) * shares.first
+}
+
+// Whether it splits nothing, or an item that the leeway allows.
+pub spec fn stays_within(division: Division, leeway: Leeway) -> Bool {
+  if division.split is some(split) { may_split(split.item, leeway) }
+}
+
+pub spec fn has_same_points(one: Division, other: Division) -> Bool {
+  first_total(one) * parts(other) == first_total(other) * parts(one)
+    and second_total(one) * parts(other) == second_total(other) * parts(one)
 }
 
 pub fn Split.portion(self, partner: Partner) -> Fraction {

@@ -2,13 +2,11 @@
 //
 // Take the item at the cut as a rate of exchange between the two partners' points. At that rate,
 // each item goes to whoever values it more, so no division has a greater combined value.
-import ./division { Division, first_total, handed_out, parts, second_total }
-import ./partnership { Item, Shares, total_points }
-import ./sharing { Leeway, Piece, Sharing, may_split }
-
-pub spec fn is_in_proportion(division: Division, shares: Shares) -> Bool {
-  first_total(division) * shares.second == second_total(division) * shares.first
+import ./division {
+  Division, first_total, handed_out, has_same_points, is_in_proportion, parts, second_total,
 }
+import ./partnership { Item, Shares, total_points }
+import ./sharing { Piece, Sharing }
 
 // By their own points, each partner gets at least the fraction of the whole that they own.
 pub spec fn covers_ownership(division: Division, shares: Shares) -> Bool {
@@ -30,15 +28,6 @@ pub spec fn is_gain_for_both(trade: Sharing, division: Division) -> Bool {
 pub spec fn is_equally_good(rival: Sharing, division: Division) -> Bool {
   rival.first_total() * parts(division) == first_total(division) * rival.parts
     and rival.second_total() * parts(division) == second_total(division) * rival.parts
-}
-
-pub spec fn stays_within(division: Division, leeway: Leeway) -> Bool {
-  if division.split is some(split) { may_split(split.item, leeway) }
-}
-
-pub spec fn has_same_points(one: Division, other: Division) -> Bool {
-  first_total(one) * parts(other) == first_total(other) * parts(one)
-    and second_total(one) * parts(other) == second_total(other) * parts(one)
 }
 
 // The first partner has all of each item with a higher ratio than `rate`, and none of any with a

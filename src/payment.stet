@@ -1,7 +1,6 @@
 // The money that makes up for the alternative's imbalance.
 import ./alternative { imbalance }
-import ./division { Division, first_total, second_total }
-import ./fairness { is_in_proportion }
+import ./division { Division, first_total, is_in_proportion, second_total }
 import ./fraction { Fraction }
 import ./partnership { Partner, Shares, total_points }
 

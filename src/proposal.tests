@@ -1,6 +1,7 @@
 import random
 import server/scenarios
-import ./partnership { Partner, Points, Share }
+import ./division { Split }
+import ./partnership { Partner, Points, Share, Shares }
 import ./testing/samples {
   Row, Sample, Stake, balanced_divisions, compare, hands_out_everything, outline, partnership_of,
   with_points,

@@ -4,8 +4,10 @@
 // A sharing that's as good as the proposal can differ from it only in the items that are tied with
 // the split one. Those that it gives whole to the first partner have some score. If any selection
 // with that score is transferred first, the balance is reached at the same place.
-import ./division { Division, first_total, handed_out, second_total }
-import ./fairness { follows_ratio, is_in_proportion, stays_within }
+import ./division {
+  Division, first_total, handed_out, is_in_proportion, second_total, stays_within,
+}
+import ./fairness { follows_ratio }
 import ./outcomes { is_possible }
 import ./partnership { Item, Partnership, Shares, total_points }
 import ./sharing { Leeway, Piece, Sharing, may_split }

@@ -4,11 +4,13 @@
 // partners some score from the solid items, and evens that up with the fluid ones. Cutting those in
 // order of ratio evens it up too. If the cut gave one partner less, the proportion would give both
 // less, but nothing is better for both than a cut.
-import ./division { Division, first_total, handed_out, parts, second_total }
-import ./fairness { is_cut_by_ratio, is_in_proportion, nothing_is_better_for_both, stays_within }
+import ./balancing { balances, can_balance }
+import ./division {
+  Division, first_total, handed_out, is_in_proportion, parts, second_total, stays_within,
+}
+import ./fairness { nothing_is_better_for_both }
 import ./outcomes { Score, every_division_is_possible, is_possible }
 import ./partnership { Item, Shares, total_points }
-import ./proposal { balances, can_balance }
 import ./sharing { Leeway, may_split }
 
 // A Division can't split more than one item.

@@ -1,15 +1,17 @@
 // The best division that's exactly in proportion, and keeps every indivisible item whole.
-import ./division { Division, assign, first_total, handed_out, parts, second_total }
-import ./fairness { has_same_points, is_in_proportion, stays_within }
+import ./balancing { balance, max_parts }
+import ./division {
+  Division, assign, first_total, handed_out, has_same_points, is_in_proportion, parts, second_total,
+  stays_within,
+}
 import ./fraction { Fraction }
-import ./outcomes { Score, reachable }
+import ./outcomes { reachable }
 import ./partnership { Item, Partner, Shares, total_points }
-import ./proposal { balance, max_parts }
 import ./sharing { Leeway, may_split }
 import ./workability {
   bottom, covering_carries_over, covering_every_score_is_enough, covers, cut_covers_score,
-  fluid_part, gives_no_more, is_best, is_in_ratio_order, is_workable, parts_make_the_whole,
-  solid_part, top, totals_are_in_range,
+  fluid_part, gives_no_more, is_best, is_workable, parts_make_the_whole, solid_part, top,
+  totals_are_in_range,
 }
 
 // Whether the division's points are small enough to be worked out and compared without overflow.
