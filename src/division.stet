@@ -1,4 +1,4 @@
-// Who gets what, and what that's worth to each partner.
+// Who gets what, and how many points that gives each partner.
 import ./fraction { Fraction }
 import ./partnership { Item, Partner, Shares }
 import ./sharing { Leeway, may_split }
@@ -62,7 +62,7 @@ pub fn Division.whole_items(self, owner: Partner) -> [Item] {
 }
 
 // Returns what `owner` receives, in `judge`'s points.
-pub fn Division.worth(self, owner: Partner, judge: Partner) -> Fraction {
+pub fn Division.view_of(self, owner: Partner, judge: Partner) -> Fraction {
   // A partner's view of the other's side is what's left of their points after their own side.
   spec own = if judge == :first { first_total(self) } else { second_total(self) }
   spec everything = if judge == :first {
@@ -91,7 +91,7 @@ pub fn Division.points(self, partner: Partner) -> Fraction {
   claim result.denominator == parts(self)
   claim result.numerator == if partner == :first { first_total(self) } else { second_total(self) }
 
-  @worth(partner, partner)
+  @view_of(partner, partner)
 }
 
 // Whether this gives one partner more than `other` does, and the other partner at least as much.

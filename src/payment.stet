@@ -27,15 +27,17 @@ fn is_digits(text: Str) -> Bool {
   not text.is_empty() and text.bytes.all(byte => byte.is_digit())
 }
 
-// Counting each point as this many parts makes the amounts below whole numbers.
-spec fn parts(payment: Payment, worth: Worth) -> Int { payment.amount.denominator * worth.units }
+// The amounts below are points times this, which makes them whole numbers.
+spec fn point_scale(payment: Payment, worth: Worth) -> Int {
+  payment.amount.denominator * worth.units
+}
 
 // What a partner has once the payment has changed hands, with a point worth a hundredth of
 // everything.
 spec fn left_with(payment: Payment, whole: Division, worth: Worth, partner: Partner) -> Int {
   own = if partner == :first { first_total(whole) } else { second_total(whole) }
   paid = payment.amount.numerator * 100 * 100
-  own * parts(payment, worth) + if payment.payer == partner { -paid } else { paid }
+  own * point_scale(payment, worth) + if payment.payer == partner { -paid } else { paid }
 }
 
 // Whether the payment leaves the partners exactly in proportion.
@@ -53,7 +55,7 @@ pub spec fn leaves_short(
   partner: Partner,
 ) -> Bool {
   left_with(payment, whole, worth, partner) * (shares.first + shares.second)
-    < 100 * parts(payment, worth) * shares.held_by(partner)
+    < 100 * point_scale(payment, worth) * shares.held_by(partner)
 }
 
 // Returns none if the division is exactly in proportion.
@@ -83,7 +85,7 @@ pub fn payment_for(whole: Division, shares: Shares, worth: Worth) -> Payment? {
   payment = Payment { payer: off.ahead, amount, leaves_both_short: combined < total_points }
   prove every partner: Partner {
     left_with(payment, whole, worth, partner) * (shares.first + shares.second)
-      == combined * parts(payment, worth) * shares.held_by(partner)
+      == combined * point_scale(payment, worth) * shares.held_by(partner)
   }
 
   payment

@@ -66,7 +66,7 @@ pub fn propose(partnership: Partnership) -> Division {
 
     candidate = balance_by_ratio(partnership, early)
     proof fitting_selection_works(candidate, partnership, split.item, early)
-    if awkwardness(candidate) < awkwardness(best) { best = candidate }
+    if splitting(candidate).rank < splitting(best).rank { best = candidate }
   }
 
   proof order_of_ties_changes_no_points(best, plain, partnership.shares)
@@ -86,9 +86,16 @@ pub fn propose(partnership: Partnership) -> Division {
   best
 }
 
-fn awkwardness(division: Division) -> Int {
-  split = division.split else return 0
-  if split.item.is_indivisible { 2 } else { 1 }
+// Of equally good proposals, one with a lower rank is easier to carry out.
+table Splitting | rank: Int {
+  nothing       | 0
+  divisible     | 1
+  indivisible   | 2
+}
+
+fn splitting(division: Division) -> Splitting {
+  split = division.split else return :nothing
+  if split.item.is_indivisible { :indivisible } else { :divisible }
 }
 
 // Returns one selection of the items for each score that they can give.

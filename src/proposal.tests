@@ -14,7 +14,7 @@ test "equal owners end with equal points" {
   proposal = propose(with_points([(10, 60), (50, 10), (40, 30)]))
   expect outline(proposal) == "b | 4/7 of c | a"
   expect proposal.points(each(Partner.all)).exact() == "72 6/7"
-  expect proposal.worth(:second, judge: :first).exact() == "27 1/7"
+  expect proposal.view_of(:second, judge: :first).exact() == "27 1/7"
 }
 
 test "unequal owners end with points in the proportion of their shares" {

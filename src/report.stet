@@ -192,7 +192,7 @@ fn views(agreement: Agreement, division: Division) -> Text {
   var rows: List<List<Text>> = [view_row("In points", judge => "{agreement.name(judge)}'s view")]
   for owner in Partner.all {
     label = "{agreement.name(owner)} receives"
-    rows.push(view_row(label, judge => division.worth(owner, judge).with_decimal()))
+    rows.push(view_row(label, judge => division.view_of(owner, judge).with_decimal()))
   }
 
   rows.push(view_row("Own share of 100", judge => percentage(shares, judge).with_decimal()))

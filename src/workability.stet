@@ -146,12 +146,12 @@ proof fn cut_is_best(cut: Division, rival: Division, shares: Shares, held: Score
   }
 }
 
-// The first partner's points in a division are `top` / `bottom`, or 0 if there's no division.
-pub spec fn top(found: Division?) -> Int {
+// The next two give the first partner's points as a fraction, which is 0 if there's no division.
+pub spec fn first_numerator(found: Division?) -> Int {
   if found is some(division) { first_total(division) } else { 0 }
 }
 
-pub spec fn bottom(found: Division?) -> Int {
+pub spec fn first_denominator(found: Division?) -> Int {
   if found is some(division) { parts(division) } else { 1 }
 }
 
@@ -209,9 +209,10 @@ pub proof fn covering_carries_over(
   leeway: Leeway,
 ) {
   claim every score: Score {
-    if top(lower) * bottom(higher) <= top(higher) * bottom(lower)
-        and covers(top(lower), bottom(lower), score, items, shares, leeway) {
-      covers(top(higher), bottom(higher), score, items, shares, leeway)
+    if first_numerator(lower) * first_denominator(higher)
+          <= first_numerator(higher) * first_denominator(lower)
+        and covers(first_numerator(lower), first_denominator(lower), score, items, shares, leeway) {
+      covers(first_numerator(higher), first_denominator(higher), score, items, shares, leeway)
     }
   }
 }
@@ -227,7 +228,7 @@ pub proof fn covering_every_score_is_enough(
   require if found is some(best) { is_workable(best, items, shares, leeway) }
   require every score: Score {
     if is_possible(solid_part(items, leeway), score.first, score.second) {
-      covers(top(found), bottom(found), score, items, shares, leeway)
+      covers(first_numerator(found), first_denominator(found), score, items, shares, leeway)
     }
   }
 
@@ -244,7 +245,7 @@ pub proof fn covering_every_score_is_enough(
       second: solid_part(rival.to_second, leeway).sum(item => item.second),
     }
 
-    prove covers(top(found), bottom(found), score, items, shares, leeway)
-    prove is_at_most(rival, top(found), bottom(found))
+    prove covers(first_numerator(found), first_denominator(found), score, items, shares, leeway)
+    prove is_at_most(rival, first_numerator(found), first_denominator(found))
   }
 }

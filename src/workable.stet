@@ -9,9 +9,9 @@ import ./outcomes { reachable }
 import ./partnership { Item, Partner, Shares, total_points }
 import ./sharing { Leeway, may_split }
 import ./workability {
-  bottom, covering_carries_over, covering_every_score_is_enough, covers, cut_covers_score,
-  fluid_part, gives_no_more, is_best, is_workable, parts_make_the_whole, solid_part, top,
-  totals_are_in_range,
+  covering_carries_over, covering_every_score_is_enough, covers, cut_covers_score,
+  first_denominator, first_numerator, fluid_part, gives_no_more, is_best, is_workable,
+  parts_make_the_whole, solid_part, totals_are_in_range,
 }
 
 // Whether the division's points are small enough to be worked out and compared without overflow.
@@ -85,13 +85,14 @@ fn best_within(proposal: Division, shares: Shares, leeway: Leeway) -> Division? 
     }
 
     invariant every done, _ in found {
-      _rest.has(done) or covers(top(best), bottom(best), done, items, shares, leeway)
+      _rest.has(done)
+        or covers(first_numerator(best), first_denominator(best), done, items, shares, leeway)
     }
 
     evened = balance(fluid, shares, held: score)
     proof cut_covers_score(evened, items, fluid, shares, leeway, score)
     prove if evened is none {
-      covers(top(best), bottom(best), score, items, shares, leeway)
+      covers(first_numerator(best), first_denominator(best), score, items, shares, leeway)
     }
 
     rest = evened else continue
@@ -107,7 +108,14 @@ fn best_within(proposal: Division, shares: Shares, leeway: Leeway) -> Division? 
     prove is_in_proportion(candidate, shares)
     prove if rest.split is some(split) { fluid.has(split.item) }
     prove stays_within(candidate, leeway)
-    prove covers(top(candidate), bottom(candidate), score, items, shares, leeway)
+    prove covers(
+      first_numerator(candidate),
+      first_denominator(candidate),
+      score,
+      items,
+      shares,
+      leeway,
+    )
 
     // Whichever gives more covers all that the other did.
     proof covering_carries_over(best, candidate, items, shares, leeway)
@@ -128,7 +136,8 @@ fn can_split(item: Item, leeway: Leeway) -> Bool {
 fn is_improvement(candidate: Division, best: Division?) -> Bool {
   proved require is_measurable(candidate), if best is some(division) { is_measurable(division) }
   claim never panics
-  claim result == (first_total(candidate) * bottom(best) > top(best) * parts(candidate))
+  claim result
+    == (first_total(candidate) * first_denominator(best) > first_numerator(best) * parts(candidate))
 
   candidate.points(:first).exceeds(best?.points(:first) else Fraction.whole(0))
 }
