@@ -1,6 +1,6 @@
 // Who gets what, and how many points that gives each partner.
 import ./fraction { Fraction }
-import ./partnership { Item, Partner, Shares }
+import ./partnership { Item, Partner, Shares, total_points }
 import ./sharing { Leeway, may_split }
 
 // The first partner gets `first_parts` out of `parts`, and the second gets the rest.
@@ -33,6 +33,12 @@ pub spec fn second_total(division: Division) -> Int {
 // Whether the partners' own points stand exactly in the proportion of their shares.
 pub spec fn is_in_proportion(division: Division, shares: Shares) -> Bool {
   first_total(division) * shares.second == second_total(division) * shares.first
+}
+
+// Whether the partner has less than their own share of 100 points.
+pub spec fn is_below_share(division: Division, shares: Shares, partner: Partner) -> Bool {
+  own = if partner == :first { first_total(division) } else { second_total(division) }
+  own * (shares.first + shares.second) < 100 * parts(division) * shares.held_by(partner)
 }
 
 // Whether it splits nothing, or an item that the leeway allows.
@@ -98,6 +104,18 @@ pub fn Division.points(self, partner: Partner) -> Fraction {
 pub fn Division.beats(self, other: Division) -> Bool {
   Partner.all.any(partner => @points(partner).exceeds(other.points(partner)))
     and not Partner.all.any(partner => other.points(partner).exceeds(@points(partner)))
+}
+
+// Whether the partners have less than 100 points between them. Once those are in proportion, by the
+// division itself or by a payment, each then has less than their own share of 100.
+pub fn Division.leaves_both_short(self) -> Bool {
+  claim result == (first_total(self) + second_total(self) < 100 * parts(self))
+  claim every shares: Shares, partner: Partner {
+    if is_in_proportion(self, shares) { result == is_below_share(self, shares, partner) }
+  }
+
+  first = @points(:first)
+  first.numerator + @points(:second).numerator < total_points * first.denominator
 }
 
 // Returns the item that's split, if it's one that can't be.

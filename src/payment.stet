@@ -80,9 +80,10 @@ pub fn payment_for(whole: Division, shares: Shares, worth: Worth) -> Payment? {
     denominator: off.excess.denominator * total_points * cents_per_unit,
   }
 
+  payment = Payment { payer: off.ahead, amount, leaves_both_short: whole.leaves_both_short() }
+
   // Paying shares out their combined points in proportion, and adds none.
-  combined = whole.points(:first).numerator + whole.points(:second).numerator
-  payment = Payment { payer: off.ahead, amount, leaves_both_short: combined < total_points }
+  spec combined = first_total(whole) + second_total(whole)
   prove every partner: Partner {
     left_with(payment, whole, worth, partner) * (shares.first + shares.second)
       == combined * point_scale(payment, worth) * shares.held_by(partner)

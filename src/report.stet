@@ -104,10 +104,7 @@ fn drawbacks(
   })
 
   var lines = line("Against the proposal, {losses.join(" and ")}.")
-  shares = agreement.partnership.shares
-  if Partner.all.all(partner => percentage(shares, partner).exceeds(division.points(partner))) {
-    lines += line("Each gets less than their own share of 100.")
-  }
+  if division.leaves_both_short() { lines += line("Each gets less than their own share of 100.") }
 
   if whole.beats(division) {
     lines += line("The alternative below gives one partner more and the other at least as much.")
