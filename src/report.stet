@@ -1,71 +1,84 @@
-// The text that the partners read.
+// The text that the partners read. What it offers them is decided in settlement.stet.
 import printf
 import unicode
 import ./agreement { Agreement }
-import ./alternative { closest_whole, imbalance }
+import ./alternative { Imbalance, closest_whole }
 import ./division { Division }
 import ./fraction { Fraction }
 import ./matching { Match }
 import ./partnership { Item, Partner, Shares, total_points }
 import ./payment { Payment, Worth, leaves_short, payment_for }
 import ./proposal { propose }
+import ./settlement { Alternative, Settlement, Workable, payment_in, settle }
 import ./sheet { indivisible_label }
-import ./workable { best_workable }
+
+// The report's paragraphs, which each end in a line break.
+type Paragraphs = List<Text>
 
 pub fn write(agreement: Agreement, worth: Worth? = none) -> Text {
-  claim if propose(agreement.partnership).split is some(split) and split.item.is_indivisible {
+  spec proposed = propose(agreement.partnership)
+  claim if proposed.split is some(split) and split.item.is_indivisible {
     result.contains(warning(split.item))
   }
 
   claim result.starts_with(ownership(agreement) + match_lines(agreement))
   claim every pair in agreement.matches { result.contains(match_line(pair, agreement.second_name)) }
 
-  // If there's an alternative, the report ends with what there is to say about paying for it.
-  spec proposed = propose(agreement.partnership)
-  claim if proposed.split is not none {
-    result.ends_with(
-      payment_lines(agreement, closest_whole(proposed, agreement.partnership.shares), worth)
-    )
+  // A payment ends the report. It comes with its worth, and each partner is told just when it
+  // leaves them short.
+  spec shares = agreement.partnership.shares
+  spec whole = closest_whole(proposed, shares)
+  claim if proposed.split is not none
+      and worth is some(agreed)
+      and payment_for(whole, shares, agreed) is some(payment) {
+    every partner: Partner {
+      result.ends_with(
+        worth_line(agreed)
+          + payment_line(agreement, payment)
+          + if leaves_short(payment, whole, shares, partner) { shortfall_line } else { "" }
+      )
+    }
   }
 
-  shares = agreement.partnership.shares
-  proposal = propose(agreement.partnership)
-  closest: Division? = if proposal.split is none { none } else { closest_whole(proposal, shares) }
-
-  var has_workable = false, in_kind = List<Text>()
-  if proposal.split_indivisible() is not none and closest is some(whole) {
-    best = best_workable(proposal, whole, shares)
-    has_workable = best is not none
-    in_kind = [heading("Best workable division"), workable(agreement, best, proposal, whole)]
-  }
-
-  opening: List<Text> = [
-    ownership(agreement) + match_lines(agreement),
-    proposal_heading(proposal, has_workable),
-    item_table(agreement, proposal, proposal),
-    views(agreement, proposal),
-    in_proportion(agreement, proposal) + unwanted_notes(agreement, proposal),
-  ]
-  closing: List<Text> = [
-    heading("Closest alternative that splits nothing"),
-    alternative(agreement, closest, proposal, worth),
-  ]
-  sections = opening + in_kind + closing
-  report = sections.join("\n")
-  prove report.starts_with(sections[0])
-  prove report.contains(sections[1])
+  opening: Paragraphs = [ownership(agreement) + match_lines(agreement)]
+  settlement = settle(agreement.partnership, worth)
+  paragraphs = opening + sections(agreement, settlement)
+  report = paragraphs.join("\n")
+  prove report.starts_with(paragraphs[0])
+  prove report.contains(paragraphs[1])
+  prove report.ends_with(paragraphs[paragraphs.size - 1])
+  prove report.ends_with(payment_lines(agreement, payment_in(settlement)))
   report
 }
 
-fn proposal_heading(proposal: Division, has_workable: Bool) -> Text {
-  item = proposal.split_indivisible() else return heading("Proposal")
-  remedy = if has_workable {
-    "The workable division below keeps it whole, and is still exact."
-  } else {
-    "The alternative below keeps it whole."
+fn sections(agreement: Agreement, settlement: Settlement) -> Paragraphs {
+  claim result.size > 0
+  claim result[result.size - 1].ends_with(payment_lines(agreement, payment_in(settlement)))
+  claim if settlement.fallback is :splits_indivisible(item, _, _) {
+    result[0].contains(warning(item))
   }
 
-  warning(item) + line(remedy) + "\n" + heading("Proposal (can't be carried out as it stands)")
+  proposal = settlement.proposal
+  match settlement.fallback {
+    :splits_nothing => proposal_section(agreement, proposal, "Proposal")
+      + [heading(alternative_title), line("The proposal splits nothing, so none is needed.")]
+    :splits_divisible(alternative) => proposal_section(agreement, proposal, "Proposal")
+      + alternative_section(agreement, alternative, proposal)
+    :splits_indivisible(item, workable, alternative) => warning_section(item, workable)
+      + proposal_section(agreement, proposal, "Proposal (can't be carried out as it stands)")
+      + workable_section(agreement, workable, proposal)
+      + alternative_section(agreement, alternative, proposal)
+  }
+}
+
+fn warning_section(item: Item, workable: Workable?) -> Paragraphs {
+  remedy = if workable is none {
+    "The alternative below keeps it whole."
+  } else {
+    "The workable division below keeps it whole, and is still exact."
+  }
+
+  [warning(item) + line(remedy)]
 }
 
 fn warning(item: Item) -> Text {
@@ -75,59 +88,63 @@ fn warning(item: Item) -> Text {
   "\"{name}\" is marked indivisible, but the proposal would need to split it.\n"
 }
 
-fn workable(agreement: Agreement, best: Division?, proposal: Division, whole: Division) -> Text {
-  division = best else {
+fn proposal_section(agreement: Agreement, proposal: Division, title: Str) -> Paragraphs {
+  [
+    heading(title),
+    item_table(agreement, proposal, proposal),
+    views(agreement, proposal),
+    in_proportion(agreement, proposal) + unwanted_notes(agreement, proposal),
+  ]
+}
+
+fn workable_section(agreement: Agreement, best: Workable?, proposal: Division) -> Paragraphs {
+  title = heading("Best workable division")
+  workable = best else {
     exactly = proportion(agreement.partnership.shares)
-    return line("No division in exactly {exactly} keeps every indivisible item whole.")
+    return [title, line("No division in exactly {exactly} keeps every indivisible item whole.")]
   }
 
-  sections = [
+  division = workable.division
+  [
+    title,
     item_table(agreement, division, proposal),
     views(agreement, division),
     in_proportion(agreement, division)
-      + drawbacks(agreement, division, proposal, whole)
+      + drawbacks(agreement, workable, proposal)
       + unwanted_notes(agreement, division),
   ]
-  sections.join("\n")
 }
 
-// Compares the workable `division` with the proposal, the partners' shares and the alternative.
-fn drawbacks(
-  agreement: Agreement,
-  division: Division,
-  proposal: Division,
-  whole: Division,
-) -> Text {
+// Compares the workable division with the proposal, the partners' shares and the alternative.
+fn drawbacks(agreement: Agreement, workable: Workable, proposal: Division) -> Text {
   losses = Partner.all.map(partner => {
-    loss = proposal.points(partner).minus(division.points(partner))
+    loss = proposal.points(partner).minus(workable.division.points(partner))
     "{agreement.name(partner)} gives up {loss.with_decimal()}"
   })
 
   var lines = line("Against the proposal, {losses.join(" and ")}.")
-  if division.leaves_both_short() { lines += line("Each gets less than their own share of 100.") }
-
-  if whole.beats(division) {
+  if workable.leaves_both_short { lines += line("Each gets less than their own share of 100.") }
+  if workable.is_beaten {
     lines += line("The alternative below gives one partner more and the other at least as much.")
   }
 
   lines
 }
 
-fn alternative(
-  agreement: Agreement,
-  closest: Division?,
-  proposal: Division,
-  worth: Worth?,
-) -> Text {
-  claim if closest is some(whole) { result.ends_with(payment_lines(agreement, whole, worth)) }
+const alternative_title = "Closest alternative that splits nothing"
 
-  whole = closest else return line("The proposal splits nothing, so none is needed.")
-  sections = [
+fn alternative_section(
+  agreement: Agreement,
+  alternative: Alternative,
+  proposal: Division,
+) -> Paragraphs {
+  Alternative { whole, imbalance, payment } = alternative
+  [
+    heading(alternative_title),
     item_table(agreement, whole, proposal),
     views(agreement, whole),
-    balance_of_whole(agreement, whole) + payment_lines(agreement, whole, worth),
+    balance_of_whole(agreement, whole, imbalance) + payment_lines(agreement, payment),
   ]
-  sections.join("\n")
 }
 
 fn ownership(agreement: Agreement) -> Text {
@@ -204,9 +221,9 @@ fn in_proportion(agreement: Agreement, division: Division) -> Text {
   line("{standing(agreement, division)}: exactly {proportion(agreement.partnership.shares)}.")
 }
 
-fn balance_of_whole(agreement: Agreement, whole: Division) -> Text {
+fn balance_of_whole(agreement: Agreement, whole: Division, imbalance: Imbalance?) -> Text {
   shares = agreement.partnership.shares
-  off = imbalance(whole, shares) else return in_proportion(agreement, whole)
+  off = imbalance else return in_proportion(agreement, whole)
   ahead = agreement.name(off.ahead)
   behind = agreement.name(off.ahead.other())
   line("{standing(agreement, whole)}.")
@@ -216,24 +233,12 @@ fn balance_of_whole(agreement: Agreement, whole: Division) -> Text {
     )
 }
 
-fn payment_lines(agreement: Agreement, whole: Division, worth: Worth?) -> Text {
-  // A payment comes with its worth, and each partner is told just when it leaves them short.
-  spec shares = agreement.partnership.shares
-  claim if worth is some(agreed) and payment_for(whole, shares, agreed) is some(payment) {
-    every partner: Partner {
-      result
-        == worth_line(agreed)
-          + payment_line(agreement, payment)
-          + if leaves_short(payment, whole, shares, agreed, partner) { shortfall_line } else { "" }
-    }
-  } else {
-    result == ""
-  }
+fn payment_lines(agreement: Agreement, due: Payment?) -> Text {
+  claim if due is none { result == "" }
 
-  agreed = worth else return ""
-  payment = payment_for(whole, agreement.partnership.shares, agreed) else return ""
+  payment = due else return ""
   shortfall = if payment.leaves_both_short { shortfall_line } else { "" }
-  worth_line(agreed) + payment_line(agreement, payment) + shortfall
+  worth_line(payment.worth) + payment_line(agreement, payment) + shortfall
 }
 
 fn worth_line(worth: Worth) -> Text { line("Everything together is worth {worth}.") }

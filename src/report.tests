@@ -2,6 +2,7 @@ import server/scenarios
 import ./testing/readback { Printed, check_payment, check_report }
 import ./testing/samples { Row, Sample, Stake, partnership_of }
 import ./testing/sheets { Sheets, alike }
+import ./workable { best_workable }
 
 test "the report has the division in order of ratio, each partner's view and the alternative" {
   expect write(Sheets("Mats,10\nName,50\nSlots,40", "Mats,60\nName,10\nSlots,30").combined()) == """
