@@ -8,8 +8,6 @@ pub data Fraction { numerator: Term, denominator: Term } where denominator >= 1
 
 pub fn Fraction.whole(number: Size) -> Fraction { Fraction { numerator: number, denominator: 1 } }
 
-pub fn Fraction.is_zero(self) -> Bool { @numerator == 0 }
-
 // Two such fractions can be cross-multiplied without overflow.
 fn Fraction.is_narrow(self) -> Bool { @numerator <= 1 << 60 and @denominator <= 1 << 60 }
 

@@ -22,7 +22,7 @@ test "amounts are compared and subtracted exactly" {
   expect not over(2, 3).exceeds(over(4, 6))
   expect over(2, 3).equals(over(4, 6)) and not over(2, 3).equals(over(3, 5))
   expect over(2, 3).minus(over(3, 5)).exact() == "1/15"
-  expect over(2, 3).minus(over(4, 6)).is_zero()
+  expect over(2, 3).minus(over(4, 6)).numerator == 0
 }
 
 test "a difference may need more digits than an Int has" {

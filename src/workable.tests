@@ -54,10 +54,11 @@ test "of equally good divisions, it takes the alternative, or else one that spli
   expect best_workable(proposal, uneven, equal) is some(whole) and whole.split is none
 }
 
-// A slow model, in the ticket's words.
+// A slow model. A division is workable if it's in proportion, splits no indivisible item, and gives
+// more than 0 points.
 fn workable_divisions(partnership: Partnership) -> List<Division> {
   balanced_divisions(partnership).filter(division => {
-    division.split?.item.is_indivisible != true and not division.points(:first).is_zero()
+    division.split?.item.is_indivisible != true and division.points(:first).numerator > 0
   })
 }
 
