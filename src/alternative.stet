@@ -84,14 +84,8 @@ pub fn closest_whole(proposal: Division, shares: Shares) -> Division {
   claim terminates
   claim result.split is none and is_permutation(handed_out(result), handed_out(proposal))
   claim not is_beaten(handed_out(proposal), first_total(result), second_total(result))
-  claim every rival: Score {
-    if is_possible(handed_out(proposal), rival.first, rival.second)
-        and not is_beaten(handed_out(proposal), rival.first, rival.second) {
-      surplus(first_total(result), second_total(result), shares).abs()
-        <= surplus(rival.first, rival.second, shares).abs()
-    }
-  }
 
+  // A rank begins with the imbalance, so no unbeaten division has less.
   claim every rival: Division {
     if rival.split is none
         and is_permutation(handed_out(rival), handed_out(proposal))

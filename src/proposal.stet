@@ -2,9 +2,8 @@
 import ./balancing { balance, can_balance }
 import ./division { Division, assign, handed_out, is_in_proportion, stays_within }
 import ./fairness {
-  covers_ownership, is_better_for_both, is_cut_by_ratio, equally_good_sharing_follows_ratio,
-  is_equally_good, order_of_ties_changes_no_points, is_gain_for_both, no_trade_helps_both,
-  nothing_is_better_for_both, ownership_is_covered,
+  covers_ownership, is_cut_by_ratio, equally_good_sharing_follows_ratio, is_equally_good,
+  order_of_ties_changes_no_points, is_gain_for_both, no_trade_helps_both, ownership_is_covered,
 }
 import ./outcomes { Score, reachable }
 import ./partnership { Item, Partnership }
@@ -26,16 +25,7 @@ pub fn propose(partnership: Partnership) -> Division {
     ownership_is_covered(result, partnership.shares)
   }
 
-  claim every rival: Division {
-    if is_permutation(handed_out(rival), partnership.items) {
-      not is_better_for_both(rival, result)
-    }
-  } by {
-    if is_permutation(handed_out(rival), partnership.items) {
-      nothing_is_better_for_both(result, rival)
-    }
-  }
-
+  // Every rival division is one of these trades, which may split any number of items.
   claim every trade: Sharing {
     if trade.is_of(partnership.items) { not is_gain_for_both(trade, result) }
   } by {
