@@ -44,6 +44,9 @@ pub fn write(agreement: Agreement, worth: Worth? = none) -> Text {
   settlement = settle(agreement.partnership, worth)
   paragraphs = opening + sections(agreement, settlement)
   report = paragraphs.join("\n")
+
+  // The ownership is in the first paragraph, any warning in the second, and any payment in the
+  // last.
   prove report.starts_with(paragraphs[0])
   prove report.contains(paragraphs[1])
   prove report.ends_with(paragraphs[paragraphs.size - 1])
