@@ -149,11 +149,11 @@ The arithmetic of the divisions is proved for every input. Reading the text that
 ### Proved
 
 - **The shares** are used in just the proportion of the two numbers that were read. Percentages are accepted exactly when they add up to 100, and refused shares exit with 2 and no report.
-- **An accepted sheet** has one item for each row that was read, with its points, and those add up to 100. No item's name ends in `(indivisible)`.
+- **An accepted sheet** has one item for each row that was read, with its tidied name and its points, and those add up to 100. As names are compared, none ends in `(indivisible)`.
 - **Two such sheets** are refused exactly when the partners' names are the same, the rows don't pair off by name and by `--same`, or an `--indivisible` item is on neither. Otherwise each item that's valued keeps both partners' points and its mark, and the list of matches is just those that were asked for.
 - **Each division** hands out every valued item exactly once. Finding it always ends, and never crashes or overflows. The figures that are worked out for the views and the imbalance are exact.
 - **The proposal** is exactly in proportion, splits at most one item, and gives each partner at least their share of 100 points. No trade would leave both better off, though one may help a partner at no cost to the other. It splits an item only if every division with the same points does. It splits an indivisible item only if every such division splits one, though perhaps a different one.
-- **The alternative** is the closest unbeaten whole division, with ties broken as NOTES.md says. It gives nobody an item that they gave 0 points.
+- **The alternative** splits nothing, and is the closest of the whole divisions that no other beats, with ties broken as NOTES.md says. It gives nobody an item that they gave 0 points.
 - **The workable division** is workable, no other gives either partner more, and none is found only if there's none. Ties are broken as NOTES.md says.
 - **A payment** is worked out just when there's a worth and the alternative has an imbalance. Before it's rounded, it's above 0, is at most the worth, and leaves the partners exactly in proportion. Whether it, or the workable division, leaves them below their shares is decided correctly.
 - **The report** begins with the ownership line and a line for each match, and has a warning if the proposal splits an indivisible item. If there's a payment, it ends with the worth's line, the payment's, and a third just when the partners are left short. A written fraction is exact, and a decimal is the nearest hundredth, with "about" just when it's rounded. Once the sheets are accepted, the command exits with 0 only if it wrote the whole report.
