@@ -1,5 +1,5 @@
 import server/scenarios
-import ./partnership { Partnership, Points }
+import ./partnership { Partnership }
 import ./proposal { propose }
 import ./testing/samples {
   Sample, Stake, equal, hands_out_everything, moves_between, outline, partnership_of,
